@@ -5,3 +5,5 @@ limits src/main.stet
   may read args
 
 foreign src/sensors sandboxed
+
+foreign src/old_monitor sandboxed

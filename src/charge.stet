@@ -1,0 +1,28 @@
+// Amounts of charge, and the form in which both monitors report their work.
+
+// Charge is in microcoulombs. Whole milliamps for whole seconds, at an efficiency in whole percent,
+// always make a whole number of them, so counting never has to round.
+pub type Charge = Int
+
+pub const milliamp_second = 1000
+pub const milliamp_hour = 3600 * milliamp_second
+pub const amp_hour = 1000 * milliamp_hour
+
+// The capacity on the battery's label. The old monitor takes it in 16 bits.
+pub type RatedAmpHours = Int where 1 <= it <= 65_535
+
+// What a monitor displays.
+pub data Estimate { charge: Charge, capacity: Charge }
+
+// What a monitor did with one reading. It counts, checks for a full battery, and then learns.
+pub data Step {
+  counted: Charge,  // This is all that it counted, even if its estimate had no room to move.
+  after_counting: Charge,
+  after_full_check: Charge,
+  estimate: Estimate,
+}
+
+// Both monitors begin by assuming a full battery, as good as new.
+pub fn Estimate.at_start(rated: RatedAmpHours) -> Estimate {
+  Estimate { charge: rated * amp_hour, capacity: rated * amp_hour }
+}

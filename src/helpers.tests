@@ -1,0 +1,14 @@
+import ./sensors { RawReading, VoltageCounts }
+
+pub const minute = 6  // in readings
+pub const hour = 60 * minute
+
+// Readings at 24 C that calibrate to within 7 mA and 5 mV of these values.
+pub fn raw(milliamps: Int, millivolts: Int, count: Size = 1) -> List<RawReading> {
+  microamps_per_count = if milliamps > 0 { 6128 } else { 6086 }
+  List.filled(count, RawReading {
+    shunt: u16(32_785 + milliamps * 1000 / microamps_per_count),
+    voltage: VoltageCounts((millivolts - 12) * 1000 / 4985),
+    temperature: 128,
+  })
+}

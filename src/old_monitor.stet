@@ -1,0 +1,33 @@
+// The boat's old battery monitor. old_monitor.c answers the port by running firmware/monitor.c.
+import ./charge { Estimate, RatedAmpHours, Step, milliamp_hour }
+import ./sensors { RawReading }
+
+pub foreign type OldMonitor
+
+// The firmware's figures for one reading, in whole milliamp-hours.
+pub data Tick {
+  counted: i32,
+  after_counting: i32,
+  after_full_check: i32,
+  charge: i32,
+  capacity: i32,
+} where 0 <= charge <= capacity and capacity > 0
+
+pub port Firmware {
+  OldMonitor.start(rated: RatedAmpHours) -> OldMonitor
+
+  OldMonitor.feed(edit self, raw: [RawReading]) -> List<Tick>
+    guarded claim result.size == raw.size
+}
+
+pub fn Tick.step(self) -> Step {
+  Step {
+    counted: Int(@counted) * milliamp_hour,
+    after_counting: Int(@after_counting) * milliamp_hour,
+    after_full_check: Int(@after_full_check) * milliamp_hour,
+    estimate: Estimate {
+      charge: Int(@charge) * milliamp_hour,
+      capacity: Int(@capacity) * milliamp_hour,
+    },
+  }
+}

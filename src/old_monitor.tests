@@ -1,0 +1,54 @@
+// These tests call the real C code, and pin down its faults as well as its virtues.
+import ./charge { amp_hour }
+import ./helpers { hour, raw }
+
+// Returns the charge and the capacity that a 400 Ah monitor shows after these readings.
+fn display_after(readings: [RawReading]) -> (Int, Int) {
+  var monitor = OldMonitor.start(400)
+  last = monitor.feed(readings).last() else panic("there's a reading")
+  (last.charge, last.capacity)
+}
+
+test "it counts whole milliamp-hours, and 95% of what goes in" {
+  expect display_after(raw(-36_100, 12_300, hour)) == (364_000, 400_000)
+  expect display_after(raw(-36_100, 12_300, hour) + raw(36_100, 13_500, hour)).0 == 398_200
+}
+
+test "it loses a tiny drain" {
+  expect display_after(raw(-350, 12_700, 24 * hour)) == (400_000, 400_000)
+}
+
+test "its display stops at empty and at full" {
+  expect display_after(raw(-150_000, 12_000, 3 * hour)).0 == 0
+  expect display_after(raw(10_000, 13_500, hour)).0 == 400_000
+}
+
+test "one high reading resets it to full" {
+  drained = raw(-36_100, 12_300, 5 * hour)
+  expect display_after(drained + raw(0, 14_195)).0 == 220_000
+  expect display_after(drained + raw(0, 14_205)).0 == 400_000
+}
+
+test "one low reading teaches it a capacity, once after each reset" {
+  drained = raw(-36_100, 12_300, 5 * hour) + raw(0, 11_690)
+  expect display_after(drained) == (220_000, 400_000)
+  expect display_after(raw(0, 14_400) + drained) == (45_000, 225_000)
+  expect display_after(raw(0, 14_400) + drained + drained) == (0, 225_000)
+}
+
+test "it remembers its count between batches, and reports each stage" {
+  var monitor = OldMonitor.start(400)
+  _ = monitor.feed(raw(-36_100, 12_300, hour))
+  expect monitor.feed(raw(-36_100, 14_400))[0].step() == Step {
+    counted: -100 * milliamp_hour,
+    after_counting: 363_900 * milliamp_hour,
+    after_full_check: 400 * amp_hour,
+    estimate: Estimate.at_start(400),
+  }
+}
+
+// A figure that broke Tick's rule would panic.
+test "its charge stays within its capacity" (rated: RatedAmpHours, readings: List<RawReading>) {
+  var monitor = OldMonitor.start(rated)
+  for tick in monitor.feed(readings) { expect tick.capacity <= rated * 1000 }
+}
