@@ -1,5 +1,6 @@
 // The new charge estimator. It takes readings that the old monitor's C has calibrated.
 import ./charge { Charge, Estimate, RatedAmpHours, Step, amp_hour, milliamp_second }
+import ./full_detector { FullDetector, has_stayed_full }
 import ./sensors { Milliamps, Reading, seconds_per_reading }
 
 // The share of a charging current that the battery keeps. The old monitor assumes the same.
@@ -7,13 +8,18 @@ const efficiency_percent = 95
 
 // It counts what has been used since the battery was full. That has no upper limit, so a drain is
 // still counted after the estimate has passed empty.
-pub type Estimator { pub readonly capacity: Charge, pub readonly used: Charge = 0 }
+pub type Estimator {
+  pub readonly capacity: Charge,
+  pub readonly used: Charge = 0,
+  detector: FullDetector,
+}
   claim @used >= 0
 
 pub fn Estimator.new(rated: RatedAmpHours) -> Estimator {
   claim result.used == 0 and result.capacity == rated * amp_hour
+  claim result.detector.rated == rated and result.detector.history.is_empty()
 
-  Estimator { capacity: rated * amp_hour }
+  Estimator { capacity: rated * amp_hour, detector: FullDetector(rated) }
 }
 
 pub fn Estimator.estimate(self) -> Estimate {
@@ -35,12 +41,24 @@ fn gain(milliamps: Milliamps) -> Charge {
 pub fn Estimator.update(edit self, reading: Reading) -> Step {
   // No drain is lost, however tiny it is and whatever the voltage does.
   claim if reading.milliamps < 0 { @used == old @used - reading.milliamps * 10 * 1000 }
-  claim @used == max(old @used - gain(reading.milliamps), 0)
+
+  // Until the battery has looked full for half an hour, the count moves by the current alone.
+  claim @detector.history == old @detector.history + [reading]
+  claim @detector.rated == old @detector.rated
+  claim if has_stayed_full(@detector.history, @detector.rated) {
+    @used == 0
+  } else {
+    @used == max(old @used - gain(reading.milliamps), 0)
+  }
+
   claim result.estimate == @estimate()
 
   counted = gain(reading.milliamps)
   @used = max(@used - counted, 0)  // A full battery stores no more.
   after_counting = @estimate().charge
 
-  Step { counted, after_counting, after_full_check: after_counting, estimate: @estimate() }
+  if @detector.confirms(reading) { @used = 0 }
+  after_full_check = @estimate().charge
+
+  Step { counted, after_counting, after_full_check, estimate: @estimate() }
 }

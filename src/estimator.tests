@@ -1,5 +1,5 @@
 import ./charge { milliamp_hour }
-import ./helpers { hour }
+import ./helpers { hour, minute }
 import ./sensors { Millivolts }
 
 fn Estimator.hold(edit self, milliamps: Milliamps, millivolts: Millivolts, readings: Int = 1) {
@@ -27,4 +27,36 @@ test "a drain is still counted past empty" {
   var estimator = Estimator(100)
   estimator.hold(-60_000, 11_000, 2 * hour)
   expect estimator.estimate().charge == -20 * amp_hour
+}
+
+fn half_empty() -> Estimator {
+  var estimator = Estimator(400)
+  estimator.hold(-20_000, 12_300, 10 * hour)
+  estimator
+}
+
+test "half an hour at a high voltage and a trickle is full, and not a reading less" {
+  var estimator = half_empty()
+  estimator.hold(each(0, 8000), 14_100, 30 * minute - 1)
+  expect estimator.used > 195 * amp_hour
+
+  estimator.hold(8000, 14_100)
+  expect estimator.used == 0
+}
+
+test "brief voltage rises don't add up to a reset" {
+  (milliamps, millivolts) = each((0, 14_099), (8001, 14_400), (-1, 14_400))
+  var estimator = half_empty()
+  for _ in 0..20 {
+    estimator.hold(0, 15_000, 29 * minute)
+    estimator.hold(milliamps, millivolts)
+  }
+
+  expect estimator.used > 199 * amp_hour
+}
+
+test "a battery that still takes a heavy charge isn't full" {
+  var estimator = half_empty()
+  estimator.hold(50_000, 14_400, 2 * hour)
+  expect estimator.used == 105 * amp_hour
 }
