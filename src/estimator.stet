@@ -1,4 +1,5 @@
 // The new charge estimator. It takes readings that the old monitor's C has calibrated.
+import ./capacity_learner { CapacityLearner }
 import ./charge { Charge, Estimate, RatedAmpHours, Step, amp_hour, milliamp_second }
 import ./full_detector { FullDetector, has_stayed_full }
 import ./sensors { Milliamps, Reading, seconds_per_reading }
@@ -9,23 +10,23 @@ const efficiency_percent = 95
 // It counts what has been used since the battery was full. That has no upper limit, so a drain is
 // still counted after the estimate has passed empty.
 pub type Estimator {
-  pub readonly capacity: Charge,
   pub readonly used: Charge = 0,
   detector: FullDetector,
+  learner: CapacityLearner,
 }
-  claim @used >= 0
+  claim @used >= 0 and @detector.rated == @learner.rated
 
 pub fn Estimator.new(rated: RatedAmpHours) -> Estimator {
-  claim result.used == 0 and result.capacity == rated * amp_hour
+  claim result.used == 0 and result.learner.capacity == rated * amp_hour
   claim result.detector.rated == rated and result.detector.history.is_empty()
 
-  Estimator { capacity: rated * amp_hour, detector: FullDetector(rated) }
+  Estimator { detector: FullDetector(rated), learner: CapacityLearner(rated) }
 }
 
 pub fn Estimator.estimate(self) -> Estimate {
-  claim result.charge == @capacity - @used and result.capacity == @capacity
+  claim result.charge == @learner.capacity - @used and result.capacity == @learner.capacity
 
-  Estimate { charge: @capacity - @used, capacity: @capacity }
+  Estimate { charge: @learner.capacity - @used, capacity: @learner.capacity }
 }
 
 // What the battery gains in one reading.
@@ -51,14 +52,21 @@ pub fn Estimator.update(edit self, reading: Reading) -> Step {
     @used == max(old @used - gain(reading.milliamps), 0)
   }
 
+  // A voltage sag under load never changes the capacity.
+  claim if reading.milliamps < -5 * @learner.rated { @learner.capacity == old @learner.capacity }
   claim result.estimate == @estimate()
 
   counted = gain(reading.milliamps)
   @used = max(@used - counted, 0)  // A full battery stores no more.
   after_counting = @estimate().charge
 
-  if @detector.confirms(reading) { @used = 0 }
+  if @detector.confirms(reading) {
+    @used = 0
+    @learner.note_full()
+  }
+
   after_full_check = @estimate().charge
+  @learner.update(reading, @used)
 
   Step { counted, after_counting, after_full_check, estimate: @estimate() }
 }

@@ -60,3 +60,66 @@ test "a battery that still takes a heavy charge isn't full" {
   estimator.hold(50_000, 14_400, 2 * hour)
   expect estimator.used == 105 * amp_hour
 }
+
+const half_full_at_rest: Millivolts = 12_075
+
+fn Estimator.fill_and_draw(edit self, amp_hours: Int) {
+  @hold(0, 14_400, 30 * minute)
+  @hold(-10_000, 12_400, amp_hours * hour / 10)
+}
+
+fn Estimator.capacity_in_amp_hours(self) -> Int { @estimate().capacity / amp_hour }
+
+test "two hours of rest at half charge show the capacity" {
+  var estimator = Estimator(400)
+  estimator.fill_and_draw(146)
+  estimator.hold(-2000, half_full_at_rest, 2 * hour - 1)
+  expect estimator.capacity_in_amp_hours() == 400
+
+  estimator.hold(-2000, half_full_at_rest)
+  expect estimator.estimate() == Estimate { charge: 150 * amp_hour, capacity: 300 * amp_hour }
+}
+
+test "it learns once for each full charge, and only half believes a rise" {
+  var estimator = Estimator(400)
+  estimator.fill_and_draw(150)
+  estimator.hold(0, half_full_at_rest, 2 * hour)
+  estimator.hold(0, 11_800, 5 * hour)
+  expect estimator.capacity_in_amp_hours() == 300
+
+  estimator.fill_and_draw(170)
+  estimator.hold(0, half_full_at_rest, 5 * hour)
+  expect estimator.capacity_in_amp_hours() == 320
+}
+
+test "it learns nothing before it has seen the battery full" {
+  var estimator = Estimator(400)
+  estimator.hold(-10_000, 12_400, 15 * hour)
+  estimator.hold(0, half_full_at_rest, 5 * hour)
+  expect estimator.capacity_in_amp_hours() == 400
+}
+
+test "it learns nothing from a load, a charge, a shallow discharge or a dead sensor" {
+  (milliamps, millivolts) = each((-2001, 11_600), (201, 12_075), (0, 12_346), (0, 11_399))
+  var estimator = Estimator(400)
+  estimator.fill_and_draw(100)
+  estimator.hold(milliamps, millivolts, 5 * hour)
+  expect estimator.capacity_in_amp_hours() == 400
+}
+
+test "a jump in the voltage starts the rest again" {
+  var estimator = Estimator(400)
+  estimator.fill_and_draw(150)
+  estimator.hold(0, half_full_at_rest, 2 * hour - 1)
+  estimator.hold(0, half_full_at_rest + each(-21, 21))
+  estimator.hold(0, half_full_at_rest, 2 * hour - 1)
+  expect estimator.capacity_in_amp_hours() == 400
+}
+
+test "the capacity stays between a tenth of the label's and all of it" {
+  (drawn, capacity) = each((0, 40), (300, 400), (900, 400))
+  var estimator = Estimator(400)
+  estimator.fill_and_draw(drawn)
+  estimator.hold(0, half_full_at_rest, 2 * hour)
+  expect estimator.capacity_in_amp_hours() == capacity
+}

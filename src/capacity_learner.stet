@@ -1,0 +1,75 @@
+// Learns a worn battery's capacity. After a rest, the voltage tells what share of the charge is
+// gone, and the count tells how much that share was.
+import ./charge { Charge, RatedAmpHours, amp_hour }
+import ./sensors { Millivolts, Reading, seconds_per_reading }
+
+// A lead-acid battery's voltage at rest is close to a straight line between these.
+const rested_full_millivolts = 12_750
+const rested_empty_millivolts = 11_400
+const span_millivolts = rested_full_millivolts - rested_empty_millivolts
+
+// In a shallower discharge, a small error in the voltage would be a large one in the capacity.
+const least_drop_millivolts = span_millivolts * 30 / 100
+
+const steady_millivolts = 20
+const readings_to_rest = 2 * 3600 / seconds_per_reading
+
+// Allows a drain of 0.5% of the rated capacity. Even a small charging current lifts the voltage, so
+// in that direction it allows only enough for the sensor's noise.
+pub fn is_idle(reading: Reading, rated: RatedAmpHours) -> Bool {
+  claim result == (-5 * rated <= reading.milliamps and 2 * reading.milliamps <= rated)
+
+  -5 * rated <= reading.milliamps <= rated / 2
+}
+
+// A run of idle readings, all of them close to the first one's voltage.
+type Rest { millivolts: Millivolts, readings: Size }
+
+pub type CapacityLearner {
+  pub readonly rated: RatedAmpHours,
+  pub readonly capacity: Charge,
+  has_been_full: Bool = false,  // since it last learned
+  rest: Rest? = none,
+}
+  claim @rated * amp_hour / 10 <= @capacity <= @rated * amp_hour
+
+pub fn CapacityLearner.new(rated: RatedAmpHours) -> CapacityLearner {
+  claim result.rated == rated and result.capacity == rated * amp_hour
+
+  CapacityLearner { rated, capacity: rated * amp_hour }
+}
+
+// From here on, the count starts from a known charge, so it can be used for one measurement.
+pub fn CapacityLearner.note_full(edit self) { @has_been_full = true }
+
+fn rest_after(rest: Rest?, reading: Reading, rated: RatedAmpHours) -> Rest? {
+  if not is_idle(reading, rated) { return none }
+  if rest is some(run) and (reading.millivolts - run.millivolts).abs() <= steady_millivolts {
+    return Rest { ..run, readings: min(run.readings + 1, readings_to_rest) }
+  }
+
+  Rest { millivolts: reading.millivolts, readings: 1 }
+}
+
+// Returns none if the voltage is too high to measure by, or too low for a working battery.
+fn measure(used: Charge, millivolts: Millivolts, rated: RatedAmpHours) -> Charge? {
+  drop = rested_full_millivolts - millivolts
+  if not (least_drop_millivolts <= drop <= span_millivolts) { return none }
+
+  as_new = rated * amp_hour
+  if used >= as_new { return as_new }
+  (used * span_millivolts / drop).clamp(as_new / 10, as_new)
+}
+
+pub fn CapacityLearner.update(edit self, reading: Reading, used: Charge) {
+  claim @rated == old @rated
+  claim if not is_idle(reading, @rated) { @capacity == old @capacity }
+
+  @rest = rest_after(@rest, reading, @rated)
+  if not @has_been_full or @rest?.readings != readings_to_rest { return }
+  measured = measure(used, reading.millivolts, @rated) else return
+
+  // Too high a capacity is the dangerous mistake, so good news is only half believed.
+  @capacity = min(measured, (@capacity + measured) / 2)
+  @has_been_full = false
+}
