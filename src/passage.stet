@@ -1,0 +1,132 @@
+// A passage, and the reader of its log. README.md describes the format.
+import unicode
+import ./charge { Charge, RatedAmpHours, milliamp_hour }
+import ./sensors { RawReading, VoltageCounts, seconds_per_reading }
+import ./ship_time { Time, TimeOfDay }
+
+pub type Draw = Int where 1 <= it <= 200_000  // in milliamps, up to what the shunt can measure
+
+// A piece of equipment, and its average draw at night.
+pub data Load { name: Text, milliamps: Draw, is_essential: Bool }
+
+// What the crew wrote about a stretch of time.
+pub data Note { from: Time, to: Time, text: Text }
+
+// Only a made-up passage can know the actual charge at sunset.
+pub data Night { sunset: Time, sunrise: Time, actual: Charge? }
+
+pub data Passage {
+  rated: RatedAmpHours,
+  start: TimeOfDay,
+  loads: List<Load> = [],  // The optional ones are given up in this order.
+  readings: List<RawReading> = [],
+  notes: List<Note> = [],
+  nights: List<Night> = [],
+}
+
+// When the reading at this index begins.
+pub fn Passage.time_of(self, index: Size) -> Time { @start + index * seconds_per_reading }
+
+pub fn Passage.end(self) -> Time { @time_of(@readings.size) }
+
+pub table Problem | message: Str {
+  bad_battery     | "expected `battery AH HH:MM` first, with 1 to 65535 Ah"
+  bad_load        | "expected `load essential|optional MA NAME`, with 1 to 200000 mA"
+  late_load       | "loads have to come before the first reading"
+  repeated_load   | "another load has this name"
+  bad_note        | "expected `note MINUTES TEXT`"
+  bad_sunset      | "expected `sunset HH:MM [MAH]`, with the time of the next sunrise"
+  early_sunset    | "the sun hasn't risen since the last sunset"
+  bad_reading     | "expected a load, a note, a sunset, or three counts up to 65535, 4095 and 255"
+  unprintable     | "the line has a control character"
+}
+
+pub data BadLog { line_number: Int, problem: Problem }
+
+fn first_word(text: Str) -> (Str, Str) {
+  (word, rest) = text.cut(' ')
+  (word, (rest else "").trim_start())
+}
+
+fn read_battery(line: Str) -> Passage? {
+  ["battery", amp_hours, start] = line.words().list() else return none
+  Passage {
+    rated: try RatedAmpHours.of(try amp_hours.to_int()),
+    start: try ship_time.read_clock(start),
+  }
+}
+
+fn read_load(text: Str) -> Load? {
+  (kind, rest) = first_word(text)
+  (milliamps, name) = first_word(rest)
+  if kind is not "essential" | "optional" or name.is_empty() { return none }
+  Load { name, milliamps: try Draw.of(try milliamps.to_int()), is_essential: kind == "essential" }
+}
+
+fn read_note(text: Str, now: Time) -> Note? {
+  (digits, words) = first_word(text)
+  minutes = try u32.of(try digits.to_int())
+  if words.is_empty() { return none }
+  Note { from: now, to: now + Int(minutes) * ship_time.minute, text: words }
+}
+
+fn read_sunset(text: Str, now: Time) -> Night? {
+  (clock, digits) = first_word(text)
+  var actual: Charge? = none
+  if not digits.is_empty() {
+    actual = Int(try u32.of(try digits.to_int())) * milliamp_hour
+  }
+
+  Night { sunset: now, sunrise: ship_time.next_at(try ship_time.read_clock(clock), now), actual }
+}
+
+fn read_counts(line: Str) -> RawReading? {
+  [shunt, voltage, temperature] = line.words().list() else return none
+  RawReading {
+    shunt: try u16.of(try shunt.to_int()),
+    voltage: try VoltageCounts.of(try voltage.to_int()),
+    temperature: try u8.of(try temperature.to_int()),
+  }
+}
+
+fn Passage.add_line(edit self, line: Str, edit load_names: Set<Text>) {
+  if line.chars.any(c => c.is_unsafe_to_print()) { fail Problem.unprintable }
+
+  (keyword, rest) = first_word(line)
+  match keyword {
+    "load" => {
+      load = read_load(rest) else fail Problem.bad_load
+      if not @readings.is_empty() { fail Problem.late_load }
+
+      // An essential load's name could otherwise appear on a list to switch off.
+      key = unicode.name_key(load.name)
+      if load_names.has(key) { fail Problem.repeated_load }
+      load_names.add(key)
+      @loads.push(load)
+    }
+    "note" => @notes.push(read_note(rest, @end()) else fail Problem.bad_note)
+    "sunset" => {
+      night = read_sunset(rest, @end()) else fail Problem.bad_sunset
+      if @nights.last() is some(last) and night.sunset < last.sunrise { fail Problem.early_sunset }
+      @nights.push(night)
+    }
+    else => @readings.push(read_counts(line) else fail Problem.bad_reading)
+  }
+}
+
+pub fn Passage.read(log: Str) -> Passage {
+  var so_far: Passage? = none, load_names = Set<Text>()
+  for index, untrimmed in log.lines() {
+    line = untrimmed.trim()
+    if line.is_empty() or line.starts_with("#") { continue }
+
+    line_number = index + 1
+    if edit so_far is some(passage) {
+      passage.add_line(line, edit load_names) catch problem { fail BadLog { line_number, problem } }
+    } else {
+      so_far = read_battery(line) else fail BadLog { line_number, problem: :bad_battery }
+    }
+  }
+
+  so_far else fail BadLog { line_number: 1, problem: :bad_battery }
+}

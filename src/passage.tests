@@ -1,0 +1,78 @@
+import ./ship_time { day, hour }
+
+const sample = """
+  # A short log.
+  battery 400 18:00
+  load essential 2200 Autopilot
+  load optional  1300 Cabin fans
+
+  32785 2500 128
+  sunset 06:00 250000
+  note 2 Kettle on
+  0 4095 255
+  """
+
+test "each kind of line is read, at the time that the readings have reached" {
+  now = 18 * hour + 10
+  expect Passage.read(sample.replace("\n", each("\n", "\r\n"))) == Passage {
+    rated: 400,
+    start: 18 * hour,
+    loads: [
+      Load { name: "Autopilot", milliamps: 2200, is_essential: true },
+      Load { name: "Cabin fans", milliamps: 1300, is_essential: false },
+    ],
+    readings: [
+      RawReading { shunt: 32_785, voltage: 2500, temperature: 128 },
+      RawReading { shunt: 0, voltage: 4095, temperature: 255 },
+    ],
+    notes: [Note { from: now, to: now + 120, text: "Kettle on" }],
+    nights: [Night { sunset: now, sunrise: day + 6 * hour, actual: 250_000 * milliamp_hour }],
+  }
+}
+
+test "a log has to begin with its battery" {
+  log = each("", "1 2 3", "battery 400", "battery 0 18:00", "battery 65536 18:00")
+  expect Passage.read(log) fails BadLog { line_number: 1, problem: :bad_battery }
+}
+
+const mistakes: List<(Text, Problem)> = [
+  ("load esential 100 Radar", :bad_load),
+  ("load optional 0 Radar", :bad_load),
+  ("load optional 200001 Radar", :bad_load),
+  ("load optional 100", :bad_load),
+  ("1 2 3\nload optional 100 Radar", :late_load),
+  ("load essential 100 Radar\nload optional 100 RADAR", :repeated_load),
+  ("note 5", :bad_note),
+  ("note -5 Calm", :bad_note),
+  ("sunset", :bad_sunset),
+  ("sunset 06:00 -1", :bad_sunset),
+  ("sunset 06:00\n1 2 3\nsunset 06:00", :early_sunset),
+  ("65536 0 0", :bad_reading),
+  ("0 4096 0", :bad_reading),
+  ("0 0 256", :bad_reading),
+  ("1 2", :bad_reading),
+  ("battery 400 18:00", :bad_reading),
+  ("note 5 \u{1b}[2J", :unprintable),
+]
+
+test "a mistake is reported with its line" {
+  for (lines, problem) in mistakes {
+    log = "battery 400 18:00\n{lines}"
+    found: BadLog? = {
+      _ = Passage.read(log)
+      none
+    } catch e {
+      e
+    }
+
+    expect found == BadLog { line_number: log.lines().size, problem }
+  }
+}
+
+test "a damaged log is read or refused, and never panics" (position: u16, byte: u8?) {
+  var log = copy sample.bytes
+  index = Int(position) % log.size
+  if byte is some(new_byte) { log[index] = new_byte } else { log.truncate(index) }
+  text = log.utf8_lossy()
+  _ = Passage.read(text) catch e { expect 1 <= e.line_number <= max(text.lines().size, 1) }
+}
