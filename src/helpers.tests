@@ -12,3 +12,9 @@ pub fn raw(milliamps: Int, millivolts: Int, count: Size = 1) -> List<RawReading>
     temperature: 128,
   })
 }
+
+// The same readings, as lines of a log.
+pub fn lines(milliamps: Int, millivolts: Int, count: Size = 1) -> Text {
+  reading = raw(milliamps, millivolts)[0]
+  "{reading.shunt} {reading.voltage} {reading.temperature}\n".repeat(count)
+}

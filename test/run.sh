@@ -7,3 +7,8 @@ set -eu
 "$PROGRAM" passage --seed 1 | cmp - first.log
 "$PROGRAM" passage --seed 2 > second.log
 test "$(grep -v '^#' first.log | cksum)" != "$(grep -v '^#' second.log | cksum)"
+
+# With no log, it replays that same passage.
+"$PROGRAM" replay > report
+"$PROGRAM" replay first.log | cmp - report
+"$PROGRAM" passage | "$PROGRAM" replay - | cmp - report
