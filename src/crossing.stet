@@ -44,10 +44,10 @@ fn episode(
 
 const story: List<Episode> = [
   episode(1, "10:00", 60, :charger(30.0), "Last hour on shore power"),
-  episode(2, "06:00", 36 * 60, :cloud(0.7), "Dust haze off the Sahara"),
+  episode(2, "06:00", 36 * 60, :cloud(0.62), "Dust haze off the Sahara"),
   episode(3, "20:00", 10 * 60, :calm, "Becalmed, with only a light and the gas alarm on"),
   episode(4, "07:00", 6 * 60, :charger(60.0), "Motoring south to find the wind"),
-  episode(7, "06:00", 60 * 60, :cloud(0.7), "Three days of thick cloud"),
+  episode(7, "06:00", 60 * 60, :cloud(0.75), "Three days of thick cloud"),
   episode(8, "16:40", 1, :surge, "A squall spins up the wind generator"),
   episode(10, "07:00", 150, :charger(60.0), "Engine run to charge"),
   episode(12, "06:00", 12 * 60, :cloud(0.65), "Rain all day"),

@@ -1,5 +1,6 @@
 import ./charge { amp_hour }
 import ./passage { Passage }
+import ./replay { Replay }
 
 test "a crossing's log can be read, and the battery never runs flat" {
   set_time_limit(120s)
@@ -8,5 +9,19 @@ test "a crossing's log can be read, and the battery never runs flat" {
   expect crossing.loads.size == 10 and crossing.nights.size == 18
   for night in crossing.nights {
     expect night.actual is some(actual) and 100 * amp_hour < actual <= 310 * amp_hour
+  }
+}
+
+test "the calm teaches the new estimator, and the squall and the kettle fool the old monitor" {
+  set_time_limit(120s)
+  for watch in Replay.of(Passage.read(make_log(each(1, 2)))).watches {
+    day_number = watch.night.sunset / day + 1
+    actual = watch.night.actual else panic("a made-up passage knows the actual charge")
+    new_error = watch.at_sunset.new_estimator.charge - actual
+    old_error = watch.at_sunset.old_monitor.charge - actual
+    if day_number >= 4 { expect new_error.abs() < 25 * amp_hour }
+    if day_number is 8 | 9 { expect old_error > 130 * amp_hour }
+    if day_number == 12 { expect old_error > 0 }
+    if day_number >= 13 { expect old_error < -80 * amp_hour }
   }
 }
