@@ -1,5 +1,6 @@
 // Replays a passage through the old monitor and the new estimator, side by side.
-import ./charge { Estimate }
+import ./charge { Estimate, RatedAmpHours, Step }
+import ./drift { Ledger }
 import ./estimator { Estimator }
 import ./old_monitor { OldMonitor }
 import ./passage { Night, Passage }
@@ -13,7 +14,27 @@ pub data Displays { old_monitor: Estimate, new_estimator: Estimate }
 
 pub data NightWatch { night: Night, at_sunset: Displays }
 
-pub type Replay { pub readonly displays: Displays, pub readonly watches: List<NightWatch> = [] }
+pub type Replay {
+  pub readonly displays: Displays,
+  pub readonly ledger: Ledger,
+  pub readonly watches: List<NightWatch> = [],
+}
+  // The events add up to exactly the gap between the two displays.
+  claim @ledger.events.list.sum(event => event.drift)
+    == @displays.old_monitor.charge - @displays.new_estimator.charge
+
+fn Replay.new(rated: RatedAmpHours) -> Replay {
+  full = Estimate.at_start(rated)
+  Replay {
+    displays: Displays { old_monitor: full, new_estimator: full },
+    ledger: Ledger(full.charge),
+  }
+}
+
+fn Replay.record(edit self, now: Time, old_step: Step, new_step: Step) {
+  @ledger.record(now, old_step, new_step)
+  @displays = Displays { old_monitor: old_step.estimate, new_estimator: new_step.estimate }
+}
 
 // Looks at the displays between two readings.
 fn Replay.look(edit self, nights: [Night], now: Time) {
@@ -24,24 +45,13 @@ fn Replay.look(edit self, nights: [Night], now: Time) {
 
 pub fn Replay.of(passage: Passage) -> Replay {
   var monitor = OldMonitor.start(passage.rated), estimator = Estimator(passage.rated)
-  var replay = Replay {
-    displays: Displays {
-      old_monitor: Estimate.at_start(passage.rated),
-      new_estimator: estimator.estimate(),
-    },
-  }
-
-  var done: Size = 0
+  var replay = Replay(passage.rated), done: Size = 0
   for batch in passage.readings.chunks(readings_per_batch) {
     ticks = monitor.feed(batch)
     for at, reading in Sensors.calibrate(batch) {
-      replay.look(passage.nights, passage.time_of(done + at))
-      old_step = ticks[at].step()
-      new_step = estimator.update(reading)
-      replay.displays = Displays {
-        old_monitor: old_step.estimate,
-        new_estimator: new_step.estimate,
-      }
+      now = passage.time_of(done + at)
+      replay.look(passage.nights, now)
+      replay.record(now, ticks[at].step(), estimator.update(reading))
     }
 
     done += batch.size

@@ -1,4 +1,5 @@
 import ./charge { amp_hour, milliamp_hour }
+import ./drift { Cause }
 import ./helpers { hour, lines }
 
 fn replayed(log: Str) -> Replay { Replay.of(Passage.read("battery 400 18:00\n{log}")) }
@@ -15,4 +16,18 @@ test "a sunset sees just the readings before it, even at either end of the log" 
     + "{lines(-36_100, 12_300, hour)}sunset 06:00\n"
   charges = replayed(log).watches.map(watch => watch.at_sunset.old_monitor.charge / amp_hour)
   expect charges == [400, 364, 328]
+}
+
+fn drift_in_amp_hours(log: Str) -> List<(Cause, Int)> {
+  replayed(log).ledger.events.list.map(event => (event.cause, event.drift / amp_hour))
+}
+
+test "each of the old firmware's faults is named" {
+  expect drift_in_amp_hours(lines(-220, 12_700, 10 * hour)) == [(:tiny_drain, 2)]
+  expect drift_in_amp_hours(lines(-700, 12_700, 10 * hour)) == [(:fractions, 3)]
+
+  drained = lines(-36_010, 12_300, 5 * hour)
+  expect drift_in_amp_hours(drained + lines(0, 14_700)) == [(:fractions, 0), (:old_reset, 180)]
+  expect drift_in_amp_hours(lines(0, 14_700) + drained + lines(0, 11_600))
+    == [(:fractions, 0), (:old_learning, -175)]
 }

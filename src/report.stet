@@ -1,9 +1,12 @@
 // Puts a replay into words.
 import unicode
 import ./charge { Charge, Estimate, amp_hour }
-import ./passage { Passage }
+import ./drift { Cause, Event }
+import ./passage { Note, Passage }
 import ./replay { Displays, Replay }
-import ./ship_time { day_and_clock }
+import ./ship_time { day_and_clock, hour, minute }
+
+const smallest_listed_drift = 2 * amp_hour
 
 // To the nearest tenth.
 fn amp_hours(charge: Charge) -> Text {
@@ -45,7 +48,56 @@ fn displays_section(passage: Passage, replay: Replay) -> Text {
     + unicode.format_table(rows, [:left, :right, :right, :right, :right])
 }
 
-pub fn write(passage: Passage, replay: Replay) -> Text { displays_section(passage, replay) }
+fn duration(seconds: Int) -> Text {
+  if seconds < minute { return "{seconds} s" }
+  if seconds < 2 * hour { "{seconds / minute} min" } else { "{seconds / hour} h" }
+}
 
-expect [49, 50, -49, -50, -12_340].map(mah => signed_amp_hours(mah * amp_hour / 1000))
-  == ["0.0", "+0.1", "0.0", "-0.1", "-12.3"]
+// The latest note that covers the whole event.
+fn note_on(event: Event, notes: [Note]) -> Str {
+  notes.last_where(note => note.from <= event.from and event.to <= note.to)?.text else ""
+}
+
+fn total_drift(events: [Event]) -> Text { signed_amp_hours(events.sum(event => event.drift)) }
+
+fn events_section(events: [Event], notes: [Note]) -> Text {
+  var rows: List<List<Text>> = [["", "for", "Ah", "cause", "crew's note"]], small = List<Event>()
+  for event in events {
+    if event.drift.abs() < smallest_listed_drift {
+      small.push(event)
+      continue
+    }
+
+    rows.push([
+      day_and_clock(event.from),
+      duration(event.to - event.from),
+      signed_amp_hours(event.drift),
+      event.cause.description,
+      note_on(event, notes),
+    ])
+  }
+
+  if not small.is_empty() {
+    rows.push(["", "", total_drift(small), small.size.with_noun("smaller event", "smaller events")])
+  }
+
+  rows.push(["in all", "", total_drift(events)])
+  "DRIFT by event\n" + unicode.format_table(rows, [:left, :right, :right, :left, :left])
+}
+
+fn causes_section(events: [Event]) -> Text {
+  rows: List<List<Text>> = Cause.all.map(cause => {
+    [cause.description, total_drift(events.filter(event => event.cause == cause))]
+  })
+
+  "DRIFT by cause, in Ah\n" + unicode.format_table(rows, [:left, :right])
+}
+
+pub fn write(passage: Passage, replay: Replay) -> Text {
+  events = replay.ledger.events.list
+  [
+    displays_section(passage, replay),
+    events_section(events, passage.notes),
+    causes_section(events),
+  ].join("\n")
+}

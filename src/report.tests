@@ -1,0 +1,10 @@
+expect [49, 50, -49, -50, -12_340].map(mah => signed_amp_hours(mah * amp_hour / 1000))
+  == ["0.0", "+0.1", "0.0", "-0.1", "-12.3"]
+
+expect [50, 60, 7190, 7200].map(seconds => duration(seconds)) == ["50 s", "1 min", "119 min", "2 h"]
+
+test "an event gets the latest note that covers all of it" {
+  notes = [Note { from: 0, to: 100, text: "Cloud" }, Note { from: 20, to: 40, text: "Squall" }]
+  (from, to, text) = each((20, 40, "Squall"), (10, 30, "Cloud"), (30, 50, "Cloud"), (90, 110, ""))
+  expect note_on(Event { cause: :old_reset, from, to, drift: 1 }, notes) == text
+}
