@@ -1,0 +1,93 @@
+// Advises which loads to switch off so that the battery lasts until sunrise. The same rule serves
+// both monitors, and counts on no charging in the night.
+import ./charge { Charge, Estimate, milliamp_second }
+import ./passage { Load }
+import ./sensors { seconds_per_reading }
+import ./ship_time { Time }
+
+// The share of its capacity that the battery should still hold at sunrise.
+pub type ReservePercent = Int where 0 <= it <= 100
+
+pub data SwitchOff { load: Load, at: Time }
+
+// One monitor's advice for one night. A load that's switched off stays off until sunrise.
+pub type Advice {
+  pub readonly off: List<SwitchOff> = [],
+  pub readonly charge_from: Time? = none,  // when it found that switching off isn't enough
+
+  // The log was recorded with the loads left on, so this is added to the monitor's estimate.
+  pub readonly saved: Charge = 0,
+}
+  // Equipment marked essential is never on the list.
+  claim every item in @off { not item.load.is_essential }
+
+pub fn Advice.new() -> Advice {
+  claim result.off.is_empty() and result.charge_from is none and result.saved == 0
+
+  Advice {}
+}
+
+spec fn lasts(milliamps: Int, seconds: Int, spare: Int) -> Bool {
+  milliamps * seconds * 1000 <= spare
+}
+
+spec fn draw_without(loads: [Load], shed: [Load]) -> Int {
+  loads.sum(load => load.milliamps) - shed.sum(load => load.milliamps)
+}
+
+// Returns the loads to switch off so that `spare` lasts this long, and whether that's enough.
+pub fn choose(loads: [Load], spare: Charge, seconds: Int) -> (List<Load>, Bool) {
+  require seconds > 0
+
+  claim every load in result.0 { not load.is_essential }
+  claim result.1 == lasts(draw_without(loads, result.0), seconds, spare)
+
+  // They go in the crew's order, and it only gives up once they've all gone.
+  spec optional = loads.filter(load => not load.is_essential)
+  claim result.0.size <= optional.size and result.0 == optional[..result.0.size]
+  claim result.1 or result.0 == optional
+
+  // It stops as soon as it can.
+  claim if result.0.last() is some(last) {
+    not lasts(draw_without(loads, result.0) + last.milliamps, seconds, spare)
+  }
+
+  affordable_milliamps = spare.floor_div(seconds * milliamp_second)
+  candidates = loads.filter(load => not load.is_essential)
+  var milliamps = loads.sum(load => load.milliamps), count = 0
+  while count < candidates.size and milliamps > affordable_milliamps {
+    invariant 0 <= count <= candidates.size
+    invariant milliamps == draw_without(loads, candidates[..count])
+    invariant count == 0 or milliamps + candidates[count - 1].milliamps > affordable_milliamps
+
+    milliamps -= candidates[count].milliamps
+    count += 1
+  }
+
+  (copy candidates[..count], milliamps <= affordable_milliamps)
+}
+
+fn spare_charge(estimate: Estimate, reserve: ReservePercent) -> Charge {
+  // The reserve is rounded up.
+  claim 0 <= (estimate.charge - result) * 100 - estimate.capacity * reserve < 100
+
+  estimate.charge - (estimate.capacity * reserve).ceil_div(100)
+}
+
+// Reviews the advice before the reading that begins at `now`.
+pub fn Advice.review(
+  edit self,
+  loads: [Load],
+  estimate: Estimate,
+  reserve: ReservePercent,
+  now: Time,
+  sunrise: Time,
+) {
+  require now < sunrise
+
+  (chosen, is_enough) = choose(loads, spare_charge(estimate, reserve) + @saved, sunrise - now)
+  while @off.size < chosen.size { @off.push(SwitchOff { load: chosen[@off.size], at: now }) }
+  if not is_enough and @charge_from is none { @charge_from = now }
+
+  @saved += @off.sum(item => item.load.milliamps) * seconds_per_reading * milliamp_second
+}

@@ -1,0 +1,71 @@
+import ./charge { amp_hour, milliamp_hour }
+import ./passage { Draw }
+import ./ship_time { hour }
+
+const boat: List<Load> = [
+  Load { name: "Freezer", milliamps: 2000, is_essential: false },
+  Load { name: "Autopilot", milliamps: 3000, is_essential: true },
+  Load { name: "Fridge", milliamps: 1000, is_essential: false },
+]
+
+fn for_ten_hours(spare: Charge) -> (Text, Bool) {
+  (chosen, is_enough) = choose(boat, spare, 10 * hour)
+  (chosen.map(load => load.name).join(" "), is_enough)
+}
+
+test "loads go in order, just as each stops fitting" {
+  expect for_ten_hours(60 * amp_hour) == ("", true)
+  expect for_ten_hours(60 * amp_hour - 1) == ("Freezer", true)
+  expect for_ten_hours(40 * amp_hour) == ("Freezer", true)
+  expect for_ten_hours(30 * amp_hour) == ("Freezer Fridge", true)
+  expect for_ten_hours(30 * amp_hour - 1) == ("Freezer Fridge", false)
+  expect for_ten_hours(-5 * amp_hour) == ("Freezer Fridge", false)
+  expect choose([], -1, hour) == ([], false)
+}
+
+// Runs a ten-hour night in which the 100 Ah battery supplies a steady current, and keeps 20 Ah.
+fn advice_for(loads: [Load], at_sunset: Charge, milliamps: Int) -> Advice {
+  var advice = Advice()
+  for now in 0..10 * hour by seconds_per_reading {
+    charge = at_sunset - milliamps * now * milliamp_second
+    advice.review(loads, Estimate { charge, capacity: 100 * amp_hour }, 20, now, 10 * hour)
+  }
+
+  advice
+}
+
+fn Advice.timetable(self) -> Text {
+  @off.map(item => "{item.load.name} {ship_time.clock(item.at)}").join(", ")
+}
+
+test "what a load saves is credited, so the list doesn't grow in a night that goes to plan" {
+  advice = advice_for(boat, 60 * amp_hour, 6000)
+  expect advice.timetable() == "Freezer 00:00" and advice.charge_from is none
+  expect advice.saved == 20 * amp_hour
+}
+
+test "the list grows when the boat draws more than was planned" {
+  // It has 4 Ah in hand and loses 4 an hour. The freezer then buys 18 Ah, and the fridge 4.5.
+  advice = advice_for(boat, 84 * amp_hour, 10_000)
+  expect advice.timetable() == "Freezer 01:00, Fridge 05:30"
+  expect advice.charge_from.map(time => ship_time.clock(time)) == "06:37"
+}
+
+test "a crew that follows the advice keeps its reserve, or is told to charge" (
+  equipment: [(u8, Bool); 4],
+  milliamp_hours: u16,
+) {
+  loads = equipment.map(((size, is_essential)) => {
+    Load { name: "", milliamps: Draw(1 + Int(size) * 10), is_essential }
+  })
+
+  at_sunset = 15 * amp_hour + Int(milliamp_hours) * milliamp_hour
+  advice = advice_for(loads, at_sunset, loads.sum(load => load.milliamps))
+
+  var at_sunrise = at_sunset - loads.sum(load => load.milliamps) * 10 * milliamp_hour
+  for item in advice.off {
+    at_sunrise += item.load.milliamps * (10 * hour - item.at) * 1000
+  }
+
+  expect (at_sunrise >= 20 * amp_hour) == (advice.charge_from is none)
+}
