@@ -14,7 +14,7 @@ test "a crossing's log can be read, and the battery never runs flat" {
 
 test "the calm teaches the new estimator, and the squall and the kettle fool the old monitor" {
   set_time_limit(120s)
-  for watch in Replay.of(Passage.read(make_log(each(1, 2)))).watches {
+  for watch in Replay.of(Passage.read(make_log(each(1, 2))), 40).watches {
     day_number = watch.night.sunset / day + 1
     actual = watch.night.actual else panic("a made-up passage knows the actual charge")
     new_error = watch.at_sunset.new_estimator.charge - actual

@@ -1,4 +1,4 @@
-// battery-count replay [LOG]
+// battery-count replay [LOG] [--reserve PERCENT]
 // battery-count passage [--seed N]
 import cli
 import io
@@ -7,6 +7,7 @@ import ./crossing
 import ./passage { BadLog, Passage }
 import ./replay { Replay }
 import ./report
+import ./shedding { ReservePercent }
 
 const default_seed = 1
 
@@ -19,6 +20,7 @@ type Command =
 
 data ReplayOptions {
   log: cli.FileOrDash?,  // a passage's log, or - for standard input (default: the made-up crossing)
+  reserve: ReservePercent = 50,  // how much of its capacity the battery should hold at sunrise
 }
 
 data PassageOptions {
@@ -26,7 +28,7 @@ data PassageOptions {
 }
 
 Options is cli.Cli { command as "COMMAND" }
-ReplayOptions is cli.Cli { log as "LOG" }
+ReplayOptions is cli.Cli { log as "LOG", reserve as "--reserve PERCENT" }
 PassageOptions is cli.Cli { seed as "--seed N" }
 
 type NotUtf8 {}
@@ -57,7 +59,7 @@ fn run_replay(options: ReplayOptions) -> u8 {
     }
   }
 
-  print(report.write(passage, Replay.of(passage)))
+  print(report.write(passage, Replay.of(passage, options.reserve), options.reserve))
 }
 
 fn main() -> u8 {

@@ -1,5 +1,6 @@
 // These tests run the real main on a simulated machine.
 import server/scenarios { CommandResult, run_command }
+import ./helpers { hour, lines }
 
 fn with_tool(scene: fn()) { scenarios.run(main, autostart: false, scene) }
 
@@ -8,6 +9,7 @@ test "a wrong command line exits with 2" with scenarios {
     expect run_command("--help").stdout.contains("usage")
     expect run_command("").exit_code == 2
     expect run_command("passage --seed x").exit_code == 2
+    expect run_command("replay --reserve 101").exit_code == 2
   })
 }
 
@@ -23,3 +25,51 @@ test "a log that can't be used is reported, and nothing is printed" with scenari
     }
   })
 }
+
+const small_boat = """
+  battery 100 12:00
+  load essential 3000 Autopilot
+  load optional 2000 Freezer
+  load optional 1000 Fridge
+
+  """
+
+// 30 Ah is used, a surge fools the old monitor, and a ten-hour night takes 6 A.
+fn surge_before_night() -> Text {
+  small_boat
+    + lines(-5000, 12_400, 6 * hour - 1)
+    + "note 1 Surge\n"
+    + lines(-5000, 14_700)
+    + "sunset 04:00 69000\n"
+    + lines(-6000, 12_200, 10 * hour)
+}
+
+test "a surge hides a shortage from the old monitor, and the report says so" with scenarios {
+  with_tool(() => {
+    result = run_command("replay - --reserve 25", input: surge_before_night())
+    expect result == CommandResult { stdout: surge_report }
+  })
+}
+
+test "a night that the log doesn't finish isn't called quiet" with scenarios {
+  with_tool(() => {
+    report = run_command("replay -", input: small_boat + "sunset 13:00\n").stdout
+    expect report.ends_with("""
+      day 1 12:00 to 13:00, but the log ends at 12:00
+        old  leave everything on
+        new  leave everything on
+      Both would leave everything on for 0 of 1 night.
+
+      """)
+  })
+}
+
+test "when nothing is enough, it says to charge and still spares the autopilot" with scenarios {
+  with_tool(() => {
+    report = run_command("replay - --reserve 100", input: surge_before_night()).stdout
+    expect report.count("18:00 switch off Freezer, Fridge\n       18:00 charge the battery") == 2
+    expect not report.contains("Autopilot")
+  })
+}
+
+const surge_report: Str = embed "../test/surge.report"

@@ -3,8 +3,9 @@ import ./charge { Estimate, RatedAmpHours, Step }
 import ./drift { Ledger }
 import ./estimator { Estimator }
 import ./old_monitor { OldMonitor }
-import ./passage { Night, Passage }
+import ./passage { Load, Night, Passage }
 import ./sensors { Sensors }
+import ./shedding { Advice, ReservePercent }
 import ./ship_time { Time }
 
 // Readings go to C in batches, since each call is a trip to another process.
@@ -12,7 +13,12 @@ const readings_per_batch = 4096
 
 pub data Displays { old_monitor: Estimate, new_estimator: Estimate }
 
-pub data NightWatch { night: Night, at_sunset: Displays }
+pub data NightWatch {
+  night: Night,
+  at_sunset: Displays,
+  old_advice: Advice = Advice(),
+  new_advice: Advice = Advice(),
+}
 
 pub type Replay {
   pub readonly displays: Displays,
@@ -36,27 +42,40 @@ fn Replay.record(edit self, now: Time, old_step: Step, new_step: Step) {
   @displays = Displays { old_monitor: old_step.estimate, new_estimator: new_step.estimate }
 }
 
-// Looks at the displays between two readings.
-fn Replay.look(edit self, nights: [Night], now: Time) {
+fn Replay.begin_watch_at_sunset(edit self, nights: [Night], now: Time) {
   if nights.get(@watches.size) is some(night) and night.sunset == now {
     @watches.push(NightWatch { night, at_sunset: @displays })
   }
 }
 
-pub fn Replay.of(passage: Passage) -> Replay {
+fn Replay.advise(edit self, loads: [Load], reserve: ReservePercent, now: Time) {
+  edit watch = @watches.last() else return
+  sunrise = watch.night.sunrise
+  if now >= sunrise { return }
+  watch.old_advice.review(loads, @displays.old_monitor, reserve, now, sunrise)
+  watch.new_advice.review(loads, @displays.new_estimator, reserve, now, sunrise)
+}
+
+// Looks at the displays between two readings.
+fn Replay.look(edit self, passage: Passage, reserve: ReservePercent, now: Time) {
+  @begin_watch_at_sunset(passage.nights, now)
+  @advise(passage.loads, reserve, now)
+}
+
+pub fn Replay.of(passage: Passage, reserve: ReservePercent) -> Replay {
   var monitor = OldMonitor.start(passage.rated), estimator = Estimator(passage.rated)
   var replay = Replay(passage.rated), done: Size = 0
   for batch in passage.readings.chunks(readings_per_batch) {
     ticks = monitor.feed(batch)
     for at, reading in Sensors.calibrate(batch) {
       now = passage.time_of(done + at)
-      replay.look(passage.nights, now)
+      replay.look(passage, reserve, now)
       replay.record(now, ticks[at].step(), estimator.update(reading))
     }
 
     done += batch.size
   }
 
-  replay.look(passage.nights, passage.end())
+  replay.look(passage, reserve, passage.end())
   replay
 }

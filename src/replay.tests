@@ -2,7 +2,7 @@ import ./charge { amp_hour, milliamp_hour }
 import ./drift { Cause }
 import ./helpers { hour, lines }
 
-fn replayed(log: Str) -> Replay { Replay.of(Passage.read("battery 400 18:00\n{log}")) }
+fn replayed(log: Str) -> Replay { Replay.of(Passage.read("battery 400 18:00\n{log}"), 40) }
 
 test "both monitors get the calibrated current, across batches" {
   // This is 5914 counts below the zero, which is 35,993 mA.

@@ -4,7 +4,8 @@ import ./charge { Charge, Estimate, amp_hour }
 import ./drift { Cause, Event }
 import ./passage { Note, Passage }
 import ./replay { Displays, Replay }
-import ./ship_time { day_and_clock, hour, minute }
+import ./shedding { Advice, ReservePercent }
+import ./ship_time { Time, clock, day_and_clock, hour, minute }
 
 const smallest_listed_drift = 2 * amp_hour
 
@@ -93,11 +94,47 @@ fn causes_section(events: [Event]) -> Text {
   "DRIFT by cause, in Ah\n" + unicode.format_table(rows, [:left, :right])
 }
 
-pub fn write(passage: Passage, replay: Replay) -> Text {
+fn is_quiet(advice: Advice) -> Bool { advice.off.is_empty() and advice.charge_from is none }
+
+// Has one line for each minute in which the monitor adds to its list.
+fn advice_lines(monitor: Str, advice: Advice) -> Text {
+  var lines = List<Text>()
+  for group in advice.off.chunks_by(item => item.at / minute) {
+    lines.push("{clock(group[0].at)} switch off {group.map(item => item.load.name).join(", ")}")
+  }
+
+  if advice.charge_from is some(time) {
+    lines.push("{clock(time)} charge the battery, as there's nothing more to switch off")
+  }
+
+  if lines.is_empty() { lines.push("leave everything on") }
+  "  {monitor}  {lines.join("\n       ")}\n"
+}
+
+fn advice_section(replay: Replay, reserve: ReservePercent, end: Time) -> Text {
+  var text = "ADVICE to have {reserve}% left at sunrise\n", quiet_nights = 0
+  for watch in replay.watches {
+    is_cut_short = end < watch.night.sunrise
+    if is_quiet(watch.old_advice) and is_quiet(watch.new_advice) and not is_cut_short {
+      quiet_nights += 1
+      continue
+    }
+
+    text.add("{day_and_clock(watch.night.sunset)} to {clock(watch.night.sunrise)}")
+    text.add(if is_cut_short { ", but the log ends at {clock(end)}\n" } else { "\n" })
+    text.add(advice_lines("old", watch.old_advice) + advice_lines("new", watch.new_advice))
+  }
+
+  nights = replay.watches.size.with_noun("night", "nights")
+  text + "Both would leave everything on for {quiet_nights} of {nights}.\n"
+}
+
+pub fn write(passage: Passage, replay: Replay, reserve: ReservePercent) -> Text {
   events = replay.ledger.events.list
   [
     displays_section(passage, replay),
     events_section(events, passage.notes),
     causes_section(events),
+    advice_section(replay, reserve, passage.end()),
   ].join("\n")
 }
