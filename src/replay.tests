@@ -1,6 +1,8 @@
 import ./charge { amp_hour, milliamp_hour }
 import ./drift { Cause }
 import ./helpers { hour, lines }
+import ./report
+import ./sensors { Reading }
 
 fn replayed(log: Str) -> Replay { Replay.of(Passage.read("battery 400 18:00\n{log}"), 40) }
 
@@ -30,4 +32,66 @@ test "each of the old firmware's faults is named" {
   expect drift_in_amp_hours(drained + lines(0, 14_700)) == [(:fractions, 0), (:old_reset, 180)]
   expect drift_in_amp_hours(lines(0, 14_700) + drained + lines(0, 11_600))
     == [(:fractions, 0), (:old_learning, -175)]
+}
+
+// Few values, at the edges of the rules, so that random stretches often reach them.
+table Current | shunt: u16 {
+  flat_out    | 0
+  heavy       | 26_871
+  tiny        | 32_784
+  nothing     | 32_785
+  trickle     | 33_000
+  charging    | 42_000
+}
+
+table Voltage | counts: Int {
+  dead        | 0
+  sagging     | 2300
+  half        | 2420
+  high        | 2890
+}
+
+table Length | readings: Size {
+  blip       | 1
+  almost     | 179
+  long       | 720
+}
+
+// The new estimator's count as the README words it, looking back over the whole history each time.
+fn model_used(history: [Reading]) -> Int {
+  var used = 0
+  for at, reading in history {
+    microcoulombs_per_milliamp = if reading.milliamps > 0 { 9500 } else { 10_000 }
+    used = max(used - reading.milliamps * microcoulombs_per_milliamp, 0)
+    if at >= 179 and history[at - 179..at + 1].all(earlier => {
+      earlier.millivolts >= 14_100 and 0 <= earlier.milliamps <= 8000
+    }) {
+      used = 0
+    }
+  }
+
+  used
+}
+
+test "any passage matches a plain count, and counting explains under 1 mAh a reading" (
+  stretches: [(Current, Voltage, Length); 6],
+) {
+  set_time_limit(120s)
+  var log = "battery 400 18:00\nload essential 9000 Pilot\nload optional 9000 Oven\nsunset 06:00\n"
+  for (current, voltage, length) in stretches {
+    log.add("{current.shunt} {voltage.counts} 128\n".repeat(length.readings))
+  }
+
+  passage = Passage.read(log)
+  replay = Replay.of(passage, 50)
+  estimate = replay.displays.new_estimator
+  expect estimate.capacity - estimate.charge == model_used(Sensors.calibrate(passage.readings))
+
+  for event in replay.ledger.events.list {
+    if event.cause is :fractions | :tiny_drain {
+      expect event.drift.abs() < (event.to - event.from) / 10 * milliamp_hour
+    }
+  }
+
+  expect not report.write(passage, replay, 50).contains("Pilot")
 }
