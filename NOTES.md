@@ -15,3 +15,23 @@
 5. The events that explain the drift add up to exactly the gap between the two displays.
 6. A voltage sag under load never shrinks the capacity that the new estimator believes in.
 7. Both monitors see the same readings, through the old monitor's calibration.
+
+## Other rules
+- Both monitors begin by assuming a full battery of the rated capacity.
+- The new estimate goes below zero if more is drawn than it believes the battery holds. The old one
+  stops at zero.
+- The new estimator measures the capacity at most once after each confirmed full charge, and only
+  when the rested voltage shows that 30% to 100% is gone. Steady means within 20 mV.
+- It takes a lower measurement at once, and goes halfway to a higher one. The capacity stays between
+  a tenth of the rating and all of it.
+- Drift from one cause is one event, until that cause has been quiet for half an hour. Events under
+  2 Ah are added up on one line. An event shows the latest note that covers all of it.
+- Printed figures are rounded to 0.1 Ah, so they may not quite add up. Percentages are rounded down.
+- The reserve is a share of the capacity that each monitor believes in.
+- Advice is reviewed at every reading from sunset to sunrise, and counts on no charging. A load
+  that's switched off stays off until sunrise.
+- Advice takes the log to have been recorded with every load on, and credits a monitor with what its
+  list has saved so far that night. If the crew had switched those loads off, that's too hopeful.
+  The credit isn't carried to the next night, and isn't in the displays or the drift.
+- Two loads can't share a name, even in another case.
+- A log has no gaps: time moves only by its readings.
