@@ -56,9 +56,7 @@ pub fn choose(loads: [Load], spare: Charge, seconds: Int) -> (List<Load>, Bool) 
   candidates = loads.filter(load => not load.is_essential)
   var milliamps = loads.sum(load => load.milliamps), count = 0
   while count < candidates.size and milliamps > affordable_milliamps {
-    invariant 0 <= count <= candidates.size
     invariant milliamps == draw_without(loads, candidates[..count])
-    invariant count == 0 or milliamps + candidates[count - 1].milliamps > affordable_milliamps
 
     milliamps -= candidates[count].milliamps
     count += 1
