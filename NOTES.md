@@ -33,5 +33,8 @@
 - Advice takes the log to have been recorded with every load on, and credits a monitor with what its
   list has saved so far that night. If the crew had switched those loads off, that's too hopeful.
   The credit isn't carried to the next night, and isn't in the displays or the drift.
+- The credit never takes a monitor past full, and while charging it's 95% of the load. It starts again
+  from nothing when a monitor takes its charge from the voltage: at a reset to full, or when the old
+  one changes its capacity. A drain that the old display can't show, at empty, comes out of it.
 - Two loads can't share a name, even in another case.
 - A log has no gaps: time moves only by its readings.

@@ -1,4 +1,5 @@
 // Amounts of charge, and the form in which both monitors report their work.
+import ./sensors { seconds_per_reading }
 
 // Charge is in microcoulombs. Whole milliamps for whole seconds, at an efficiency in whole percent,
 // always make a whole number of them, so counting never has to round.
@@ -11,6 +12,19 @@ pub const amp_hour = 1000 * milliamp_hour
 // The capacity on the battery's label. The old monitor takes it in 16 bits.
 pub type RatedAmpHours = Int where 1 <= it <= 65_535
 
+// The share of a charging current that the battery keeps. The old monitor assumes the same.
+const efficiency_percent = 95
+
+// What the battery gains in one reading, if it has room.
+pub fn gain(milliamps: Int) -> Charge {
+  // Nothing is rounded off, in either direction.
+  claim if milliamps <= 0 { result == milliamps * 10 * 1000 }
+  claim if milliamps > 0 { result * 100 == milliamps * 10 * 1000 * 95 }
+
+  flow = milliamps * seconds_per_reading * milliamp_second
+  if flow > 0 { flow * efficiency_percent / 100 } else { flow }
+}
+
 // What a monitor displays.
 pub data Estimate { charge: Charge, capacity: Charge }
 
@@ -20,6 +34,9 @@ pub data Step {
   after_counting: Charge,
   after_full_check: Charge,
   estimate: Estimate,
+
+  // It threw its count away, and took its charge from the voltage.
+  is_set_by_voltage: Bool = false,
 }
 
 // Both monitors begin by assuming a full battery, as good as new.

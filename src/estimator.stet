@@ -1,11 +1,8 @@
 // The new charge estimator. It takes readings that the old monitor's C has calibrated.
 import ./capacity_learner { CapacityLearner }
-import ./charge { Charge, Estimate, RatedAmpHours, Step, amp_hour, milliamp_second }
+import ./charge { Charge, Estimate, RatedAmpHours, Step, amp_hour, gain }
 import ./full_detector { FullDetector, has_stayed_full }
-import ./sensors { Milliamps, Reading, seconds_per_reading }
-
-// The share of a charging current that the battery keeps. The old monitor assumes the same.
-const efficiency_percent = 95
+import ./sensors { Reading }
 
 // It counts what has been used since the battery was full. That has no upper limit, so a drain is
 // still counted after the estimate has passed empty.
@@ -29,16 +26,6 @@ pub fn Estimator.estimate(self) -> Estimate {
   Estimate { charge: @learner.capacity - @used, capacity: @learner.capacity }
 }
 
-// What the battery gains in one reading.
-fn gain(milliamps: Milliamps) -> Charge {
-  // Nothing is rounded off, in either direction.
-  claim if milliamps <= 0 { result == milliamps * 10 * 1000 }
-  claim if milliamps > 0 { result * 100 == milliamps * 10 * 1000 * 95 }
-
-  flow = milliamps * seconds_per_reading * milliamp_second
-  if flow > 0 { flow * efficiency_percent / 100 } else { flow }
-}
-
 pub fn Estimator.update(edit self, reading: Reading) -> Step {
   // No drain is lost, however tiny it is and whatever the voltage does.
   claim if reading.milliamps < 0 { @used == old @used - reading.milliamps * 10 * 1000 }
@@ -60,7 +47,8 @@ pub fn Estimator.update(edit self, reading: Reading) -> Step {
   @used = max(@used - counted, 0)  // A full battery stores no more.
   after_counting = @estimate().charge
 
-  if @detector.confirms(reading) {
+  is_full = @detector.confirms(reading)
+  if is_full {
     @used = 0
     @learner.note_full()
   }
@@ -68,5 +56,11 @@ pub fn Estimator.update(edit self, reading: Reading) -> Step {
   after_full_check = @estimate().charge
   @learner.update(reading, @used)
 
-  Step { counted, after_counting, after_full_check, estimate: @estimate() }
+  Step {
+    counted,
+    after_counting,
+    after_full_check,
+    estimate: @estimate(),
+    is_set_by_voltage: is_full,
+  }
 }

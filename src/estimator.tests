@@ -1,6 +1,6 @@
 import ./charge { milliamp_hour }
 import ./helpers { hour, minute }
-import ./sensors { Millivolts }
+import ./sensors { Milliamps, Millivolts }
 
 fn Estimator.hold(edit self, milliamps: Milliamps, millivolts: Millivolts, readings: Int = 1) {
   for _ in 0..readings { _ = @update(Reading { milliamps, millivolts }) }

@@ -29,5 +29,6 @@ pub fn Tick.step(self) -> Step {
       charge: Int(@charge) * milliamp_hour,
       capacity: Int(@capacity) * milliamp_hour,
     },
+    is_set_by_voltage: @after_full_check != @after_counting or @charge != @after_full_check,
   }
 }

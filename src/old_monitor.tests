@@ -44,6 +44,7 @@ test "it remembers its count between batches, and reports each stage" {
     after_counting: 363_900 * milliamp_hour,
     after_full_check: 400 * amp_hour,
     estimate: Estimate.at_start(400),
+    is_set_by_voltage: true,
   }
 }
 

@@ -4,7 +4,7 @@ import ./drift { Ledger }
 import ./estimator { Estimator }
 import ./old_monitor { OldMonitor }
 import ./passage { Load, Night, Passage }
-import ./sensors { Sensors }
+import ./sensors { Reading, Sensors }
 import ./shedding { Advice, ReservePercent }
 import ./ship_time { Time }
 
@@ -37,7 +37,12 @@ fn Replay.new(rated: RatedAmpHours) -> Replay {
   }
 }
 
-fn Replay.record(edit self, now: Time, old_step: Step, new_step: Step) {
+fn Replay.record(edit self, now: Time, reading: Reading, old_step: Step, new_step: Step) {
+  if edit @watches.last() is some(watch) and now < watch.night.sunrise {
+    watch.old_advice.credit(@displays.old_monitor, reading.milliamps, old_step)
+    watch.new_advice.credit(@displays.new_estimator, reading.milliamps, new_step)
+  }
+
   @ledger.record(now, old_step, new_step)
   @displays = Displays { old_monitor: old_step.estimate, new_estimator: new_step.estimate }
 }
@@ -70,7 +75,7 @@ pub fn Replay.of(passage: Passage, reserve: ReservePercent) -> Replay {
     for at, reading in Sensors.calibrate(batch) {
       now = passage.time_of(done + at)
       replay.look(passage, reserve, now)
-      replay.record(now, ticks[at].step(), estimator.update(reading))
+      replay.record(now, reading, ticks[at].step(), estimator.update(reading))
     }
 
     done += batch.size

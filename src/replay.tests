@@ -34,6 +34,40 @@ test "each of the old firmware's faults is named" {
     == [(:fractions, 0), (:old_learning, -175)]
 }
 
+// A twelve-hour night on a 100 Ah battery, which both monitors have just seen at a high voltage.
+fn night_of(readings: Str, reserve: ReservePercent) -> NightWatch {
+  log = "battery 100 18:00\nload essential 3000 Pilot\nload optional 3000 Fridge\n"
+    + "{lines(0, 14_400)}sunset 06:00\n{readings}"
+  Replay.of(Passage.read(log), reserve).watches[0]
+}
+
+fn Advice.time_to_charge(self) -> Text { @charge_from.map(time => ship_time.clock(time)) else "" }
+
+test "what was saved before the battery filled isn't counted on after it" {
+  topping_up = each(lines(1000, 14_400, hour), lines(1000, 13_900, hour))
+  readings = lines(-6000, 12_400, 6 * hour) + lines(40_000, 13_900, hour) + topping_up
+  watch = night_of(readings + lines(-17_000, 12_300, 4 * hour), 50)
+  expect watch.old_advice.time_to_charge() == "05:29"
+  expect watch.new_advice.time_to_charge() == "05:27"
+}
+
+test "a load that's off while the battery charges saves only the 95% that would be kept" {
+  watch = night_of(lines(-50_000, 12_400, hour) + lines(10_000, 13_500, hour), 50)
+  expect watch.new_advice.saved == (3000 + 2850) * milliamp_hour
+}
+
+test "a drain still uses up what was saved once the old display has stopped at empty" {
+  watch = night_of(lines(-9000, 12_400, 11 * hour) + lines(-33_000, 12_000, hour), 20)
+  expect watch.old_advice.time_to_charge() == "05:13"
+}
+
+test "nothing saved survives a sag that makes the old monitor read a fifth" {
+  drain = lines(-7000, 12_400, 11 * hour)
+  watch = night_of(drain + lines(-50_000, 11_600) + lines(-7000, 12_400, hour), 40)
+  expect watch.old_advice.time_to_charge() == "05:00"
+  expect watch.new_advice.time_to_charge() == ""
+}
+
 // Few values, at the edges of the rules, so that random stretches often reach them.
 table Current | shunt: u16 {
   flat_out    | 0

@@ -1,8 +1,8 @@
 // Advises which loads to switch off so that the battery lasts until sunrise. The same rule serves
 // both monitors, and counts on no charging in the night.
-import ./charge { Charge, Estimate, milliamp_second }
+import ./charge { Charge, Estimate, Step, gain, milliamp_second }
 import ./passage { Load }
-import ./sensors { seconds_per_reading }
+import ./sensors { Milliamps }
 import ./ship_time { Time }
 
 // The share of its capacity that the battery should still hold at sunrise.
@@ -86,6 +86,20 @@ pub fn Advice.review(
   (chosen, is_enough) = choose(loads, spare_charge(estimate, reserve) + @saved, sunrise - now)
   while @off.size < chosen.size { @off.push(SwitchOff { load: chosen[@off.size], at: now }) }
   if not is_enough and @charge_from is none { @charge_from = now }
+}
 
-  @saved += @off.sum(item => item.load.milliamps) * seconds_per_reading * milliamp_second
+// Works out how much higher the monitor would read after this step, with the listed loads off.
+pub fn Advice.credit(edit self, before: Estimate, milliamps: Milliamps, step: Step) {
+  if step.is_set_by_voltage {
+    @saved = 0
+    return
+  }
+
+  // This goes by what was counted, since a display that has stopped at empty hides a drain.
+  spared = gain(milliamps + @off.sum(item => item.load.milliamps)) - gain(milliamps)
+  if_followed = before.charge + @saved + step.counted + spared
+
+  // What doesn't fit in the battery isn't there to use later.
+  room = step.estimate.capacity - step.estimate.charge
+  @saved = max(min(if_followed - step.after_counting, room), 0)
 }

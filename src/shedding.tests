@@ -1,5 +1,6 @@
 import ./charge { amp_hour, milliamp_hour }
 import ./passage { Draw }
+import ./sensors { seconds_per_reading }
 import ./ship_time { hour }
 
 const boat: List<Load> = [
@@ -23,12 +24,25 @@ test "loads go in order, just as each stops fitting" {
   expect choose([], -1, hour) == ([], false)
 }
 
+// A step in which a monitor only counts.
+fn counting(before: Estimate, counted: Charge) -> Step {
+  charge = before.charge + counted
+  Step {
+    counted,
+    after_counting: charge,
+    after_full_check: charge,
+    estimate: Estimate { ..before, charge },
+  }
+}
+
 // Runs a ten-hour night in which the 100 Ah battery supplies a steady current, and keeps 20 Ah.
 fn advice_for(loads: [Load], at_sunset: Charge, milliamps: Int) -> Advice {
-  var advice = Advice()
+  var advice = Advice(), estimate = Estimate { charge: at_sunset, capacity: 100 * amp_hour }
   for now in 0..10 * hour by seconds_per_reading {
-    charge = at_sunset - milliamps * now * milliamp_second
-    advice.review(loads, Estimate { charge, capacity: 100 * amp_hour }, 20, now, 10 * hour)
+    advice.review(loads, estimate, 20, now, 10 * hour)
+    step = counting(estimate, -milliamps * seconds_per_reading * milliamp_second)
+    advice.credit(estimate, Milliamps(-milliamps), step)
+    estimate = step.estimate
   }
 
   advice
