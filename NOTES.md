@@ -29,7 +29,8 @@
 - Printed figures are rounded to 0.1 Ah, so they may not quite add up. Percentages are rounded down.
 - The reserve is a share of the capacity that each monitor believes in.
 - Advice is reviewed at every reading from sunset to sunrise, and counts on no charging. A load
-  that's switched off stays off until sunrise.
+  that's switched off stays off until sunrise. If it's the last reading that leaves a monitor short,
+  nothing more is listed, and the crew is told at sunrise to charge.
 - Advice takes the log to have been recorded with every load on, and credits a monitor with what its
   list has saved so far that night. If the crew had switched those loads off, that's too hopeful.
   The credit isn't carried to the next night, and isn't in the displays or the drift.

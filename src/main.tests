@@ -72,4 +72,19 @@ test "when nothing is enough, it says to charge and still spares the autopilot" 
   })
 }
 
+test "a shortfall in the night's last reading is reported at sunrise" with scenarios {
+  with_tool(() => {
+    // The next night may begin at the very same time.
+    next_night = each("", "sunset 13:30\n")
+    night = "sunset 13:00\n" + lines(-6000, 12_500, hour - 1) + lines(-190_000, 12_000)
+    report = run_command("replay - --reserve 94", input: small_boat + night + next_night).stdout
+    expect report.contains("""
+      day 1 12:00 to 13:00
+        old  13:00 charge the battery, as it's below the reserve
+        new  13:00 charge the battery, as it's below the reserve
+
+      """)
+  })
+}
+
 const surge_report: Str = embed "../test/surge.report"

@@ -4,7 +4,7 @@ import ./drift { Ledger }
 import ./estimator { Estimator }
 import ./old_monitor { OldMonitor }
 import ./passage { Load, Night, Passage }
-import ./sensors { Reading, Sensors }
+import ./sensors { Reading, Sensors, seconds_per_reading }
 import ./shedding { Advice, ReservePercent }
 import ./ship_time { Time }
 
@@ -18,6 +18,17 @@ pub data NightWatch {
   at_sunset: Displays,
   old_advice: Advice = Advice(),
   new_advice: Advice = Advice(),
+}
+
+fn NightWatch.review(
+  edit self,
+  loads: [Load],
+  displays: Displays,
+  reserve: ReservePercent,
+  now: Time,
+) {
+  @old_advice.review(loads, displays.old_monitor, reserve, now, @night.sunrise)
+  @new_advice.review(loads, displays.new_estimator, reserve, now, @night.sunrise)
 }
 
 pub type Replay {
@@ -37,34 +48,33 @@ fn Replay.new(rated: RatedAmpHours) -> Replay {
   }
 }
 
-fn Replay.record(edit self, now: Time, reading: Reading, old_step: Step, new_step: Step) {
+// Takes in what the two did with the reading that begins at `now`.
+fn Replay.record(
+  edit self,
+  loads: [Load],
+  reserve: ReservePercent,
+  now: Time,
+  reading: Reading,
+  old_step: Step,
+  new_step: Step,
+) {
+  displays = Displays { old_monitor: old_step.estimate, new_estimator: new_step.estimate }
   if edit @watches.last() is some(watch) and now < watch.night.sunrise {
     watch.old_advice.credit(@displays.old_monitor, reading.milliamps, old_step)
     watch.new_advice.credit(@displays.new_estimator, reading.milliamps, new_step)
+    watch.review(loads, displays, reserve, now + seconds_per_reading)
   }
 
   @ledger.record(now, old_step, new_step)
-  @displays = Displays { old_monitor: old_step.estimate, new_estimator: new_step.estimate }
+  @displays = displays
 }
 
-fn Replay.begin_watch_at_sunset(edit self, nights: [Night], now: Time) {
-  if nights.get(@watches.size) is some(night) and night.sunset == now {
-    @watches.push(NightWatch { night, at_sunset: @displays })
+fn Replay.begin_watch_at_sunset(edit self, passage: Passage, reserve: ReservePercent, now: Time) {
+  if passage.nights.get(@watches.size) is some(night) and night.sunset == now {
+    var watch = NightWatch { night, at_sunset: @displays }
+    watch.review(passage.loads, @displays, reserve, now)
+    @watches.push(watch)
   }
-}
-
-fn Replay.advise(edit self, loads: [Load], reserve: ReservePercent, now: Time) {
-  edit watch = @watches.last() else return
-  sunrise = watch.night.sunrise
-  if now >= sunrise { return }
-  watch.old_advice.review(loads, @displays.old_monitor, reserve, now, sunrise)
-  watch.new_advice.review(loads, @displays.new_estimator, reserve, now, sunrise)
-}
-
-// Looks at the displays between two readings.
-fn Replay.look(edit self, passage: Passage, reserve: ReservePercent, now: Time) {
-  @begin_watch_at_sunset(passage.nights, now)
-  @advise(passage.loads, reserve, now)
 }
 
 pub fn Replay.of(passage: Passage, reserve: ReservePercent) -> Replay {
@@ -74,13 +84,20 @@ pub fn Replay.of(passage: Passage, reserve: ReservePercent) -> Replay {
     ticks = monitor.feed(batch)
     for at, reading in Sensors.calibrate(batch) {
       now = passage.time_of(done + at)
-      replay.look(passage, reserve, now)
-      replay.record(now, reading, ticks[at].step(), estimator.update(reading))
+      replay.begin_watch_at_sunset(passage, reserve, now)
+      replay.record(
+        passage.loads,
+        reserve,
+        now,
+        reading,
+        ticks[at].step(),
+        estimator.update(reading),
+      )
     }
 
     done += batch.size
   }
 
-  replay.look(passage, reserve, passage.end())
+  replay.begin_watch_at_sunset(passage, reserve, passage.end())
   replay
 }

@@ -97,14 +97,20 @@ fn causes_section(events: [Event]) -> Text {
 fn is_quiet(advice: Advice) -> Bool { advice.off.is_empty() and advice.charge_from is none }
 
 // Has one line for each minute in which the monitor adds to its list.
-fn advice_lines(monitor: Str, advice: Advice) -> Text {
+fn advice_lines(monitor: Str, advice: Advice, sunrise: Time) -> Text {
   var lines = List<Text>()
   for group in advice.off.chunks_by(item => item.at / minute) {
     lines.push("{clock(group[0].at)} switch off {group.map(item => item.load.name).join(", ")}")
   }
 
   if advice.charge_from is some(time) {
-    lines.push("{clock(time)} charge the battery, as there's nothing more to switch off")
+    reason = if time < sunrise {
+      "there's nothing more to switch off"
+    } else {
+      "it's below the reserve"
+    }
+
+    lines.push("{clock(time)} charge the battery, as {reason}")
   }
 
   if lines.is_empty() { lines.push("leave everything on") }
@@ -122,7 +128,8 @@ fn advice_section(replay: Replay, reserve: ReservePercent, end: Time) -> Text {
 
     text.add("{day_and_clock(watch.night.sunset)} to {clock(watch.night.sunrise)}")
     text.add(if is_cut_short { ", but the log ends at {clock(end)}\n" } else { "\n" })
-    text.add(advice_lines("old", watch.old_advice) + advice_lines("new", watch.new_advice))
+    text.add(advice_lines("old", watch.old_advice, watch.night.sunrise))
+    text.add(advice_lines("new", watch.new_advice, watch.night.sunrise))
   }
 
   nights = replay.watches.size.with_noun("night", "nights")

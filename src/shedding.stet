@@ -72,7 +72,7 @@ fn spare_charge(estimate: Estimate, reserve: ReservePercent) -> Charge {
   estimate.charge - (estimate.capacity * reserve).ceil_div(100)
 }
 
-// Reviews the advice before the reading that begins at `now`.
+// Reviews the advice between two readings. At sunrise it's too late to switch anything off.
 pub fn Advice.review(
   edit self,
   loads: [Load],
@@ -81,9 +81,13 @@ pub fn Advice.review(
   now: Time,
   sunrise: Time,
 ) {
-  require now < sunrise
+  spare = spare_charge(estimate, reserve) + @saved
+  (chosen, is_enough) = if now < sunrise {
+    choose(loads, spare, sunrise - now)
+  } else {
+    ([], spare >= 0)
+  }
 
-  (chosen, is_enough) = choose(loads, spare_charge(estimate, reserve) + @saved, sunrise - now)
   while @off.size < chosen.size { @off.push(SwitchOff { load: chosen[@off.size], at: now }) }
   if not is_enough and @charge_from is none { @charge_from = now }
 }
