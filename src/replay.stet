@@ -1,5 +1,5 @@
 // Replays a passage through the old monitor and the new estimator, side by side.
-import ./charge { Estimate, RatedAmpHours, Step }
+import ./charge { Estimate, Step }
 import ./drift { Ledger }
 import ./estimator { Estimator }
 import ./old_monitor { OldMonitor }
@@ -27,11 +27,17 @@ fn NightWatch.review(
   reserve: ReservePercent,
   now: Time,
 ) {
+  proved require @old_advice.follows_order(loads) and @new_advice.follows_order(loads)
+
   @old_advice.review(loads, displays.old_monitor, reserve, now, @night.sunrise)
   @new_advice.review(loads, displays.new_estimator, reserve, now, @night.sunrise)
 }
 
 pub type Replay {
+  pub readonly loads: List<Load>,
+  pub readonly nights: List<Night>,
+  pub readonly reserve: ReservePercent,
+  pub readonly now: Time,
   pub readonly displays: Displays,
   pub readonly ledger: Ledger,
   pub readonly watches: List<NightWatch> = [],
@@ -40,64 +46,59 @@ pub type Replay {
   claim @ledger.events.list.sum(event => event.drift)
     == @displays.old_monitor.charge - @displays.new_estimator.charge
 
-fn Replay.new(rated: RatedAmpHours) -> Replay {
-  full = Estimate.at_start(rated)
+  // Each list is the first few of the crew's optional loads.
+  claim every watch in @watches {
+    watch.old_advice.follows_order(@loads) and watch.new_advice.follows_order(@loads)
+  }
+
+fn Replay.new(passage: Passage, reserve: ReservePercent) -> Replay {
+  full = Estimate.at_start(passage.rated)
   Replay {
+    loads: passage.loads,
+    nights: passage.nights,
+    reserve,
+    now: passage.start,
     displays: Displays { old_monitor: full, new_estimator: full },
     ledger: Ledger(full.charge),
   }
 }
 
-// Takes in what the two did with the reading that begins at `now`.
-fn Replay.record(
-  edit self,
-  loads: [Load],
-  reserve: ReservePercent,
-  now: Time,
-  reading: Reading,
-  old_step: Step,
-  new_step: Step,
-) {
+// Takes in what the two did with the next reading.
+fn Replay.record(edit self, reading: Reading, old_step: Step, new_step: Step) {
   displays = Displays { old_monitor: old_step.estimate, new_estimator: new_step.estimate }
-  if edit @watches.last() is some(watch) and now < watch.night.sunrise {
+  if edit @watches.last() is some(watch) and @now < watch.night.sunrise {
     watch.old_advice.credit(@displays.old_monitor, reading.milliamps, old_step)
     watch.new_advice.credit(@displays.new_estimator, reading.milliamps, new_step)
-    watch.review(loads, displays, reserve, now + seconds_per_reading)
+    watch.review(@loads, displays, @reserve, @now + seconds_per_reading)
   }
 
-  @ledger.record(now, old_step, new_step)
+  @ledger.record(@now, old_step, new_step)
   @displays = displays
+  @now += seconds_per_reading
 }
 
-fn Replay.begin_watch_at_sunset(edit self, passage: Passage, reserve: ReservePercent, now: Time) {
-  if passage.nights.get(@watches.size) is some(night) and night.sunset == now {
+fn Replay.begin_watch_at_sunset(edit self) {
+  if @nights.get(@watches.size) is some(night) and night.sunset == @now {
     var watch = NightWatch { night, at_sunset: @displays }
-    watch.review(passage.loads, @displays, reserve, now)
+    watch.review(@loads, @displays, @reserve, @now)
     @watches.push(watch)
   }
 }
 
 pub fn Replay.of(passage: Passage, reserve: ReservePercent) -> Replay {
+  claim result.loads == passage.loads and result.nights == passage.nights
+  claim result.reserve == reserve
+
   var monitor = OldMonitor.start(passage.rated), estimator = Estimator(passage.rated)
-  var replay = Replay(passage.rated), done: Size = 0
+  var replay = Replay(passage, reserve)
+  replay.begin_watch_at_sunset()
   for batch in passage.readings.chunks(readings_per_batch) {
     ticks = monitor.feed(batch)
     for at, reading in Sensors.calibrate(batch) {
-      now = passage.time_of(done + at)
-      replay.begin_watch_at_sunset(passage, reserve, now)
-      replay.record(
-        passage.loads,
-        reserve,
-        now,
-        reading,
-        ticks[at].step(),
-        estimator.update(reading),
-      )
+      replay.record(reading, ticks[at].step(), estimator.update(reading))
+      replay.begin_watch_at_sunset()
     }
-
-    done += batch.size
   }
 
-  replay.begin_watch_at_sunset(passage, reserve, passage.end())
   replay
 }

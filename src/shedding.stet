@@ -72,6 +72,27 @@ fn spare_charge(estimate: Estimate, reserve: ReservePercent) -> Charge {
   estimate.charge - (estimate.capacity * reserve).ceil_div(100)
 }
 
+pub spec fn Advice.shed(self) -> [Load] { @off.map(item => item.load) }
+
+// Whether the list is the first few of the crew's optional loads.
+pub spec fn Advice.follows_order(self, loads: [Load]) -> Bool {
+  @shed().is_prefix_of(loads.filter(load => not load.is_essential))
+}
+
+// Whether a monitor that reads `saved` more than this estimate would still show the reserve, after
+// running all but the loads in `shed` for this long.
+pub spec fn keeps_reserve(
+  estimate: Estimate,
+  saved: Int,
+  loads: [Load],
+  shed: [Load],
+  seconds: Int,
+  reserve: Int,
+) -> Bool {
+  left = estimate.charge + saved - draw_without(loads, shed) * seconds * 1000
+  left * 100 >= estimate.capacity * reserve
+}
+
 // Reviews the advice between two readings. At sunrise it's too late to switch anything off.
 pub fn Advice.review(
   edit self,
@@ -81,6 +102,33 @@ pub fn Advice.review(
   now: Time,
   sunrise: Time,
 ) {
+  proved require @follows_order(loads)
+
+  // The list only grows, in the crew's order.
+  claim @follows_order(loads) and (old @off).is_prefix_of(@off) and @saved == old @saved
+  claim every i in (old @off).size..@off.size { @off[i].at == now and now < sunrise }
+
+  // The crew is told to charge the first time that the list isn't enough, and at no other.
+  spec seconds = max(sunrise - now, 0)
+  claim @charge_from
+    == if old @charge_from is not none {
+      old @charge_from
+    } else if keeps_reserve(estimate, @saved, loads, @shed(), seconds, reserve) {
+      none
+    } else {
+      some(now)
+    }
+
+  // Before sunrise, that's only once there's nothing more to switch off.
+  claim if now < sunrise and not keeps_reserve(estimate, @saved, loads, @shed(), seconds, reserve) {
+    @shed() == loads.filter(load => not load.is_essential)
+  }
+
+  // The list grows only as far as it has to.
+  claim if @off.size > (old @off).size {
+    not keeps_reserve(estimate, @saved, loads, @shed()[..@off.size - 1], seconds, reserve)
+  }
+
   spare = spare_charge(estimate, reserve) + @saved
   (chosen, is_enough) = if now < sunrise {
     choose(loads, spare, sunrise - now)
@@ -89,11 +137,26 @@ pub fn Advice.review(
   }
 
   while @off.size < chosen.size { @off.push(SwitchOff { load: chosen[@off.size], at: now }) }
+  prove chosen.is_prefix_of(@shed())
+  prove chosen.sum(load => load.milliamps) <= @shed().sum(load => load.milliamps) by {
+    prove @shed() == chosen + @shed()[chosen.size..]
+  }
+
+  prove is_enough == keeps_reserve(estimate, @saved, loads, @shed(), seconds, reserve)
   if not is_enough and @charge_from is none { @charge_from = now }
 }
 
 // Works out how much higher the monitor would read after this step, with the listed loads off.
 pub fn Advice.credit(edit self, before: Estimate, milliamps: Milliamps, step: Step) {
+  claim @off == old @off and @charge_from == old @charge_from
+
+  // The crew is never thought to have more than the battery holds, or than its loads have spared.
+  claim @saved == 0 or step.estimate.charge + @saved <= step.estimate.capacity
+  claim if step.is_set_by_voltage { @saved == 0 }
+  claim @saved == 0
+    or step.after_counting + @saved
+      <= before.charge + old @saved + step.counted + @shed().sum(load => load.milliamps) * 10 * 1000
+
   if step.is_set_by_voltage {
     @saved = 0
     return
