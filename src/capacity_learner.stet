@@ -22,6 +22,35 @@ pub fn is_idle(reading: Reading, rated: RatedAmpHours) -> Bool {
   -5 * rated <= reading.milliamps <= rated / 2
 }
 
+// Whether the last two hours of readings were all idle, and within 40 mV of each other. A sag
+// that's still wearing off doesn't pass for a rest.
+pub spec fn has_rested(history: [Reading], rated: RatedAmpHours) -> Bool {
+  history.size >= 720 and every i in history.size - 720..history.size {
+    is_idle(history[i], rated) and every j in history.size - 720..history.size {
+      history[i].millivolts - history[j].millivolts <= 40
+    }
+  }
+}
+
+// How many readings the latest rest has lasted. One that strays from its first begins another.
+pub spec fn rest_length(history: [Reading], rated: RatedAmpHours) -> Int {
+  claim 0 <= result <= history.size
+  claim every i in history.size - result..history.size {
+    is_idle(history[i], rated)
+      and -20 <= history[i].millivolts - history[history.size - result].millivolts <= 20
+  }
+
+  latest = history.last() else return 0
+  if not is_idle(latest, rated) { return 0 }
+  earlier = history[..history.size - 1]
+  length = rest_length(earlier, rated)
+  if length > 0 and -20 <= latest.millivolts - earlier[earlier.size - length].millivolts <= 20 {
+    length + 1
+  } else {
+    1
+  }
+}
+
 // A run of idle readings, all of them close to the first one's voltage.
 type Rest { millivolts: Millivolts, readings: Size }
 
@@ -30,11 +59,20 @@ pub type CapacityLearner {
   pub readonly capacity: Charge,
   has_been_full: Bool = false,  // since it last learned
   rest: Rest? = none,
+  pub readonly history: ProofOnly<List<Reading>> = proof_only([]),
 }
   claim @rated * amp_hour / 10 <= @capacity <= @rated * amp_hour
+  claim if @rest is some(run) {
+    run.readings > 0
+      and run.readings == min(rest_length(@history, @rated), readings_to_rest)
+      and run.millivolts == @history[@history.size - rest_length(@history, @rated)].millivolts
+  } else {
+    rest_length(@history, @rated) == 0
+  }
 
 pub fn CapacityLearner.new(rated: RatedAmpHours) -> CapacityLearner {
   claim result.rated == rated and result.capacity == rated * amp_hour
+  claim result.history.is_empty()
 
   CapacityLearner { rated, capacity: rated * amp_hour }
 }
@@ -62,9 +100,11 @@ fn measure(used: Charge, millivolts: Millivolts, rated: RatedAmpHours) -> Charge
 }
 
 pub fn CapacityLearner.update(edit self, reading: Reading, used: Charge) {
-  claim @rated == old @rated
+  claim @history == old @history + [reading] and @rated == old @rated
   claim if not is_idle(reading, @rated) { @capacity == old @capacity }
+  claim if not has_rested(@history, @rated) { @capacity == old @capacity }
 
+  @history = proof_only(@history + [reading])
   @rest = rest_after(@rest, reading, @rated)
   if not @has_been_full or @rest?.readings != readings_to_rest { return }
   measured = measure(used, reading.millivolts, @rated) else return

@@ -1,5 +1,5 @@
 // The new charge estimator. It takes readings that the old monitor's C has calibrated.
-import ./capacity_learner { CapacityLearner }
+import ./capacity_learner { CapacityLearner, has_rested }
 import ./charge { Charge, Estimate, RatedAmpHours, Step, amp_hour, gain }
 import ./full_detector { FullDetector, has_stayed_full }
 import ./sensors { Reading }
@@ -12,6 +12,7 @@ pub type Estimator {
   learner: CapacityLearner,
 }
   claim @used >= 0 and @detector.rated == @learner.rated
+  claim @detector.history == @learner.history
 
 pub fn Estimator.new(rated: RatedAmpHours) -> Estimator {
   claim result.used == 0 and result.learner.capacity == rated * amp_hour
@@ -39,13 +40,17 @@ pub fn Estimator.update(edit self, reading: Reading) -> Step {
     @used == max(old @used - gain(reading.milliamps), 0)
   }
 
-  // A voltage sag under load never changes the capacity.
+  // A voltage sag under load never changes the capacity, and nor does one that outlasts the load.
   claim if reading.milliamps < -5 * @learner.rated { @learner.capacity == old @learner.capacity }
+  claim if not has_rested(@detector.history, @detector.rated) {
+    @learner.capacity == old @learner.capacity
+  }
+
   claim result.estimate == @estimate()
 
   counted = gain(reading.milliamps)
   @used = max(@used - counted, 0)  // A full battery stores no more.
-  after_counting = @estimate().charge
+  after_counting = @learner.capacity - @used
 
   is_full = @detector.confirms(reading)
   if is_full {
@@ -53,7 +58,7 @@ pub fn Estimator.update(edit self, reading: Reading) -> Step {
     @learner.note_full()
   }
 
-  after_full_check = @estimate().charge
+  after_full_check = @learner.capacity - @used
   @learner.update(reading, @used)
 
   Step {

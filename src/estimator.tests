@@ -107,6 +107,25 @@ test "it learns nothing from a load, a charge, a shallow discharge or a dead sen
   expect estimator.capacity_in_amp_hours() == 400
 }
 
+test "a sag that wears off slowly after a heavy load isn't taken for a worn battery" {
+  var estimator = Estimator(400)
+  estimator.fill_and_draw(150)
+  estimator.hold(-150_000, 11_500, 20 * minute)
+  for millivolts in 11_775..half_full_at_rest {
+    estimator.hold(0, Millivolts(millivolts), minute)
+    expect estimator.capacity_in_amp_hours() == 400
+  }
+}
+
+test "one reading under load starts the rest again, even at the same voltage" {
+  var estimator = Estimator(400)
+  estimator.fill_and_draw(150)
+  estimator.hold(0, half_full_at_rest, 2 * hour - 1)
+  estimator.hold(-2001, half_full_at_rest)
+  estimator.hold(0, half_full_at_rest, 2 * hour - 1)
+  expect estimator.capacity_in_amp_hours() == 400
+}
+
 test "a jump in the voltage starts the rest again" {
   var estimator = Estimator(400)
   estimator.fill_and_draw(150)
