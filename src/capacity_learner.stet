@@ -57,7 +57,7 @@ type Rest { millivolts: Millivolts, readings: Size }
 pub type CapacityLearner {
   pub readonly rated: RatedAmpHours,
   pub readonly capacity: Charge,
-  has_been_full: Bool = false,  // since it last learned
+  pub readonly has_been_full: Bool = false,  // since it last learned
   rest: Rest? = none,
   pub readonly history: ProofOnly<List<Reading>> = proof_only([]),
 }

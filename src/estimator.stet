@@ -1,6 +1,7 @@
 // The new charge estimator. It takes readings that the old monitor's C has calibrated.
 import ./capacity_learner { CapacityLearner, has_rested }
 import ./charge { Charge, Estimate, RatedAmpHours, Step, amp_hour, gain }
+import ./estimator_rules { belief_after, flow, is_estimate_after, used_after }
 import ./full_detector { FullDetector, has_stayed_full }
 import ./sensors { Reading }
 
@@ -14,6 +15,15 @@ pub type Estimator {
   claim @used >= 0 and @detector.rated == @learner.rated
   claim @detector.history == @learner.history
 
+  // All that it believes follows from the readings that it has been given.
+  claim @used == used_after(@detector.history, @detector.rated)
+  claim @learner.capacity == belief_after(@detector.history, @detector.rated).capacity
+  claim @learner.has_been_full == belief_after(@detector.history, @detector.rated).may_measure
+
+pub spec fn Estimator.has_seen(self, history: [Reading], rated: RatedAmpHours) -> Bool {
+  @detector.history == history and @detector.rated == rated
+}
+
 pub fn Estimator.new(rated: RatedAmpHours) -> Estimator {
   claim result.used == 0 and result.learner.capacity == rated * amp_hour
   claim result.detector.rated == rated and result.detector.history.is_empty()
@@ -23,6 +33,7 @@ pub fn Estimator.new(rated: RatedAmpHours) -> Estimator {
 
 pub fn Estimator.estimate(self) -> Estimate {
   claim result.charge == @learner.capacity - @used and result.capacity == @learner.capacity
+  claim is_estimate_after(result, @detector.history, @detector.rated)
 
   Estimate { charge: @learner.capacity - @used, capacity: @learner.capacity }
 }
@@ -37,7 +48,7 @@ pub fn Estimator.update(edit self, reading: Reading) -> Step {
   claim if has_stayed_full(@detector.history, @detector.rated) {
     @used == 0
   } else {
-    @used == max(old @used - gain(reading.milliamps), 0)
+    @used == max(old @used - flow(reading.milliamps), 0)
   }
 
   // A voltage sag under load never changes the capacity, and nor does one that outlasts the load.

@@ -1,0 +1,55 @@
+// What the new estimator should show after any readings at all, in README.md's terms. Only proofs
+// use this. It shares no arithmetic with the estimator, so that one slip can't change both.
+import ./capacity_learner { rest_length }
+import ./charge { Estimate, RatedAmpHours }
+import ./full_detector { has_stayed_full }
+import ./sensors { Reading }
+
+// The microcoulombs that ten seconds of this current add: all of a drain, and 95% of a charge.
+pub spec fn flow(milliamps: Int) -> Int {
+  milliamps * if milliamps > 0 { 9500 } else { 10_000 }
+}
+
+// What has been used since the battery was full.
+pub spec fn used_after(history: [Reading], rated: RatedAmpHours) -> Int {
+  claim result >= 0
+
+  latest = history.last() else return 0
+  if has_stayed_full(history, rated) { return 0 }
+  max(used_after(history[..history.size - 1], rated) - flow(latest.milliamps), 0)
+}
+
+pub spec data Belief { capacity: Int, may_measure: Bool }
+
+// The capacity is measured once after each full charge, at a rest that shows 30% to 100% gone.
+pub spec fn belief_after(history: [Reading], rated: RatedAmpHours) -> Belief {
+  as_new = rated * 3_600_000_000
+  latest = history.last() else return Belief { capacity: as_new, may_measure: false }
+  before = belief_after(history[..history.size - 1], rated)
+  may_measure = before.may_measure or has_stayed_full(history, rated)
+  drop = 12_750 - latest.millivolts
+  if not (may_measure and rest_length(history, rated) >= 720 and 405 <= drop <= 1350) {
+    return Belief { capacity: before.capacity, may_measure }
+  }
+
+  measured = max(min(used_after(history, rated) * 1350 / drop, as_new), as_new / 10)
+  capacity = if measured < before.capacity { measured } else { (before.capacity + measured) / 2 }
+  Belief { capacity, may_measure: false }
+}
+
+pub spec fn is_estimate_after(
+  estimate: Estimate,
+  history: [Reading],
+  rated: RatedAmpHours,
+) -> Bool {
+  estimate.capacity == belief_after(history, rated).capacity
+    and estimate.charge == estimate.capacity - used_after(history, rated)
+}
+
+// However long a drain goes on, and whatever came before, all of it is counted.
+pub proof fn no_drain_is_lost(before: [Reading], drain: [Reading], rated: RatedAmpHours) {
+  require every reading in drain { reading.milliamps < 0 }
+
+  claim used_after(before + drain, rated)
+    == used_after(before, rated) - drain.sum(reading => reading.milliamps) * 10 * 1000
+}
