@@ -1,8 +1,7 @@
-// The C side of old_monitor.stet. It stands in for the firmware's main loop.
+// The C side of old_monitor.stet. It stands in for the firmware's main loop, after calibration.
 // files: firmware
-// cc: -Ifirmware firmware/calibration.c firmware/monitor.c
+// cc: -Ifirmware firmware/monitor.c
 #include <stdlib.h>
-#include "calibration.h"
 #include "monitor.h"
 #include "stet.h"
 
@@ -13,11 +12,11 @@ static OldMonitor *old_monitor_OldMonitor_start(int64_t rated) {
   return (OldMonitor *)monitor;
 }
 
-static Tick run_tick(struct monitor *monitor, RawReading raw) {
-  int32_t millivolts = cal_millivolts((uint16_t)raw.voltage);
+static Tick run_tick(struct monitor *monitor, Reading reading) {
+  int32_t millivolts = (int32_t)reading.millivolts;
   Tick tick;
 
-  tick.counted = monitor_count(monitor, cal_milliamps(raw.shunt, raw.temperature));
+  tick.counted = monitor_count(monitor, (int32_t)reading.milliamps);
   tick.after_counting = monitor->charge_mah;
 
   monitor_check_full(monitor, millivolts);
@@ -29,10 +28,13 @@ static Tick run_tick(struct monitor *monitor, RawReading raw) {
   return tick;
 }
 
-static TickList old_monitor_OldMonitor_feed(OldMonitor *self, RawReadingList raw) {
-  Tick *ticks = stet_allocate(raw.size * sizeof *ticks);
-  for (size_t i = 0; i < raw.size; i++) ticks[i] = run_tick((struct monitor *)self, raw.data[i]);
-  return (TickList){ticks, raw.size};
+static TickList old_monitor_OldMonitor_feed(OldMonitor *self, ReadingList readings) {
+  Tick *ticks = stet_allocate(readings.size * sizeof *ticks);
+  for (size_t i = 0; i < readings.size; i++) {
+    ticks[i] = run_tick((struct monitor *)self, readings.data[i]);
+  }
+
+  return (TickList){ticks, readings.size};
 }
 
 static void old_monitor_free_OldMonitor(OldMonitor *self) { free(self); }

@@ -1,6 +1,6 @@
 // The boat's old battery monitor. old_monitor.c answers the port by running firmware/monitor.c.
 import ./charge { Estimate, RatedAmpHours, Step, milliamp_hour }
-import ./sensors { RawReading }
+import ./sensors { Reading }
 
 pub foreign type OldMonitor
 
@@ -16,8 +16,8 @@ pub data Tick {
 pub port Firmware {
   OldMonitor.start(rated: RatedAmpHours) -> OldMonitor
 
-  OldMonitor.feed(edit self, raw: [RawReading]) -> List<Tick>
-    guarded claim result.size == raw.size
+  OldMonitor.feed(edit self, readings: [Reading]) -> List<Tick>
+    guarded claim result.size == readings.size
 }
 
 pub fn Tick.step(self) -> Step {

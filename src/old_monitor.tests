@@ -1,11 +1,12 @@
 // These tests call the real C code, and pin down its faults as well as its virtues.
 import ./charge { amp_hour }
 import ./helpers { hour, raw }
+import ./sensors { RawReading, Sensors }
 
 // Returns the charge and the capacity that a 400 Ah monitor shows after these readings.
 fn display_after(readings: [RawReading]) -> (Int, Int) {
   var monitor = OldMonitor.start(400)
-  last = monitor.feed(readings).last() else panic("there's a reading")
+  last = monitor.feed(Sensors.calibrate(readings)).last() else panic("there's a reading")
   (last.charge, last.capacity)
 }
 
@@ -38,8 +39,8 @@ test "one low reading teaches it a capacity, once after each reset" {
 
 test "it remembers its count between batches, and reports each stage" {
   var monitor = OldMonitor.start(400)
-  _ = monitor.feed(raw(-36_100, 12_300, hour))
-  expect monitor.feed(raw(-36_100, 14_400))[0].step() == Step {
+  _ = monitor.feed(Sensors.calibrate(raw(-36_100, 12_300, hour)))
+  expect monitor.feed(Sensors.calibrate(raw(-36_100, 14_400)))[0].step() == Step {
     counted: -100 * milliamp_hour,
     after_counting: 363_900 * milliamp_hour,
     after_full_check: 400 * amp_hour,
@@ -49,7 +50,7 @@ test "it remembers its count between batches, and reports each stage" {
 }
 
 // A figure that broke Tick's rule would panic.
-test "its charge stays within its capacity" (rated: RatedAmpHours, readings: List<RawReading>) {
+test "its charge stays within its capacity" (rated: RatedAmpHours, readings: List<Reading>) {
   var monitor = OldMonitor.start(rated)
   for tick in monitor.feed(readings) { expect tick.capacity <= rated * 1000 }
 }

@@ -93,8 +93,9 @@ pub fn Replay.of(passage: Passage, reserve: ReservePercent) -> Replay {
   var replay = Replay(passage, reserve)
   replay.begin_watch_at_sunset()
   for batch in passage.readings.chunks(readings_per_batch) {
-    ticks = monitor.feed(batch)
-    for at, reading in Sensors.calibrate(batch) {
+    readings = Sensors.calibrate(batch)
+    ticks = monitor.feed(readings)
+    for at, reading in readings {
       replay.record(reading, ticks[at].step(), estimator.update(reading))
       replay.begin_watch_at_sunset()
     }
