@@ -1,12 +1,13 @@
 // Replays a passage through the old monitor and the new estimator, side by side.
-import ./charge { Estimate, Step }
+import ./charge { Estimate, RatedAmpHours, milliamp_hour }
 import ./drift { Ledger }
 import ./estimator { Estimator }
-import ./old_monitor { OldMonitor }
+import ./estimator_rules { is_estimate_after }
+import ./old_monitor { OldMonitor, Tick }
 import ./passage { Load, Night, Passage }
-import ./sensors { Reading, Sensors, seconds_per_reading }
+import ./sensors { RawReading, Reading, Sensors, seconds_per_reading }
 import ./shedding { Advice, ReservePercent }
-import ./ship_time { Time }
+import ./ship_time { Time, TimeOfDay }
 
 // Readings go to C in batches, since each call is a trip to another process.
 const readings_per_batch = 4096
@@ -33,7 +34,19 @@ fn NightWatch.review(
   @new_advice.review(loads, displays.new_estimator, reserve, now, @night.sunrise)
 }
 
+// Whether the old monitor's display is what the firmware last reported.
+spec fn is_last_tick(estimate: Estimate, ticks: [Tick], rated: RatedAmpHours) -> Bool {
+  if ticks.last() is some(tick) {
+    estimate.charge == tick.charge * milliamp_hour
+      and estimate.capacity == tick.capacity * milliamp_hour
+  } else {
+    estimate.charge == rated * 1000 * milliamp_hour and estimate.capacity == estimate.charge
+  }
+}
+
 pub type Replay {
+  pub readonly rated: RatedAmpHours,
+  pub readonly start: TimeOfDay,
   pub readonly loads: List<Load>,
   pub readonly nights: List<Night>,
   pub readonly reserve: ReservePercent,
@@ -41,7 +54,19 @@ pub type Replay {
   pub readonly displays: Displays,
   pub readonly ledger: Ledger,
   pub readonly watches: List<NightWatch> = [],
+  estimator: Estimator,
+
+  // The readings so far, and the firmware's answer to each.
+  readings: ProofOnly<List<Reading>> = proof_only([]),
+  ticks: ProofOnly<List<Tick>> = proof_only([]),
 }
+  claim @now == @start + 10 * @readings.size and @ticks.size == @readings.size
+  claim @estimator.has_seen(@readings, @rated)
+
+  // The displays are the two monitors' own.
+  claim is_estimate_after(@displays.new_estimator, @readings, @rated)
+  claim is_last_tick(@displays.old_monitor, @ticks, @rated)
+
   // The events add up to exactly the gap between the two displays.
   claim @ledger.events.list.sum(event => event.drift)
     == @displays.old_monitor.charge - @displays.new_estimator.charge
@@ -54,17 +79,22 @@ pub type Replay {
 fn Replay.new(passage: Passage, reserve: ReservePercent) -> Replay {
   full = Estimate.at_start(passage.rated)
   Replay {
+    rated: passage.rated,
+    start: passage.start,
     loads: passage.loads,
     nights: passage.nights,
     reserve,
     now: passage.start,
     displays: Displays { old_monitor: full, new_estimator: full },
     ledger: Ledger(full.charge),
+    estimator: Estimator(passage.rated),
   }
 }
 
-// Takes in what the two did with the next reading.
-fn Replay.record(edit self, reading: Reading, old_step: Step, new_step: Step) {
+// Takes the next reading, and what the old monitor did with it.
+fn Replay.record(edit self, reading: Reading, tick: Tick) {
+  old_step = tick.step()
+  new_step = @estimator.update(reading)
   displays = Displays { old_monitor: old_step.estimate, new_estimator: new_step.estimate }
   if edit @watches.last() is some(watch) and @now < watch.night.sunrise {
     watch.old_advice.credit(@displays.old_monitor, reading.milliamps, old_step)
@@ -75,6 +105,8 @@ fn Replay.record(edit self, reading: Reading, old_step: Step, new_step: Step) {
   @ledger.record(@now, old_step, new_step)
   @displays = displays
   @now += seconds_per_reading
+  @readings = proof_only(@readings + [reading])
+  @ticks = proof_only(@ticks + [tick])
 }
 
 fn Replay.begin_watch_at_sunset(edit self) {
@@ -85,18 +117,54 @@ fn Replay.begin_watch_at_sunset(edit self) {
   }
 }
 
-pub fn Replay.of(passage: Passage, reserve: ReservePercent) -> Replay {
-  claim result.loads == passage.loads and result.nights == passage.nights
-  claim result.reserve == reserve
+// What has gone to the C and come back, with the batches joined up.
+spec fn sent_to_calibrate() -> [RawReading] {
+  Sensors.calibrate.calls.flat_map(call => call.args.raw)
+}
 
-  var monitor = OldMonitor.start(passage.rated), estimator = Estimator(passage.rated)
-  var replay = Replay(passage, reserve)
+spec fn calibrated() -> [Reading] {
+  Sensors.calibrate.calls.flat_map(call => call.result else [])
+}
+
+spec fn sent_to_old_monitor() -> [Reading] {
+  OldMonitor.feed.calls.flat_map(call => call.args.readings)
+}
+
+spec fn old_monitor_ticks() -> [Tick] {
+  OldMonitor.feed.calls.flat_map(call => call.result else [])
+}
+
+pub fn Replay.of(passage: Passage, reserve: ReservePercent) -> Replay {
+  claim result.rated == passage.rated and result.start == passage.start
+  claim result.loads == passage.loads and result.nights == passage.nights
+  claim result.reserve == reserve and result.readings.size == passage.readings.size
+
+  // Every reading is calibrated once, in order, and both monitors get just what comes back.
+  claim sent_to_calibrate() == passage.readings
+  claim result.readings == calibrated() and result.readings == sent_to_old_monitor()
+
+  // There's one old monitor, for this battery, and none of its answers is lost.
+  claim OldMonitor.start.calls.size == 1
+  claim before OldMonitor.start(rated) { rated == passage.rated }
+  claim result.ticks == old_monitor_ticks()
+
+  var monitor = OldMonitor.start(passage.rated), replay = Replay(passage, reserve)
   replay.begin_watch_at_sunset()
   for batch in passage.readings.chunks(readings_per_batch) {
+    invariant replay.readings.size <= passage.readings.size
+    invariant sent_to_calibrate() == passage.readings[..replay.readings.size]
+    invariant _rest.remaining().flat_map(part => part) == passage.readings[replay.readings.size..]
+    invariant replay.readings == calibrated() and replay.readings == sent_to_old_monitor()
+    invariant replay.ticks == old_monitor_ticks()
+
+    spec earlier = replay
     readings = Sensors.calibrate(batch)
     ticks = monitor.feed(readings)
     for at, reading in readings {
-      replay.record(reading, ticks[at].step(), estimator.update(reading))
+      invariant replay.readings == earlier.readings + readings[..at]
+      invariant replay.ticks == earlier.ticks + ticks[..at]
+
+      replay.record(reading, ticks[at])
       replay.begin_watch_at_sunset()
     }
   }
