@@ -29,6 +29,22 @@ pub fn Passage.time_of(self, index: Size) -> Time { @start + index * seconds_per
 
 pub fn Passage.end(self) -> Time { @time_of(@readings.size) }
 
+// Whether the nights begin and end between readings, and don't overlap.
+pub spec fn are_in_order(nights: [Night], start: Int) -> Bool {
+  every i, night in nights {
+    start <= night.sunset < night.sunrise
+      and (night.sunset - start) % 10 == 0
+      and (night.sunrise - start) % 10 == 0
+      and every earlier in 0..i { nights[earlier].sunrise <= night.sunset }
+  }
+}
+
+pub spec fn Passage.has_orderly_nights(self) -> Bool {
+  @start % 60 == 0
+    and are_in_order(@nights, @start)
+    and every night in @nights { night.sunset <= @start + 10 * @readings.size }
+}
+
 pub table Problem | message: Str {
   bad_battery     | "expected `battery AH HH:MM` first, with 1 to 65535 Ah"
   bad_load        | "expected `load essential|optional MA NAME`, with 1 to 200000 mA"
@@ -90,6 +106,8 @@ fn read_counts(line: Str) -> RawReading? {
 }
 
 fn Passage.add_line(edit self, line: Str, edit load_names: Set<Text>) {
+  claim if (old self).has_orderly_nights() { @has_orderly_nights() }
+
   if line.chars.any(c => c.is_unsafe_to_print()) { fail Problem.unprintable }
 
   (keyword, rest) = first_word(line)
@@ -115,8 +133,12 @@ fn Passage.add_line(edit self, line: Str, edit load_names: Set<Text>) {
 }
 
 pub fn Passage.read(log: Str) -> Passage {
+  claim if succeeds { result.has_orderly_nights() }
+
   var so_far: Passage? = none, load_names = Set<Text>()
   for index, untrimmed in log.lines() {
+    invariant if so_far is some(passage) { passage.has_orderly_nights() }
+
     line = untrimmed.trim()
     if line.is_empty() or line.starts_with("#") { continue }
 

@@ -4,7 +4,7 @@ import ./drift { Ledger }
 import ./estimator { Estimator }
 import ./estimator_rules { is_estimate_after }
 import ./old_monitor { OldMonitor, Tick }
-import ./passage { Load, Night, Passage }
+import ./passage { Load, Night, Passage, are_in_order }
 import ./sensors { RawReading, Reading, Sensors, seconds_per_reading }
 import ./shedding { Advice, ReservePercent }
 import ./ship_time { Time, TimeOfDay }
@@ -44,6 +44,16 @@ spec fn is_last_tick(estimate: Estimate, ticks: [Tick], rated: RatedAmpHours) ->
   }
 }
 
+spec fn are_displays_after(
+  displays: Displays,
+  readings: [Reading],
+  ticks: [Tick],
+  rated: RatedAmpHours,
+) -> Bool {
+  is_estimate_after(displays.new_estimator, readings, rated)
+    and is_last_tick(displays.old_monitor, ticks, rated)
+}
+
 pub type Replay {
   pub readonly rated: RatedAmpHours,
   pub readonly start: TimeOfDay,
@@ -64,8 +74,17 @@ pub type Replay {
   claim @estimator.has_seen(@readings, @rated)
 
   // The displays are the two monitors' own.
-  claim is_estimate_after(@displays.new_estimator, @readings, @rated)
-  claim is_last_tick(@displays.old_monitor, @ticks, @rated)
+  claim are_displays_after(@displays, @readings, @ticks, @rated)
+
+  // Each night that has begun has a watch, which saw the displays as they were at its sunset.
+  claim are_in_order(@nights, @start) and @watches.size <= @nights.size
+  claim if @nights.get(@watches.size) is some(next) { next.sunset >= @now }
+  claim every i, watch in @watches { watch.night == @nights[i] and watch.night.sunset <= @now }
+  claim every watch in @watches {
+    count = (watch.night.sunset - @start) / 10
+    0 <= count <= @readings.size
+      and are_displays_after(watch.at_sunset, @readings[..count], @ticks[..count], @rated)
+  }
 
   // The events add up to exactly the gap between the two displays.
   claim @ledger.events.list.sum(event => event.drift)
@@ -76,7 +95,13 @@ pub type Replay {
     watch.old_advice.follows_order(@loads) and watch.new_advice.follows_order(@loads)
   }
 
+spec fn Replay.has_seen_every_sunset(self) -> Bool {
+  if @nights.get(@watches.size) is some(next) { next.sunset > @now } else { true }
+}
+
 fn Replay.new(passage: Passage, reserve: ReservePercent) -> Replay {
+  proved require passage.has_orderly_nights()
+
   full = Estimate.at_start(passage.rated)
   Replay {
     rated: passage.rated,
@@ -93,6 +118,9 @@ fn Replay.new(passage: Passage, reserve: ReservePercent) -> Replay {
 
 // Takes the next reading, and what the old monitor did with it.
 fn Replay.record(edit self, reading: Reading, tick: Tick) {
+  proved require @has_seen_every_sunset()
+  claim @readings == old @readings + [reading] and @ticks == old @ticks + [tick]
+
   old_step = tick.step()
   new_step = @estimator.update(reading)
   displays = Displays { old_monitor: old_step.estimate, new_estimator: new_step.estimate }
@@ -110,6 +138,8 @@ fn Replay.record(edit self, reading: Reading, tick: Tick) {
 }
 
 fn Replay.begin_watch_at_sunset(edit self) {
+  claim @has_seen_every_sunset()
+
   if @nights.get(@watches.size) is some(night) and night.sunset == @now {
     var watch = NightWatch { night, at_sunset: @displays }
     watch.review(@loads, @displays, @reserve, @now)
@@ -135,9 +165,14 @@ spec fn old_monitor_ticks() -> [Tick] {
 }
 
 pub fn Replay.of(passage: Passage, reserve: ReservePercent) -> Replay {
+  proved require passage.has_orderly_nights()
+
   claim result.rated == passage.rated and result.start == passage.start
   claim result.loads == passage.loads and result.nights == passage.nights
   claim result.reserve == reserve and result.readings.size == passage.readings.size
+
+  // No night is skipped.
+  claim result.watches.size == passage.nights.size
 
   // Every reading is calibrated once, in order, and both monitors get just what comes back.
   claim sent_to_calibrate() == passage.readings
@@ -151,6 +186,7 @@ pub fn Replay.of(passage: Passage, reserve: ReservePercent) -> Replay {
   var monitor = OldMonitor.start(passage.rated), replay = Replay(passage, reserve)
   replay.begin_watch_at_sunset()
   for batch in passage.readings.chunks(readings_per_batch) {
+    invariant replay.has_seen_every_sunset()
     invariant replay.readings.size <= passage.readings.size
     invariant sent_to_calibrate() == passage.readings[..replay.readings.size]
     invariant _rest.remaining().flat_map(part => part) == passage.readings[replay.readings.size..]
@@ -161,6 +197,7 @@ pub fn Replay.of(passage: Passage, reserve: ReservePercent) -> Replay {
     readings = Sensors.calibrate(batch)
     ticks = monitor.feed(readings)
     for at, reading in readings {
+      invariant replay.has_seen_every_sunset()
       invariant replay.readings == earlier.readings + readings[..at]
       invariant replay.ticks == earlier.ticks + ticks[..at]
 

@@ -9,6 +9,8 @@ pub type TimeOfDay = Int where 0 <= it < day
 
 // Reads a time such as "06:20".
 pub fn read_clock(text: Str) -> TimeOfDay? {
+  claim if result is some(time) { time % minute == 0 }
+
   (hour_digits, some(minute_digits)) = text.cut(':') else return none
   if hour_digits.size != 2 or minute_digits.size != 2 { return none }
   hours = try hour_digits.parse_digits(10)
