@@ -3,36 +3,15 @@ import ./charge { Estimate, RatedAmpHours, milliamp_hour }
 import ./drift { Ledger }
 import ./estimator { Estimator }
 import ./estimator_rules { is_estimate_after }
+import ./night_watch { Displays, NightWatch }
 import ./old_monitor { OldMonitor, Tick }
 import ./passage { Load, Night, Passage, are_in_order }
 import ./sensors { RawReading, Reading, Sensors, seconds_per_reading }
-import ./shedding { Advice, ReservePercent }
+import ./shedding { ReservePercent }
 import ./ship_time { Time, TimeOfDay }
 
 // Readings go to C in batches, since each call is a trip to another process.
 const readings_per_batch = 4096
-
-pub data Displays { old_monitor: Estimate, new_estimator: Estimate }
-
-pub data NightWatch {
-  night: Night,
-  at_sunset: Displays,
-  old_advice: Advice = Advice(),
-  new_advice: Advice = Advice(),
-}
-
-fn NightWatch.review(
-  edit self,
-  loads: [Load],
-  displays: Displays,
-  reserve: ReservePercent,
-  now: Time,
-) {
-  proved require @old_advice.follows_order(loads) and @new_advice.follows_order(loads)
-
-  @old_advice.review(loads, displays.old_monitor, reserve, now, @night.sunrise)
-  @new_advice.review(loads, displays.new_estimator, reserve, now, @night.sunrise)
-}
 
 // Whether the old monitor's display is what the firmware last reported.
 spec fn is_last_tick(estimate: Estimate, ticks: [Tick], rated: RatedAmpHours) -> Bool {
@@ -52,6 +31,19 @@ spec fn are_displays_after(
 ) -> Bool {
   is_estimate_after(displays.new_estimator, readings, rated)
     and is_last_tick(displays.old_monitor, ticks, rated)
+}
+
+// The same, at this many seconds into the passage.
+spec fn were_displays_at(
+  displays: Displays,
+  seconds: Int,
+  readings: [Reading],
+  ticks: [Tick],
+  rated: RatedAmpHours,
+) -> Bool {
+  count = seconds / 10
+  0 <= count <= min(readings.size, ticks.size)
+    and are_displays_after(displays, readings[..count], ticks[..count], rated)
 }
 
 pub type Replay {
@@ -81,19 +73,20 @@ pub type Replay {
   claim if @nights.get(@watches.size) is some(next) { next.sunset >= @now }
   claim every i, watch in @watches { watch.night == @nights[i] and watch.night.sunset <= @now }
   claim every watch in @watches {
-    count = (watch.night.sunset - @start) / 10
-    0 <= count <= @readings.size
-      and are_displays_after(watch.at_sunset, @readings[..count], @ticks[..count], @rated)
+    were_displays_at(watch.at_sunset, watch.night.sunset - @start, @readings, @ticks, @rated)
   }
+
+  // It has followed them at every reading until sunrise, and its advice is safe.
+  claim every watch in @watches {
+    watch.now == min(@now, watch.night.sunrise)
+      and were_displays_at(watch.displays, watch.now - @start, @readings, @ticks, @rated)
+  }
+
+  claim every watch in @watches { watch.is_safe(@loads, @reserve) }
 
   // The events add up to exactly the gap between the two displays.
   claim @ledger.events.list.sum(event => event.drift)
     == @displays.old_monitor.charge - @displays.new_estimator.charge
-
-  // Each list is the first few of the crew's optional loads.
-  claim every watch in @watches {
-    watch.old_advice.follows_order(@loads) and watch.new_advice.follows_order(@loads)
-  }
 
 spec fn Replay.has_seen_every_sunset(self) -> Bool {
   if @nights.get(@watches.size) is some(next) { next.sunset > @now } else { true }
@@ -123,15 +116,12 @@ fn Replay.record(edit self, reading: Reading, tick: Tick) {
 
   old_step = tick.step()
   new_step = @estimator.update(reading)
-  displays = Displays { old_monitor: old_step.estimate, new_estimator: new_step.estimate }
   if edit @watches.last() is some(watch) and @now < watch.night.sunrise {
-    watch.old_advice.credit(@displays.old_monitor, reading.milliamps, old_step)
-    watch.new_advice.credit(@displays.new_estimator, reading.milliamps, new_step)
-    watch.review(@loads, displays, @reserve, @now + seconds_per_reading)
+    watch.record(reading, old_step, new_step, @loads, @reserve)
   }
 
   @ledger.record(@now, old_step, new_step)
-  @displays = displays
+  @displays = Displays { old_monitor: old_step.estimate, new_estimator: new_step.estimate }
   @now += seconds_per_reading
   @readings = proof_only(@readings + [reading])
   @ticks = proof_only(@ticks + [tick])
@@ -141,9 +131,7 @@ fn Replay.begin_watch_at_sunset(edit self) {
   claim @has_seen_every_sunset()
 
   if @nights.get(@watches.size) is some(night) and night.sunset == @now {
-    var watch = NightWatch { night, at_sunset: @displays }
-    watch.review(@loads, @displays, @reserve, @now)
-    @watches.push(watch)
+    @watches.push(NightWatch(night, @displays, @loads, @reserve))
   }
 }
 

@@ -3,6 +3,7 @@ import ./drift { Cause }
 import ./helpers { hour, lines }
 import ./report
 import ./sensors { Reading }
+import ./shedding { Advice }
 
 fn replayed(log: Str) -> Replay { Replay.of(Passage.read("battery 400 18:00\n{log}"), 40) }
 

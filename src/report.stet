@@ -2,8 +2,9 @@
 import unicode
 import ./charge { Charge, Estimate, amp_hour }
 import ./drift { Cause, Event }
+import ./night_watch { Displays }
 import ./passage { Note, Passage }
-import ./replay { Displays, Replay }
+import ./replay { Replay }
 import ./shedding { Advice, ReservePercent }
 import ./ship_time { Time, clock, day_and_clock, hour, minute }
 

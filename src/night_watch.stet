@@ -1,0 +1,82 @@
+// Both monitors' advice through one night.
+import ./charge { Estimate, Step }
+import ./passage { Load, Night }
+import ./sensors { Reading, seconds_per_reading }
+import ./shedding { Advice, ReservePercent, keeps_reserve }
+import ./ship_time { Time }
+
+pub data Displays { old_monitor: Estimate, new_estimator: Estimate }
+
+pub type NightWatch {
+  pub readonly night: Night,
+  pub readonly at_sunset: Displays,
+
+  // These stop at sunrise, or where the log ends.
+  pub readonly now: Time,
+  pub readonly displays: Displays,
+  pub readonly old_advice: Advice = Advice(),
+  pub readonly new_advice: Advice = Advice(),
+}
+
+// Whether each monitor lists the first few optional loads, and has either said to charge or would
+// show the reserve at sunrise with those off.
+pub spec fn NightWatch.is_safe(self, loads: [Load], reserve: Int) -> Bool {
+  seconds = max(@night.sunrise - @now, 0)
+  is_safe(@old_advice, @displays.old_monitor, loads, seconds, reserve)
+    and is_safe(@new_advice, @displays.new_estimator, loads, seconds, reserve)
+}
+
+spec fn is_safe(
+  advice: Advice,
+  estimate: Estimate,
+  loads: [Load],
+  seconds: Int,
+  reserve: Int,
+) -> Bool {
+  is_enough = keeps_reserve(estimate, advice.saved, loads, advice.shed(), seconds, reserve)
+  advice.follows_order(loads) and (is_enough or advice.charge_from is not none)
+}
+
+fn NightWatch.review(edit self, loads: [Load], reserve: ReservePercent) {
+  proved require @old_advice.follows_order(loads) and @new_advice.follows_order(loads)
+  claim @is_safe(loads, reserve)
+
+  @old_advice.review(loads, @displays.old_monitor, reserve, @now, @night.sunrise)
+  @new_advice.review(loads, @displays.new_estimator, reserve, @now, @night.sunrise)
+}
+
+pub fn NightWatch.new(
+  night: Night,
+  displays: Displays,
+  loads: [Load],
+  reserve: ReservePercent,
+) -> NightWatch {
+  claim result.night == night and result.now == night.sunset
+  claim result.at_sunset == displays and result.displays == displays
+  claim result.is_safe(loads, reserve)
+
+  var watch = NightWatch { night, at_sunset: displays, now: night.sunset, displays }
+  watch.review(loads, reserve)
+  watch
+}
+
+// Takes the next reading, and what the two monitors did with it.
+pub fn NightWatch.record(
+  edit self,
+  reading: Reading,
+  old_step: Step,
+  new_step: Step,
+  loads: [Load],
+  reserve: ReservePercent,
+) {
+  proved require @is_safe(loads, reserve)
+  claim @is_safe(loads, reserve)
+  claim @night == old @night and @at_sunset == old @at_sunset and @now == old @now + 10
+  claim @displays.old_monitor == old_step.estimate and @displays.new_estimator == new_step.estimate
+
+  @old_advice.credit(@displays.old_monitor, reading.milliamps, old_step)
+  @new_advice.credit(@displays.new_estimator, reading.milliamps, new_step)
+  @displays = Displays { old_monitor: old_step.estimate, new_estimator: new_step.estimate }
+  @now += seconds_per_reading
+  @review(loads, reserve)
+}
