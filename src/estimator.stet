@@ -1,7 +1,7 @@
 // The new charge estimator. It takes readings that the old monitor's C has calibrated.
 import ./capacity_learner { CapacityLearner, has_rested }
 import ./charge { Charge, Estimate, RatedAmpHours, Step, amp_hour, gain }
-import ./estimator_rules { belief_after, flow, is_estimate_after, used_after }
+import ./estimator_rules { belief_after, flow, is_estimate_after, is_step_for, used_after }
 import ./full_detector { FullDetector, has_stayed_full }
 import ./sensors { Reading }
 
@@ -58,6 +58,9 @@ pub fn Estimator.update(edit self, reading: Reading) -> Step {
   }
 
   claim result.estimate == @estimate()
+
+  // The step tells truly how it got there, since the advice and the drift go by that.
+  claim is_step_for(result, old @detector.history, reading, @detector.rated)
 
   counted = gain(reading.milliamps)
   @used = max(@used - counted, 0)  // A full battery stores no more.

@@ -1,7 +1,7 @@
 // What the new estimator should show after any readings at all, in README.md's terms. Only proofs
 // use this. It shares no arithmetic with the estimator, so that one slip can't change both.
 import ./capacity_learner { rest_length }
-import ./charge { Estimate, RatedAmpHours }
+import ./charge { Estimate, RatedAmpHours, Step }
 import ./full_detector { has_stayed_full }
 import ./sensors { Reading }
 
@@ -44,6 +44,19 @@ pub spec fn is_estimate_after(
 ) -> Bool {
   estimate.capacity == belief_after(history, rated).capacity
     and estimate.charge == estimate.capacity - used_after(history, rated)
+}
+
+pub spec fn is_step_for(
+  step: Step,
+  earlier: [Reading],
+  reading: Reading,
+  rated: RatedAmpHours,
+) -> Bool {
+  used = max(used_after(earlier, rated) - flow(reading.milliamps), 0)
+  step.counted == flow(reading.milliamps)
+    and step.after_counting == belief_after(earlier, rated).capacity - used
+    and step.is_set_by_voltage == has_stayed_full(earlier + [reading], rated)
+    and is_estimate_after(step.estimate, earlier + [reading], rated)
 }
 
 // However long a drain goes on, and whatever came before, all of it is counted.

@@ -40,6 +40,7 @@ spec fn is_safe(
 fn NightWatch.review(edit self, loads: [Load], reserve: ReservePercent) {
   proved require @old_advice.follows_order(loads) and @new_advice.follows_order(loads)
   claim @is_safe(loads, reserve)
+  claim @old_advice.extends(old @old_advice, @now) and @new_advice.extends(old @new_advice, @now)
 
   @old_advice.review(loads, @displays.old_monitor, reserve, @now, @night.sunrise)
   @new_advice.review(loads, @displays.new_estimator, reserve, @now, @night.sunrise)
@@ -54,6 +55,8 @@ pub fn NightWatch.new(
   claim result.night == night and result.now == night.sunset
   claim result.at_sunset == displays and result.displays == displays
   claim result.is_safe(loads, reserve)
+  claim result.new_advice.saved == 0
+    and every item in result.new_advice.off { item.at == night.sunset }
 
   var watch = NightWatch { night, at_sunset: displays, now: night.sunset, displays }
   watch.review(loads, reserve)
@@ -73,6 +76,15 @@ pub fn NightWatch.record(
   claim @is_safe(loads, reserve)
   claim @night == old @night and @at_sunset == old @at_sunset and @now == old @now + 10
   claim @displays.old_monitor == old_step.estimate and @displays.new_estimator == new_step.estimate
+
+  // Each monitor is credited for its own list, by its own step.
+  claim @old_advice.saved
+    == (old @old_advice).saved_after(old @displays.old_monitor, reading.milliamps, old_step)
+  claim @new_advice.saved
+    == (old @new_advice).saved_after(old @displays.new_estimator, reading.milliamps, new_step)
+
+  // What has been listed stays as it was.
+  claim @old_advice.extends(old @old_advice, @now) and @new_advice.extends(old @new_advice, @now)
 
   @old_advice.credit(@displays.old_monitor, reading.milliamps, old_step)
   @new_advice.credit(@displays.new_estimator, reading.milliamps, new_step)

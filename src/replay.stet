@@ -2,7 +2,10 @@
 import ./charge { Estimate, RatedAmpHours, milliamp_hour }
 import ./drift { Ledger }
 import ./estimator { Estimator }
-import ./estimator_rules { is_estimate_after }
+import ./estimator_rules { belief_after, is_estimate_after }
+import ./following_crew {
+  credit_starts_exact, credit_stays_exact, is_credit_exact, used_if_followed,
+}
 import ./night_watch { Displays, NightWatch }
 import ./old_monitor { OldMonitor, Tick }
 import ./passage { Load, Night, Passage, are_in_order }
@@ -83,6 +86,11 @@ pub type Replay {
   }
 
   claim every watch in @watches { watch.is_safe(@loads, @reserve) }
+  claim every watch in @watches {
+    count = (watch.now - @start) / 10
+    0 <= count <= @readings.size
+      and is_credit_exact(watch.new_advice, @start, @readings[..count], @rated)
+  }
 
   // The events add up to exactly the gap between the two displays.
   claim @ledger.events.list.sum(event => event.drift)
@@ -117,7 +125,13 @@ fn Replay.record(edit self, reading: Reading, tick: Tick) {
   old_step = tick.step()
   new_step = @estimator.update(reading)
   if edit @watches.last() is some(watch) and @now < watch.night.sunrise {
+    spec advice = watch.new_advice
+    spec before = watch.displays.new_estimator
+    prove @readings[..(watch.now - @start) / 10] == @readings
     watch.record(reading, old_step, new_step, @loads, @reserve)
+    proof credit_stays_exact(
+      advice, watch.new_advice, before, new_step, @start, @readings, reading, @rated,
+    )
   }
 
   @ledger.record(@now, old_step, new_step)
@@ -131,7 +145,9 @@ fn Replay.begin_watch_at_sunset(edit self) {
   claim @has_seen_every_sunset()
 
   if @nights.get(@watches.size) is some(night) and night.sunset == @now {
-    @watches.push(NightWatch(night, @displays, @loads, @reserve))
+    watch = NightWatch(night, @displays, @loads, @reserve)
+    proof credit_starts_exact(watch.new_advice, @start, @readings, @rated)
+    @watches.push(watch)
   }
 }
 
@@ -161,6 +177,18 @@ pub fn Replay.of(passage: Passage, reserve: ReservePercent) -> Replay {
 
   // No night is skipped.
   claim result.watches.size == passage.nights.size
+
+  // A crew that follows the new estimator's list, and isn't told to charge, has its reserve at
+  // sunrise.
+  claim every watch in result.watches {
+    count = (watch.night.sunrise - passage.start) / 10
+    if count <= passage.readings.size and watch.new_advice.charge_from is none {
+      history = calibrated()[..count]
+      capacity = belief_after(history, passage.rated).capacity
+      used = used_if_followed(watch.new_advice.off, passage.start, history, passage.rated)
+      (capacity - used) * 100 >= capacity * reserve
+    }
+  }
 
   // Every reading is calibrated once, in order, and both monitors get just what comes back.
   claim sent_to_calibrate() == passage.readings

@@ -1,6 +1,7 @@
 // Advises which loads to switch off so that the battery lasts until sunrise. The same rule serves
 // both monitors, and counts on no charging in the night.
 import ./charge { Charge, Estimate, Step, gain, milliamp_second }
+import ./estimator_rules { flow }
 import ./passage { Load }
 import ./sensors { Milliamps }
 import ./ship_time { Time }
@@ -20,6 +21,7 @@ pub type Advice {
 }
   // Equipment marked essential is never on the list.
   claim every item in @off { not item.load.is_essential }
+  claim @saved >= 0
 
 pub fn Advice.new() -> Advice {
   claim result.off.is_empty() and result.charge_from is none and result.saved == 0
@@ -79,6 +81,11 @@ pub spec fn Advice.follows_order(self, loads: [Load]) -> Bool {
   @shed().is_prefix_of(loads.filter(load => not load.is_essential))
 }
 
+// Whether this is the earlier list, with anything that's new switched off at `now`.
+pub spec fn Advice.extends(self, earlier: Advice, now: Int) -> Bool {
+  earlier.off.is_prefix_of(@off) and every i in earlier.off.size..@off.size { @off[i].at == now }
+}
+
 // Whether a monitor that reads `saved` more than this estimate would still show the reserve, after
 // running all but the loads in `shed` for this long.
 pub spec fn keeps_reserve(
@@ -105,8 +112,8 @@ pub fn Advice.review(
   proved require @follows_order(loads)
 
   // The list only grows, in the crew's order.
-  claim @follows_order(loads) and (old @off).is_prefix_of(@off) and @saved == old @saved
-  claim every i in (old @off).size..@off.size { @off[i].at == now and now < sunrise }
+  claim @follows_order(loads) and @extends(old self, now) and @saved == old @saved
+  claim if now >= sunrise { @off == old @off }
 
   // The crew is told to charge the first time that the list isn't enough, and at no other.
   spec seconds = max(sunrise - now, 0)
@@ -146,9 +153,18 @@ pub fn Advice.review(
   if not is_enough and @charge_from is none { @charge_from = now }
 }
 
+// What the credit should be after this step.
+pub spec fn Advice.saved_after(self, before: Estimate, milliamps: Int, step: Step) -> Int {
+  if step.is_set_by_voltage { return 0 }
+  spared = flow(milliamps + @off.sum(item => item.load.milliamps)) - flow(milliamps)
+  not_shown = step.after_counting - before.charge - step.counted
+  max(min(@saved + spared - not_shown, step.estimate.capacity - step.estimate.charge), 0)
+}
+
 // Works out how much higher the monitor would read after this step, with the listed loads off.
 pub fn Advice.credit(edit self, before: Estimate, milliamps: Milliamps, step: Step) {
   claim @off == old @off and @charge_from == old @charge_from
+  claim @saved == (old self).saved_after(before, milliamps, step)
 
   // The crew is never thought to have more than the battery holds, or than its loads have spared.
   claim @saved == 0 or step.estimate.charge + @saved <= step.estimate.capacity
