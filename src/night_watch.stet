@@ -37,9 +37,24 @@ spec fn is_safe(
   advice.follows_order(loads) and (is_enough or advice.charge_from is not none)
 }
 
+// Whether neither monitor has added to this earlier advice more than it had to.
+spec fn NightWatch.is_sparing(
+  self,
+  old_before: Advice,
+  new_before: Advice,
+  loads: [Load],
+  reserve: Int,
+) -> Bool {
+  seconds = max(@night.sunrise - @now, 0)
+  @old_advice.adds_only_what_is_needed(old_before, @displays.old_monitor, loads, seconds, reserve)
+    and @new_advice.adds_only_what_is_needed(
+      new_before, @displays.new_estimator, loads, seconds, reserve,
+    )
+}
+
 fn NightWatch.review(edit self, loads: [Load], reserve: ReservePercent) {
   proved require @old_advice.follows_order(loads) and @new_advice.follows_order(loads)
-  claim @is_safe(loads, reserve)
+  claim @is_safe(loads, reserve) and @is_sparing(old @old_advice, old @new_advice, loads, reserve)
   claim @old_advice.extends(old @old_advice, @now) and @new_advice.extends(old @new_advice, @now)
 
   @old_advice.review(loads, @displays.old_monitor, reserve, @now, @night.sunrise)
@@ -54,7 +69,8 @@ pub fn NightWatch.new(
 ) -> NightWatch {
   claim result.night == night and result.now == night.sunset
   claim result.at_sunset == displays and result.displays == displays
-  claim result.is_safe(loads, reserve)
+  claim result.is_safe(loads, reserve) and result.is_sparing(Advice(), Advice(), loads, reserve)
+  claim result.old_advice.saved == 0
   claim result.new_advice.saved == 0
     and every item in result.new_advice.off { item.at == night.sunset }
 
@@ -73,7 +89,7 @@ pub fn NightWatch.record(
   reserve: ReservePercent,
 ) {
   proved require @is_safe(loads, reserve)
-  claim @is_safe(loads, reserve)
+  claim @is_safe(loads, reserve) and @is_sparing(old @old_advice, old @new_advice, loads, reserve)
   claim @night == old @night and @at_sunset == old @at_sunset and @now == old @now + 10
   claim @displays.old_monitor == old_step.estimate and @displays.new_estimator == new_step.estimate
 

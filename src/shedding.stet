@@ -100,6 +100,27 @@ pub spec fn keeps_reserve(
   left * 100 >= estimate.capacity * reserve
 }
 
+// Whether all that's new since the earlier advice was needed: the list would have been too short
+// without its last load, and the crew is only told to charge if the list isn't enough.
+pub spec fn Advice.adds_only_what_is_needed(
+  self,
+  earlier: Advice,
+  estimate: Estimate,
+  loads: [Load],
+  seconds: Int,
+  reserve: Int,
+) -> Bool {
+  if @off.size > earlier.off.size
+      and keeps_reserve(estimate, @saved, loads, @shed()[..@off.size - 1], seconds, reserve) {
+    return false
+  }
+
+  if @charge_from == earlier.charge_from { return true }
+  earlier.charge_from is none
+    and not keeps_reserve(estimate, @saved, loads, @shed(), seconds, reserve)
+    and (seconds == 0 or @shed() == loads.filter(load => not load.is_essential))
+}
+
 // Reviews the advice between two readings. At sunrise it's too late to switch anything off.
 pub fn Advice.review(
   edit self,
@@ -131,10 +152,7 @@ pub fn Advice.review(
     @shed() == loads.filter(load => not load.is_essential)
   }
 
-  // The list grows only as far as it has to.
-  claim if @off.size > (old @off).size {
-    not keeps_reserve(estimate, @saved, loads, @shed()[..@off.size - 1], seconds, reserve)
-  }
+  claim @adds_only_what_is_needed(old self, estimate, loads, seconds, reserve)
 
   spare = spare_charge(estimate, reserve) + @saved
   (chosen, is_enough) = if now < sunrise {
