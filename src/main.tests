@@ -87,4 +87,21 @@ test "a shortfall in the night's last reading is reported at sunrise" with scena
   })
 }
 
+test "a night is quiet only if neither monitor has anything to say" with scenarios {
+  with_tool(() => {
+    // With no optional loads, all that a monitor can say is to charge. Only the new one sees 300
+    // mA.
+    log = "battery 1 12:00\nsunset 13:00\n{lines(-300, 12_700, hour)}sunset 14:00\n"
+      + lines(-300, 12_700, hour)
+    expect run_command("replay -", input: log).stdout.ends_with("""
+      ADVICE to have 50% left at sunrise
+      day 1 13:00 to 14:00
+        old  leave everything on
+        new  13:40 charge the battery, as there's nothing more to switch off
+      Both would leave everything on for 1 of 2 nights.
+
+      """)
+  })
+}
+
 const surge_report: Str = embed "../test/surge.report"

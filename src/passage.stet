@@ -73,6 +73,9 @@ fn read_battery(line: Str) -> Passage? {
 }
 
 fn read_load(text: Str) -> Load? {
+  // A load is only ever optional if its line says so.
+  claim if result is some(load) { load.is_essential == not text.starts_with("optional") }
+
   (kind, rest) = first_word(text)
   (milliamps, name) = first_word(rest)
   if kind is not "essential" | "optional" or name.is_empty() { return none }

@@ -8,3 +8,19 @@ test "an event gets the latest note that covers all of it" {
   (from, to, text) = each((20, 40, "Squall"), (10, 30, "Cloud"), (30, 50, "Cloud"), (90, 110, ""))
   expect note_on(Event { cause: :old_reset, from, to, drift: 1 }, notes) == text
 }
+
+test "small events are added up on one line, so that the lines still make the total" {
+  events = [2 * amp_hour, 19 * amp_hour / 10, -5 * amp_hour, -amp_hour / 2].map(drift => {
+    Event { cause: :fractions, from: 0, to: 10, drift }
+  })
+
+  expect events_section(events, []) == """
+    DRIFT by event
+                  for    Ah  cause                  crew's note
+    day 1 00:00  10 s  +2.0  old dropped fractions
+    day 1 00:00  10 s  -5.0  old dropped fractions
+                       +1.4  2 smaller events
+    in all             -1.6
+
+    """
+}

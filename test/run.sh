@@ -12,3 +12,21 @@ test "$(grep -v '^#' first.log | cksum)" != "$(grep -v '^#' second.log | cksum)"
 "$PROGRAM" replay > report
 "$PROGRAM" replay first.log | cmp - report
 "$PROGRAM" passage | "$PROGRAM" replay - | cmp - report
+
+# The report has the lines that README.md quotes.
+grep -q '^day 8 16:40     10 s   +57.6  old reset on a high voltage  A squall' report
+grep -q '^day 13 05:30    10 s  -215.2  old changed its capacity     Electric kettle' report
+grep -q '^  new  18:10 switch off Satellite link, Cabin fans, Freezer$' report
+
+# Even with every optional load off on every night, it names no essential one.
+"$PROGRAM" replay --reserve 100 > dire
+test "$(grep -c 'switch off Satellite link, Cabin fans, Freezer, Cabin lights, Fridge$' dire)" = 36
+if grep 'switch off' dire | grep -E 'Autopilot|Instruments|VHF|Masthead|Gas alarm'; then exit 1; fi
+
+# Output that's lost is an error.
+if [ -c /dev/full ]; then
+  status=0
+  "$PROGRAM" replay > /dev/full 2> error || status=$?
+  test "$status" = 3
+  grep -q 'the output is incomplete' error
+fi
