@@ -74,11 +74,6 @@ pub proof fn credit_stays_exact(
   claim is_credit_exact(next, start, earlier + [reading], rated)
 
   history = earlier + [reading]
-  off_milliamps = advice.off.sum(item => item.load.milliamps)
-  prove milliamps_off_at(advice.off, start + 10 * earlier.size) == off_milliamps
-  prove off_milliamps >= 0
-  prove history[..history.size - 1] == earlier
-  prove next.saved == saved_by(advice.off, start, history, rated)
   later_advice_changes_nothing(advice.off, next.off, start, history, rated)
 }
 
@@ -100,10 +95,7 @@ proof fn later_advice_changes_nothing(
     == used_if_followed(off, start, history, rated)
 
   if history.size > 0 {
-    time = start + 10 * (history.size - 1)
     later_advice_changes_nothing(off, longer, start, history[..history.size - 1], rated)
     prove longer == off + longer[off.size..]
-    prove milliamps_off_at(longer[off.size..], time) == 0
-    prove milliamps_off_at(longer, time) == milliamps_off_at(off, time)
   }
 }

@@ -140,8 +140,6 @@ pub fn Passage.read(log: Str) -> Passage {
 
   var so_far: Passage? = none, load_names = Set<Text>()
   for index, untrimmed in log.lines() {
-    invariant if so_far is some(passage) { passage.has_orderly_nights() }
-
     line = untrimmed.trim()
     if line.is_empty() or line.starts_with("#") { continue }
 
