@@ -5,6 +5,11 @@
   boat can know. A made-up passage also knows the actual charge, which is shown beside them.
 - **Does the old monitor choose loads itself?** The spec doesn't say. One rule chooses for both, so
   that any difference in advice comes from the estimates.
+- **What would a crew that followed the advice have seen?** The log can't say, so "the estimate" in
+  rule 4 is the monitor's own plus a credit for the listed loads (see below). Two things can make
+  that too hopeful. If the crew had already switched a load off, its saving is counted twice. And
+  the old monitor would drop other fractions at another current, so its display could end lower by
+  up to about 1 mAh a reading, or 4 Ah in a long night.
 
 ## Rules that must always hold
 1. A tiny steady drain is never lost: every fraction of charge is carried forward exactly.
@@ -32,10 +37,10 @@
   that's switched off stays off until sunrise. If it's the last reading that leaves a monitor short,
   nothing more is listed, and the crew is told at sunrise to charge.
 - Advice takes the log to have been recorded with every load on, and credits a monitor with what its
-  list has saved so far that night. If the crew had switched those loads off, that's too hopeful.
-  The credit isn't carried to the next night, and isn't in the displays or the drift.
-- The credit never takes a monitor past full, and while charging it's 95% of the load. It starts again
-  from nothing when a monitor takes its charge from the voltage: at a reset to full, or when the old
-  one changes its capacity. A drain that the old display can't show, at empty, comes out of it.
+  list has saved so far that night. The credit isn't carried to the next night, and isn't in the
+  displays or the drift.
+- The credit never takes a monitor past full, and while charging it's 95% of the load. It starts
+  again from nothing when a monitor takes its charge from the voltage: at a reset to full, or when
+  the old one changes its capacity. A drain that the old display can't show, at empty, uses it up.
 - Two loads can't share a name, even in another case.
 - A log has no gaps: time moves only by its readings.

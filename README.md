@@ -48,19 +48,39 @@ skipped. `replay -` reads it from standard input.
 | `note 4 Kettle on` | The crew's note on the next 4 minutes. |
 
 ## What's proved
+These hold for every log that's accepted, whatever the C returns.
+
+**The displays**
+- Every reading is calibrated once, in order, and both monitors get exactly those results.
+- At each sunset and at the end, the old display is the firmware's latest answer, and the new one is
+  what src/estimator_rules.stet gives for the readings so far. No night is skipped.
 - The new estimator counts every calibrated drain exactly, down to 1 mA, even past empty. It counts
   exactly 95% of a charge, until the battery is full.
 - It resets to full exactly when the last half hour of readings all looked full. Otherwise, what it
   counts as used moves by the current alone.
-- Its capacity never changes on a reading that draws more than 0.5%.
-- Neither monitor's list ever holds a load that's marked essential.
-- Each choice of loads follows the crew's order, and stops as soon as the spare charge would last.
-  It says that it isn't enough exactly when it wouldn't last with every optional load off.
-- The drift events add up to exactly the gap between the two estimates, whatever the C returns.
+- Its capacity changes only after two hours in which no reading drew more than 0.5%, and the voltage
+  moved by no more than 40 mV. When it changes, and to what, is as NOTES.md says.
+- The drift events add up to exactly the gap between the two estimates.
 
-Only tested: all of the C, feeding both monitors the same readings, the capacity that's learned and
-the rest that it waits for, which cause and event each drift is booked to, how advice builds up
-through a night, reading the log, printing the report, and the made-up passage.
+**The advice**
+- Neither monitor's list ever holds a load that's marked essential. Each is the first few of the
+  optional loads, in the crew's order, and a load is only optional if its line says so.
+- After every reading of a night, each monitor has either said to charge, or its estimate and its
+  credit for the loads that are off would leave the reserve at sunrise.
+- Judged the same way, a review adds a load only if the list would be too short without it. It says
+  to charge only if every optional load is off and that isn't enough, or if it's short at sunrise.
+- If the new estimator doesn't say to charge, a crew that switches each load off at its listed time
+  has the reserve at sunrise, by the new estimator's count. That takes the log to have been recorded
+  with every load on, and the crew's battery to be found full, and measured, as the log's was.
+
+**Where the proofs stop.** They begin at the log as it has been read, and end at the figures and
+lists that the report is printed from. They say nothing of how near an estimate is to the actual
+charge. The old monitor's credit is proved to follow the rule in NOTES.md, but not to match what its
+display would have shown. That's only tested, with loads that it counts without dropping fractions.
+
+Only tested: all of the C, the stages that the old monitor reports within a reading, which cause and
+event each drift is booked to, the rest of reading the log, printing the report, and the made-up
+passage.
 
 Checked on every call: the C runs in a sandbox, and has to return one result for each reading,
 within range. Arithmetic that overflowed would stop the program.
