@@ -69,6 +69,13 @@ test "nothing saved survives a sag that makes the old monitor read a fifth" {
   expect watch.new_advice.time_to_charge() == ""
 }
 
+test "a load saves nothing on the old display if the firmware wasn't counting it anyway" {
+  // The old monitor counts 3 mAh a reading, both for 1436 mA and for 350 mA less.
+  log = "battery 20 18:00\nload essential 600 Pilot\nload optional 350 Fridge\nsunset 06:00\n"
+    + lines(-1440, 12_400, 12 * hour)
+  expect Replay.of(Passage.read(log), 50).watches[0].old_advice.time_to_charge() == "23:50"
+}
+
 // Few values, at the edges of the rules, so that random stretches often reach them.
 table Current | shunt: u16 {
   flat_out    | 0
