@@ -6,15 +6,6 @@ import ./passage { Passage }
 import ./replay { Replay }
 import ./sensors { Milliamps, Sensors }
 
-// Each load is a whole number of the old monitor's mAh in a reading, even at 95%.
-const boat = """
-  battery 100 00:00
-  load optional 7200 Freezer
-  load essential 7200 Pilot
-  load optional 7200 Fridge
-
-  """
-
 table Weather | milliamps: Int | millivolts: Int {
   as_planned  | -21_600        | 12_400
   rough       | -45_000        | 12_200
@@ -32,10 +23,21 @@ table Length | minutes: Size {
 
 type Stretches = [(Weather, Length); 6]
 
+type SmallDraw = Int where 1 <= it <= 20_000
+data Boat { freezer: SmallDraw = 7200, pilot: SmallDraw = 7200, fridge: SmallDraw = 7200 }
+
 // The whole log is one night.
-fn passage_of(stretches: Stretches) -> Passage {
+fn passage_of(stretches: Stretches, boat: Boat = Boat {}) -> Passage {
   seconds = stretches.sum(((_, length)) => length.minutes) * 60
-  var log = "{boat}sunset {ship_time.clock(seconds)}\n"
+  var log = """
+    battery 100 00:00
+    load optional {boat.freezer} Freezer
+    load essential {boat.pilot} Pilot
+    load optional {boat.fridge} Fridge
+    sunset {ship_time.clock(seconds)}
+
+    """
+
   for (weather, length) in stretches {
     log.add(lines(weather.milliamps, weather.millivolts, length.minutes * minute))
   }
@@ -93,11 +95,29 @@ fn old_display_if_followed(passage: Passage, advice: Advice) -> Estimate {
   (monitor.feed(readings).last() else panic("a night has readings")).step().estimate
 }
 
-test "the old monitor shows half to a crew that follows it, unless it said to charge" (
+// A sag sets the old display to a fifth. NOTES.md asks what to do about a reserve that's no higher.
+type OverAFifth = Int where 20 < it <= 100
+
+test "the old monitor shows the reserve to a crew that follows it, unless it said to charge" (
   stretches: Stretches,
+  boat: Boat,
+  reserve: OverAFifth,
 ) {
-  passage = passage_of(stretches)
-  advice = Replay.of(passage, 50).watches[0].old_advice
+  passage = passage_of(stretches, boat)
+  advice = Replay.of(passage, reserve).watches[0].old_advice
   display = old_display_if_followed(passage, advice)
-  expect advice.charge_from is not none or 2 * display.charge >= display.capacity
+  expect advice.charge_from is not none or 100 * display.charge >= reserve * display.capacity
+}
+
+test "without a sag, the old display and its credit are just what a following crew sees" (
+  stretches: Stretches,
+  boat: Boat,
+  reserve: ReservePercent,
+) {
+  var passage = passage_of(stretches, boat)
+  for edit reading in passage.readings { reading.voltage = max(reading.voltage, 2400) }  // 12 V
+
+  watch = Replay.of(passage, reserve).watches[0]
+  expect watch.displays.old_monitor.charge + watch.old_advice.saved
+    == old_display_if_followed(passage, watch.old_advice).charge
 }
