@@ -6,10 +6,9 @@
 - **Does the old monitor choose loads itself?** The spec doesn't say. One rule chooses for both, so
   that any difference in advice comes from the estimates.
 - **What would a crew that followed the advice have seen?** The log can't say, so "the estimate" in
-  rule 4 is the monitor's own plus a credit for the listed loads (see below). Two things can make
-  that too hopeful. If the crew had already switched a load off, its saving is counted twice. And
-  the old monitor would drop other fractions at another current, so its display could end lower by
-  up to about 1 mAh a reading, or 4 Ah in a long night.
+  rule 4 is the monitor's own plus a credit for the listed loads (see below). That's too hopeful
+  if the crew had already switched a load off, since its saving is then counted twice. The old
+  monitor's can be too, after a sag, with a reserve of 20% or less.
 
 ## Rules that must always hold
 1. A tiny steady drain is never lost: every fraction of charge is carried forward exactly.
@@ -39,8 +38,10 @@
 - Advice takes the log to have been recorded with every load on, and credits a monitor with what its
   list has saved so far that night. The credit isn't carried to the next night, and isn't in the
   displays or the drift.
-- The credit never takes a monitor past full, and while charging it's 95% of the load. It starts
-  again from nothing when a monitor takes its charge from the voltage: at a reset to full, or when
-  the old one changes its capacity. A drain that the old display can't show, at empty, uses it up.
+- The credit is what each monitor would itself have counted: 95% while charging, and whole mAh for
+  the old one. It never takes a monitor past full.
+- The credit starts again from nothing when a monitor takes its charge from the voltage: at a reset
+  to full, or when the old one takes a sag to mean a fifth. A drain that the old display can't show,
+  at empty, uses it up.
 - Two loads can't share a name, even in another case.
 - A log has no gaps: time moves only by its readings.

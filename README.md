@@ -76,7 +76,7 @@ These hold for every log that's accepted, whatever the C returns.
 **Where the proofs stop.** They begin at the log as it has been read, and end at the figures and
 lists that the report is printed from. They say nothing of how near an estimate is to the actual
 charge. The old monitor's credit is proved to follow the rule in NOTES.md, but not to match what its
-display would have shown. That's only tested, with loads that it counts without dropping fractions.
+display would have shown. That's only tested, against the real firmware, on nights with no sag.
 
 Only tested: all of the C, the stages that the old monitor reports within a reading, which cause and
 event each drift is booked to, the rest of reading the log, printing the report, and the made-up

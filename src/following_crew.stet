@@ -68,7 +68,7 @@ pub proof fn credit_stays_exact(
 ) {
   require is_credit_exact(advice, start, earlier, rated)
   require is_estimate_after(before, earlier, rated), is_step_for(step, earlier, reading, rated)
-  require next.saved == advice.saved_after(before, reading.milliamps, step)
+  require next.saved == advice.saved_after(before, step, advice.flow_if_followed(reading.milliamps))
   require next.extends(advice, start + 10 * earlier.size + 10)
 
   claim is_credit_exact(next, start, earlier + [reading], rated)

@@ -1,5 +1,6 @@
 // Both monitors' advice through one night.
-import ./charge { Estimate, Step }
+import ./charge { Estimate, Step, gain }
+import ./old_monitor { whole_milliamp_hours }
 import ./passage { Load, Night }
 import ./sensors { Reading, seconds_per_reading }
 import ./shedding { Advice, ReservePercent, keeps_reserve }
@@ -93,17 +94,24 @@ pub fn NightWatch.record(
   claim @night == old @night and @at_sunset == old @at_sunset and @now == old @now + 10
   claim @displays.old_monitor == old_step.estimate and @displays.new_estimator == new_step.estimate
 
-  // Each monitor is credited for its own list, by its own step.
-  claim @old_advice.saved
-    == (old @old_advice).saved_after(old @displays.old_monitor, reading.milliamps, old_step)
+  // Each monitor is credited for its own list, by its own step and its own way of counting.
+  spec old_flow = (old @old_advice).flow_if_followed(reading.milliamps)
+  spec new_flow = (old @new_advice).flow_if_followed(reading.milliamps)
+  claim @old_advice.saved == (old @old_advice).saved_after(
+    old @displays.old_monitor,
+    old_step,
+    whole_milliamp_hours(old_flow),
+  )
   claim @new_advice.saved
-    == (old @new_advice).saved_after(old @displays.new_estimator, reading.milliamps, new_step)
+    == (old @new_advice).saved_after(old @displays.new_estimator, new_step, new_flow)
 
   // What has been listed stays as it was.
   claim @old_advice.extends(old @old_advice, @now) and @new_advice.extends(old @new_advice, @now)
 
-  @old_advice.credit(@displays.old_monitor, reading.milliamps, old_step)
-  @new_advice.credit(@displays.new_estimator, reading.milliamps, new_step)
+  old_count = old_monitor.count(reading.milliamps + @old_advice.milliamps_off())
+  new_count = gain(reading.milliamps + @new_advice.milliamps_off())
+  @old_advice.credit(@displays.old_monitor, old_step, old_count)
+  @new_advice.credit(@displays.new_estimator, new_step, new_count)
   @displays = Displays { old_monitor: old_step.estimate, new_estimator: new_step.estimate }
   @now += seconds_per_reading
   @review(loads, reserve)

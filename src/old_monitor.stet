@@ -1,5 +1,6 @@
 // The boat's old battery monitor. old_monitor.c answers the port by running firmware/monitor.c.
-import ./charge { Estimate, RatedAmpHours, Step, milliamp_hour }
+import ./charge { Charge, Estimate, RatedAmpHours, Step, gain, milliamp_hour }
+import ./estimator_rules { flow }
 import ./sensors { Reading }
 
 pub foreign type OldMonitor
@@ -19,6 +20,16 @@ pub port Firmware {
   OldMonitor.feed(edit self, readings: [Reading]) -> List<Tick>
     guarded claim result.size == readings.size
 }
+
+// What the firmware would count for one reading of this current.
+pub fn count(milliamps: Int) -> Charge {
+  claim result == whole_milliamp_hours(flow(milliamps))
+
+  gain(milliamps) / milliamp_hour * milliamp_hour
+}
+
+// Drops the fraction, in either direction.
+pub spec fn whole_milliamp_hours(charge: Int) -> Int { charge - charge % 3_600_000 }
 
 pub fn Tick.step(self) -> Step {
   Step {

@@ -1,7 +1,7 @@
 // These tests call the real C code, and pin down its faults as well as its virtues.
 import ./charge { amp_hour }
 import ./helpers { hour, raw }
-import ./sensors { RawReading, Sensors }
+import ./sensors { Milliamps, RawReading, Sensors }
 
 // Returns the charge and the capacity that a 400 Ah monitor shows after these readings.
 fn display_after(readings: [RawReading]) -> (Int, Int) {
@@ -13,6 +13,17 @@ fn display_after(readings: [RawReading]) -> (Int, Int) {
 test "it counts whole milliamp-hours, and 95% of what goes in" {
   expect display_after(raw(-36_100, 12_300, hour)) == (364_000, 400_000)
   expect display_after(raw(-36_100, 12_300, hour) + raw(36_100, 13_500, hour)).0 == 398_200
+}
+
+test "count agrees with the firmware at every current" {
+  readings = List.filled_by(420_001, i => {
+    Reading { milliamps: Milliamps(i - 210_000), millivolts: 12_500 }
+  })
+
+  var monitor = OldMonitor.start(400)
+  for at, tick in monitor.feed(readings) {
+    expect tick.step().counted == count(readings[at].milliamps)
+  }
 }
 
 test "it loses a tiny drain" {

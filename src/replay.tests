@@ -48,7 +48,7 @@ test "what was saved before the battery filled isn't counted on after it" {
   topping_up = each(lines(1000, 14_400, hour), lines(1000, 13_900, hour))
   readings = lines(-6000, 12_400, 6 * hour) + lines(40_000, 13_900, hour) + topping_up
   watch = night_of(readings + lines(-17_000, 12_300, 4 * hour), 50)
-  expect watch.old_advice.time_to_charge() == "05:29"
+  expect watch.old_advice.time_to_charge() == "05:33"
   expect watch.new_advice.time_to_charge() == "05:27"
 }
 
@@ -59,7 +59,7 @@ test "a load that's off while the battery charges saves only the 95% that would 
 
 test "a drain still uses up what was saved once the old display has stopped at empty" {
   watch = night_of(lines(-9000, 12_400, 11 * hour) + lines(-33_000, 12_000, hour), 20)
-  expect watch.old_advice.time_to_charge() == "05:13"
+  expect watch.old_advice.time_to_charge() == "05:11"
 }
 
 test "nothing saved survives a sag that makes the old monitor read a fifth" {

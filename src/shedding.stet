@@ -1,9 +1,8 @@
 // Advises which loads to switch off so that the battery lasts until sunrise. The same rule serves
 // both monitors, and counts on no charging in the night.
-import ./charge { Charge, Estimate, Step, gain, milliamp_second }
+import ./charge { Charge, Estimate, Step, milliamp_second }
 import ./estimator_rules { flow }
 import ./passage { Load }
-import ./sensors { Milliamps }
 import ./ship_time { Time }
 
 // The share of its capacity that the battery should still hold at sunrise.
@@ -171,34 +170,46 @@ pub fn Advice.review(
   if not is_enough and @charge_from is none { @charge_from = now }
 }
 
+// How much less the boat draws with the listed loads off.
+pub fn Advice.milliamps_off(self) -> Int { @off.sum(item => item.load.milliamps) }
+
+// What would have flowed in a reading of this current, with the listed loads off.
+pub spec fn Advice.flow_if_followed(self, milliamps: Int) -> Int {
+  flow(milliamps + @off.sum(item => item.load.milliamps))
+}
+
 // What the credit should be after this step.
-pub spec fn Advice.saved_after(self, before: Estimate, milliamps: Int, step: Step) -> Int {
+pub spec fn Advice.saved_after(
+  self,
+  before: Estimate,
+  step: Step,
+  counted_if_followed: Int,
+) -> Int {
   if step.is_set_by_voltage { return 0 }
-  spared = flow(milliamps + @off.sum(item => item.load.milliamps)) - flow(milliamps)
+  spared = counted_if_followed - step.counted
   not_shown = step.after_counting - before.charge - step.counted
   max(min(@saved + spared - not_shown, step.estimate.capacity - step.estimate.charge), 0)
 }
 
-// Works out how much higher the monitor would read after this step, with the listed loads off.
-pub fn Advice.credit(edit self, before: Estimate, milliamps: Milliamps, step: Step) {
+// Works out how much higher the monitor would read after this step, given what it would have
+// counted with the listed loads off.
+pub fn Advice.credit(edit self, before: Estimate, step: Step, counted_if_followed: Charge) {
   claim @off == old @off and @charge_from == old @charge_from
-  claim @saved == (old self).saved_after(before, milliamps, step)
+  claim @saved == (old self).saved_after(before, step, counted_if_followed)
 
-  // The crew is never thought to have more than the battery holds, or than its loads have spared.
+  // The crew is never thought to have more than the battery holds, or than it would have counted.
   claim @saved == 0 or step.estimate.charge + @saved <= step.estimate.capacity
   claim if step.is_set_by_voltage { @saved == 0 }
   claim @saved == 0
-    or step.after_counting + @saved
-      <= before.charge + old @saved + step.counted + @shed().sum(load => load.milliamps) * 10 * 1000
+    or step.after_counting + @saved <= before.charge + old @saved + counted_if_followed
 
   if step.is_set_by_voltage {
     @saved = 0
     return
   }
 
-  // This goes by what was counted, since a display that has stopped at empty hides a drain.
-  spared = gain(milliamps + @off.sum(item => item.load.milliamps)) - gain(milliamps)
-  if_followed = before.charge + @saved + step.counted + spared
+  // This goes by the count, since a display that has stopped at empty hides a drain.
+  if_followed = before.charge + @saved + counted_if_followed
 
   // What doesn't fit in the battery isn't there to use later.
   room = step.estimate.capacity - step.estimate.charge
