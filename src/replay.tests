@@ -69,6 +69,12 @@ test "nothing saved survives a sag that makes the old monitor read a fifth" {
   expect watch.new_advice.time_to_charge() == ""
 }
 
+test "nothing saved survives a sag when the old monitor already reads exactly a fifth" {
+  drain = lines(-9100, 12_400, 3200)  // The old monitor counts 25 mAh a reading.
+  watch = night_of(drain + lines(0, 11_600) + lines(-3000, 12_400, 4 * hour), 30)
+  expect watch.old_advice.time_to_charge() == "02:53"
+}
+
 test "a load saves nothing on the old display if the firmware wasn't counting it anyway" {
   // The old monitor counts 3 mAh a reading, both for 1436 mA and for 350 mA less.
   log = "battery 20 18:00\nload essential 600 Pilot\nload optional 350 Fridge\nsunset 06:00\n"
