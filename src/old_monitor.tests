@@ -1,7 +1,7 @@
 // These tests call the real C code, and pin down its faults as well as its virtues.
 import ./charge { amp_hour }
 import ./helpers { hour, raw }
-import ./sensors { Milliamps, RawReading, Sensors }
+import ./sensors { Milliamps, Millivolts, RawReading, Sensors }
 
 // Returns the charge and the capacity that a 400 Ah monitor shows after these readings.
 fn display_after(readings: [RawReading]) -> (Int, Int) {
@@ -57,6 +57,19 @@ test "it remembers its count between batches, and reports each stage" {
     after_full_check: 400 * amp_hour,
     estimate: Estimate.at_start(400),
     is_set_by_voltage: true,
+  }
+}
+
+test "at every charge, a step says whether the voltage set it" {
+  millivolts: Millivolts = each(11_700, 11_701, 14_199, 14_200)
+  for drawn in 0..=1000 {
+    var monitor = OldMonitor.start(1)
+    _ = monitor.feed([Reading { milliamps: 0, millivolts: 14_400 }])
+    _ = monitor.feed(List.filled(drawn, Reading { milliamps: -360, millivolts: 12_500 }))  // 1 mAh
+
+    step = monitor.feed([Reading { milliamps: 0, millivolts }])[0].step()
+    expect step.is_set_by_voltage
+      == (millivolts == 14_200 or (millivolts == 11_700 and drawn >= 250))
   }
 }
 
