@@ -27,23 +27,26 @@ int32_t monitor_count(struct monitor *m, int32_t milliamps)
 }
 
 /* Fault: one high reading is enough, whatever the current. */
-void monitor_check_full(struct monitor *m, int32_t millivolts)
+int monitor_check_full(struct monitor *m, int32_t millivolts)
 {
-    if (millivolts >= FULL_MILLIVOLTS) {
-        m->charge_mah = m->capacity_mah;
-        m->may_learn = 1;
-    }
+    if (millivolts < FULL_MILLIVOLTS)
+        return 0;
+
+    m->charge_mah = m->capacity_mah;
+    m->may_learn = 1;
+    return 1;
 }
 
 /* Fault: a heavy load pulls the voltage this low while plenty is left. */
-void monitor_learn(struct monitor *m, int32_t millivolts)
+int monitor_learn(struct monitor *m, int32_t millivolts)
 {
     int32_t drawn = m->capacity_mah - m->charge_mah;
 
     if (!m->may_learn || millivolts > LOW_MILLIVOLTS || drawn < m->rated_mah / 4)
-        return;
+        return 0;
 
     m->capacity_mah = limit(drawn + drawn / 4, m->rated_mah / 2, m->rated_mah);
     m->charge_mah = m->capacity_mah / 5;
     m->may_learn = 0;
+    return 1;
 }

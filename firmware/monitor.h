@@ -21,7 +21,8 @@ void monitor_init(struct monitor *m, uint16_t rated_ah);
 /* Returns the mAh that it counted, even if the display had no room to move. */
 int32_t monitor_count(struct monitor *m, int32_t milliamps);
 
-void monitor_check_full(struct monitor *m, int32_t millivolts);
-void monitor_learn(struct monitor *m, int32_t millivolts);
+/* Each returns 1 if it set the charge from the voltage, even to what it already was. */
+int monitor_check_full(struct monitor *m, int32_t millivolts);
+int monitor_learn(struct monitor *m, int32_t millivolts);
 
 #endif

@@ -19,12 +19,13 @@ static Tick run_tick(struct monitor *monitor, Reading reading) {
   tick.counted = monitor_count(monitor, (int32_t)reading.milliamps);
   tick.after_counting = monitor->charge_mah;
 
-  monitor_check_full(monitor, millivolts);
+  int has_reset = monitor_check_full(monitor, millivolts);
   tick.after_full_check = monitor->charge_mah;
 
-  monitor_learn(monitor, millivolts);
+  int has_learned = monitor_learn(monitor, millivolts);
   tick.charge = monitor->charge_mah;
   tick.capacity = monitor->capacity_mah;
+  tick.is_set_by_voltage = has_reset || has_learned;
   return tick;
 }
 

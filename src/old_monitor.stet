@@ -12,6 +12,7 @@ pub data Tick {
   after_full_check: i32,
   charge: i32,
   capacity: i32,
+  is_set_by_voltage: Bool,
 } where 0 <= charge <= capacity and capacity > 0
 
 pub port Firmware {
@@ -40,6 +41,6 @@ pub fn Tick.step(self) -> Step {
       charge: Int(@charge) * milliamp_hour,
       capacity: Int(@capacity) * milliamp_hour,
     },
-    is_set_by_voltage: @after_full_check != @after_counting or @charge != @after_full_check,
+    is_set_by_voltage: @is_set_by_voltage,
   }
 }
