@@ -42,6 +42,7 @@ const mistakes: List<(Text, Problem)> = [
   ("load optional 100", :bad_load),
   ("1 2 3\nload optional 100 Radar", :late_load),
   ("load essential 100 Radar\nload optional 100 RADAR", :repeated_load),
+  ("load essential 180 Masthead light\nload optional 180 Masthead  light", :repeated_load),
   ("note 5", :bad_note),
   ("note -5 Calm", :bad_note),
   ("sunset", :bad_sunset),
