@@ -70,6 +70,23 @@ test "a mistake is reported with its line" {
   }
 }
 
+test "an essential load can't come back as optional in any spelling that reads the same" {
+  first = each("Café", "CAFÉ", "Cafe\u{301}", "Ca\u{ad}fé", "Cafe\u{34f}\u{301}", "\u{feff}Café")
+  gap = each(" ", "   ", "\u{a0}", " \u{2003}", " \u{200b} ")
+  end = each("", "\u{a0}", "\u{200b}", " \u{2060}")
+  boat = "battery 400 18:00\nload essential 100 Café light\n"
+  expect Passage.read("{boat}load optional 100 {first}{gap}light{end}") fails BadLog {
+    line_number: 3,
+    problem: :repeated_load,
+  }
+}
+
+test "names that read differently are different loads" {
+  names = ["Pump 12", "Pump 1 2", "Pump", "Pümp", "Lights, cabin", "Lights, deck"]
+  log = "battery 400 18:00\n" + names.map(name => "load optional 100 {name}\n").join("")
+  expect Passage.read(log).loads.size == names.size
+}
+
 test "a damaged log is read or refused, and never panics" (position: u16, byte: u8?) {
   var log = copy sample.bytes
   index = Int(position) % log.size
