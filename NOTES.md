@@ -43,5 +43,5 @@
 - The credit starts again from nothing when a monitor takes its charge from the voltage: at a reset
   to full, or when the old one takes a sag to mean a fifth. A drain that the old display can't show,
   at empty, uses it up.
-- Two loads can't share a name, even in another case.
+- Two loads can't share a name, even in another case, with other spacing or with invisible marks.
 - A log has no gaps: time moves only by its readings.

@@ -82,6 +82,12 @@ fn read_load(text: Str) -> Load? {
   Load { name, milliamps: try Draw.of(try milliamps.to_int()), is_essential: kind == "essential" }
 }
 
+// Names have the same key if they differ only in case, spacing or characters that don't show.
+fn name_key(name: Str) -> Text {
+  visible = unicode.split_where(name, c => unicode.is_default_ignorable(c)).join("")
+  unicode.name_key(unicode.words(visible).join(" "))
+}
+
 fn read_note(text: Str, now: Time) -> Note? {
   (digits, words) = first_word(text)
   minutes = try u32.of(try digits.to_int())
@@ -120,7 +126,7 @@ fn Passage.add_line(edit self, line: Str, edit load_names: Set<Text>) {
       if not @readings.is_empty() { fail Problem.late_load }
 
       // An essential load's name could otherwise appear on a list to switch off.
-      key = unicode.name_key(load.name)
+      key = name_key(load.name)
       if load_names.has(key) { fail Problem.repeated_load }
       load_names.add(key)
       @loads.push(load)
