@@ -39,7 +39,7 @@ spec fn is_safe(
 }
 
 // Whether neither monitor has added to this earlier advice more than it had to.
-spec fn NightWatch.is_sparing(
+pub spec fn NightWatch.is_sparing(
   self,
   old_before: Advice,
   new_before: Advice,

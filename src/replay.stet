@@ -10,7 +10,7 @@ import ./night_watch { Displays, NightWatch }
 import ./old_monitor { OldMonitor, Tick }
 import ./passage { Load, Night, Passage, are_in_order }
 import ./sensors { RawReading, Reading, Sensors, seconds_per_reading }
-import ./shedding { ReservePercent }
+import ./shedding { Advice, ReservePercent }
 import ./ship_time { Time, TimeOfDay }
 
 // Readings go to C in batches, since each call is a trip to another process.
@@ -122,6 +122,13 @@ fn Replay.record(edit self, reading: Reading, tick: Tick) {
   proved require @has_seen_every_sunset()
   claim @readings == old @readings + [reading] and @ticks == old @ticks + [tick]
 
+  // No watch asks more of the crew than this passage's loads and reserve call for.
+  claim @watches.size == old @watches.size
+  claim every i, watch in @watches {
+    earlier = (old @watches)[i]
+    watch == earlier or watch.is_sparing(earlier.old_advice, earlier.new_advice, @loads, @reserve)
+  }
+
   old_step = tick.step()
   new_step = @estimator.update(reading)
   if edit @watches.last() is some(watch) and @now < watch.night.sunrise {
@@ -143,6 +150,12 @@ fn Replay.record(edit self, reading: Reading, tick: Tick) {
 
 fn Replay.begin_watch_at_sunset(edit self) {
   claim @has_seen_every_sunset()
+
+  // A new watch asks no more of the crew than this passage's loads and reserve call for.
+  claim (old @watches).is_prefix_of(@watches)
+  claim every i in old @watches.size..@watches.size {
+    @watches[i].is_sparing(Advice(), Advice(), @loads, @reserve)
+  }
 
   if @nights.get(@watches.size) is some(night) and night.sunset == @now {
     watch = NightWatch(night, @displays, @loads, @reserve)
