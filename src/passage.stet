@@ -114,7 +114,10 @@ fn read_counts(line: Str) -> RawReading? {
   }
 }
 
+spec fn load_on(line: Str) -> Load? { read_load(first_word(line).1) }
+
 fn Passage.add_line(edit self, line: Str, edit load_names: Set<Text>) {
+  claim every load in @loads { (old @loads).has(load) or load_on(line) == load }
   claim if (old self).has_orderly_nights() { @has_orderly_nights() }
 
   if line.chars.any(c => c.is_unsafe_to_print()) { fail Problem.unprintable }
@@ -143,6 +146,13 @@ fn Passage.add_line(edit self, line: Str, edit load_names: Set<Text>) {
 
 pub fn Passage.read(log: Str) -> Passage {
   claim if succeeds { result.has_orderly_nights() }
+
+  // Each load is just as one of the lines gives it, so none loses its mark on the way.
+  claim if succeeds {
+    every load in result.loads {
+      any line in log.lines() { load_on(line.trim()) == load }
+    }
+  }
 
   var so_far: Passage? = none, load_names = Set<Text>()
   for index, untrimmed in log.lines() {
