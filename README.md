@@ -22,7 +22,7 @@ capacity. These lines are from the report:
       new  18:10 switch off Satellite link, Cabin fans, Freezer
 
 It exits with 1 for a mistake in the log, 2 for a wrong option or an unreadable file, and 3 if
-output was lost.
+output was lost. A closed pipe, as after `| head`, ends it quietly with 141.
 
 ## The two monitors
 Both use the old calibration in firmware/calibration.c, and keep 95% of a charging current. Currents

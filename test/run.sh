@@ -23,6 +23,11 @@ grep -q '^  new  18:10 switch off Satellite link, Cabin fans, Freezer$' report
 test "$(grep -c 'switch off Satellite link, Cabin fans, Freezer, Cabin lights, Fridge$' dire)" = 36
 if grep 'switch off' dire | grep -E 'Autopilot|Instruments|VHF|Masthead|Gas alarm'; then exit 1; fi
 
+# A reader that has seen enough ends it quietly.
+{ "$PROGRAM" passage 2> error || echo "$?" > status; } | head -n 1 > /dev/null
+test "$(cat status)" = 141
+test ! -s error
+
 # Output that's lost is an error.
 if [ -c /dev/full ]; then
   status=0
