@@ -5,10 +5,21 @@
   boat can know. A made-up passage also knows the actual charge, which is shown beside them.
 - **Does the old monitor choose loads itself?** The spec doesn't say. One rule chooses for both, so
   that any difference in advice comes from the estimates.
-- **What would a crew that followed the advice have seen?** The log can't say, so "the estimate" in
-  rule 4 is the monitor's own plus a credit for the listed loads (see below). That's too hopeful
-  if the crew had already switched a load off, since its saving is then counted twice. The old
-  monitor's can be too, after a sag, with a reserve of 20% or less.
+- **Will a log be recorded with loads switched off?** It's taken to have every load on, so "the
+  estimate" in rule 4 is the monitor's own plus a credit for the listed loads (see below). If one
+  was really off, as in the crossing's calm, its saving is counted twice, and rule 4 can fail. Take
+  100 Ah, a 3 A pilot and a listed 3 A fridge. If the fridge is off and the pilot draws 6 A for
+  twelve hours, sunrise finds 28%, and nobody was told to charge. The readings are the same as with
+  both on, so only the log could tell them apart. The alternative is a line such as `off Fridge`.
+- **Would a crew that followed the advice have seen the same voltages?** The credit takes it that
+  they'd have learned the log's capacity. After a sag, their old monitor would have learned less, so
+  with a reserve of 20% or less it can end short with no word to charge: 12% for 15%, in one trial.
+  The alternative is to run a second copy of the firmware with the listed loads off.
+- **How small a drain is "under load" in rule 6?** Up to 0.5% of the rating counts as rest, since a
+  boat is never quite idle. So 2 A at a steady 12.3 V, for two hours after a full charge, takes
+  400 Ah down to 40. The alternative is to distrust so large a fall until it's measured twice.
+- **May a name hold a comma?** It may, as in `Lights, cabin`. But lists are printed with commas, so
+  an optional `Radar, Autopilot` seems to list the autopilot. The alternative is to refuse commas.
 
 ## Rules that must always hold
 1. A tiny steady drain is never lost: every fraction of charge is carried forward exactly.
@@ -30,7 +41,8 @@
   a tenth of the rating and all of it.
 - Drift from one cause is one event, until that cause has been quiet for half an hour. Events under
   2 Ah are added up on one line. An event shows the latest note that covers all of it.
-- Printed figures are rounded to 0.1 Ah, so they may not quite add up. Percentages are rounded down.
+- Printed figures are rounded to 0.1 Ah, so they may not quite add up. Percentages, times and
+  durations are rounded down.
 - The reserve is a share of the capacity that each monitor believes in.
 - Advice is reviewed at every reading from sunset to sunrise, and counts on no charging. A load
   that's switched off stays off until sunrise. If it's the last reading that leaves a monitor short,

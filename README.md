@@ -47,6 +47,9 @@ skipped. `replay -` reads it from standard input.
 | `sunset 06:20 306072` | The sun sets now, and rises at 06:20. The actual charge in mAh is optional. |
 | `note 4 Kettle on` | The crew's note on the next 4 minutes. |
 
+**The advice takes every load to have been on while the log was recorded.** If the crew had already
+switched a listed load off, its saving is counted twice, and the advice may fail to say to charge.
+
 ## What's proved
 These hold for every log that's accepted, whatever the C returns.
 
