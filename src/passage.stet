@@ -3,6 +3,7 @@ import unicode
 import ./charge { Charge, RatedAmpHours, milliamp_hour }
 import ./sensors { RawReading, VoltageCounts, seconds_per_reading }
 import ./ship_time { Time, TimeOfDay }
+import ./switchboard { Switchboard }
 
 pub type Draw = Int where 1 <= it <= 200_000  // in milliamps, up to what the shunt can measure
 
@@ -22,6 +23,7 @@ pub data Passage {
   readings: List<RawReading> = [],
   notes: List<Note> = [],
   nights: List<Night> = [],
+  switchboard: Switchboard = Switchboard(),
 }
 
 // When the reading at this index begins.
@@ -50,10 +52,12 @@ pub table Problem | message: Str {
   bad_load        | "expected `load essential|optional MA NAME`, with 1 to 200000 mA"
   late_load       | "loads have to come before the first reading"
   repeated_load   | "another load has this name"
+  bad_switch      | "expected `off NAME` or `on NAME`"
+  unknown_load    | "no earlier `load` line has this name"
   bad_note        | "expected `note MINUTES TEXT`"
   bad_sunset      | "expected `sunset HH:MM [MAH]`, with the time of the next sunrise"
   early_sunset    | "the sun hasn't risen since the last sunset"
-  bad_reading     | "expected a load, a note, a sunset, or three counts up to 65535, 4095 and 255"
+  bad_reading     | "expected load, off, on, note, sunset, or three counts up to 65535, 4095 and 255"
   unprintable     | "the line has a control character"
 }
 
@@ -116,7 +120,8 @@ fn read_counts(line: Str) -> RawReading? {
 
 spec fn load_on(line: Str) -> Load? { read_load(first_word(line).1) }
 
-fn Passage.add_line(edit self, line: Str, edit load_names: Set<Text>) {
+// `load_names` has each load's name so far, by its key.
+fn Passage.add_line(edit self, line: Str, edit load_names: Map<Text, Text>) {
   claim every load in @loads { (old @loads).has(load) or load_on(line) == load }
   claim if (old self).has_orderly_nights() { @has_orderly_nights() }
 
@@ -131,8 +136,13 @@ fn Passage.add_line(edit self, line: Str, edit load_names: Set<Text>) {
       // An essential load's name could otherwise appear on a list to switch off.
       key = name_key(load.name)
       if load_names.has(key) { fail Problem.repeated_load }
-      load_names.add(key)
+      load_names[key] = load.name
       @loads.push(load)
+    }
+    "off" | "on" => {
+      if rest.is_empty() { fail Problem.bad_switch }
+      name = load_names.get(name_key(rest)) else fail Problem.unknown_load
+      @switchboard.record(name, is_off: keyword == "off", now: @end())
     }
     "note" => @notes.push(read_note(rest, @end()) else fail Problem.bad_note)
     "sunset" => {
@@ -154,7 +164,7 @@ pub fn Passage.read(log: Str) -> Passage {
     }
   }
 
-  var so_far: Passage? = none, load_names = Set<Text>()
+  var so_far: Passage? = none, load_names = Map<Text, Text>()
   for index, untrimmed in log.lines() {
     line = untrimmed.trim()
     if line.is_empty() or line.starts_with("#") { continue }

@@ -9,11 +9,14 @@ const sample = """
   32785 2500 128
   sunset 06:00 250000
   note 2 Kettle on
+  off Cabin fans
   0 4095 255
   """
 
 test "each kind of line is read, at the time that the readings have reached" {
   now = 18 * hour + 10
+  var switchboard = Switchboard()
+  switchboard.record("Cabin fans", is_off: true, now: now)
   expect Passage.read(sample.replace("\n", each("\n", "\r\n"))) == Passage {
     rated: 400,
     start: 18 * hour,
@@ -27,6 +30,7 @@ test "each kind of line is read, at the time that the readings have reached" {
     ],
     notes: [Note { from: now, to: now + 120, text: "Kettle on" }],
     nights: [Night { sunset: now, sunrise: day + 6 * hour, actual: 250_000 * milliamp_hour }],
+    switchboard,
   }
 }
 
@@ -43,6 +47,10 @@ const mistakes: List<(Text, Problem)> = [
   ("1 2 3\nload optional 100 Radar", :late_load),
   ("load essential 100 Radar\nload optional 100 RADAR", :repeated_load),
   ("load essential 180 Masthead light\nload optional 180 Masthead  light", :repeated_load),
+  ("load optional 100 Radar\noff", :bad_switch),
+  ("load optional 100 \u{200b}\non ", :bad_switch),
+  ("load optional 100 Fridge\n1 2 3\noff Frige", :unknown_load),
+  ("on Radar", :unknown_load),
   ("note 5", :bad_note),
   ("note -5 Calm", :bad_note),
   ("sunset", :bad_sunset),
@@ -85,6 +93,47 @@ test "names that read differently are different loads" {
   names = ["Pump 12", "Pump 1 2", "Pump", "Pümp", "Lights, cabin", "Lights, deck"]
   log = "battery 400 18:00\n" + names.map(name => "load optional 100 {name}\n").join("")
   expect Passage.read(log).loads.size == names.size
+}
+
+test "a load can't be switched before its own line" {
+  expect Passage.read("battery 400 18:00\noff Radar\nload optional 100 Radar") fails BadLog {
+    line_number: 2,
+    problem: :unknown_load,
+  }
+}
+
+test "a switch finds its load in any spelling that reads the same" {
+  name = each("Café light", "CAFÉ   LIGHT", " cafe\u{301}\u{a0}light", "Café \u{200b} light")
+  passage = Passage.read("battery 400 18:00\nload essential 100 Café light\noff {name}")
+  expect passage.switchboard.is_off("Café light", 18 * hour)
+}
+
+type Gear = pilot | fridge
+type Line = reading | off(Gear) | on(Gear)
+
+test "each load is as the last line before the next reading left it" (lines: List<Line>) {
+  var log = "battery 400 00:00\nload essential 100 pilot\nload optional 100 fridge\n"
+  var are_off = [false, false], moments = List<[Bool; 2]>()
+  for line in lines {
+    match line {
+      :reading => {
+        log.add("1 2 3\n")
+        moments.push(are_off)
+      }
+      :off(gear) | :on(gear) => {
+        are_off[Int(gear)] = line is :off(_)
+        log.add("{if line is :off(_) { "off" } else { "on" }} {gear.name}\n")
+      }
+    }
+  }
+
+  moments.push(are_off)
+  switchboard = Passage.read(log).switchboard
+  for at, expected in moments {
+    for gear in Gear.all {
+      expect switchboard.is_off(gear.name, 10 * at) == expected[Int(gear)]
+    }
+  }
 }
 
 test "a damaged log is read or refused, and never panics" (position: u16, byte: u8?) {
