@@ -82,6 +82,13 @@ test "a load saves nothing on the old display if the firmware wasn't counting it
   expect Replay.of(Passage.read(log), 50).watches[0].old_advice.time_to_charge() == "23:50"
 }
 
+test "a load that was really off saves nothing more by being listed" {
+  // The pilot draws twice its average, so the readings look just as if the fridge were on.
+  watch = night_of("off Fridge\n" + lines(-6000, 12_400, 12 * hour), 50)
+  expect watch.old_advice.time_to_charge() == "23:04"
+  expect watch.new_advice.time_to_charge() == "22:40"
+}
+
 // Few values, at the edges of the rules, so that random stretches often reach them.
 table Current | shunt: u16 {
   flat_out    | 0
