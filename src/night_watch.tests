@@ -21,33 +21,52 @@ table Length | minutes: Size {
   long       | 60
 }
 
-type Stretches = [(Weather, Length); 6]
+type Gear = freezer | pilot | fridge
+data Flip { gear: Gear, is_off: Bool }
+
+// The crew may switch up to two loads as a stretch begins.
+type Stretches = [(Weather, Length, [Flip?; 2]); 6]
 
 type SmallDraw = Int where 1 <= it <= 20_000
 data Boat { freezer: SmallDraw = 7200, pilot: SmallDraw = 7200, fridge: SmallDraw = 7200 }
 
 // The whole log is one night.
 fn passage_of(stretches: Stretches, boat: Boat = Boat {}) -> Passage {
-  seconds = stretches.sum(((_, length)) => length.minutes) * 60
+  seconds = stretches.sum(((_, length, _)) => length.minutes) * 60
   var log = """
     battery 100 00:00
-    load optional {boat.freezer} Freezer
-    load essential {boat.pilot} Pilot
-    load optional {boat.fridge} Fridge
+    load optional {boat.freezer} freezer
+    load essential {boat.pilot} pilot
+    load optional {boat.fridge} fridge
     sunset {ship_time.clock(seconds)}
 
     """
 
-  for (weather, length) in stretches {
+  for (weather, length, flips) in stretches {
+    for flip in flips.filter_map(flip => flip) {
+      log.add("{if flip.is_off { "off" } else { "on" }} {flip.gear.name}\n")
+    }
+
     log.add(lines(weather.milliamps, weather.millivolts, length.minutes * minute))
   }
 
   Passage.read(log)
 }
 
+// Which loads were really off at each reading.
+fn really_off(stretches: Stretches) -> List<[Bool; 3]> {
+  var are_off = [false; 3], history = List<[Bool; 3]>()
+  for (_, length, flips) in stretches {
+    for flip in flips.filter_map(flip => flip) { are_off[Int(flip.gear)] = flip.is_off }
+    history.grow_by(length.minutes * minute, are_off)
+  }
+
+  history
+}
+
 // Keeps its own count with its loads really off, and so needs no credit. Returns when it switched
 // each load off, and when it first had to charge.
-fn careful_crew(readings: [Reading], reserve: Int) -> (List<Int>, Int?) {
+fn careful_crew(readings: [Reading], are_off: [[Bool; 3]], reserve: Int) -> (List<Int>, Int?) {
   var spare = (100 - reserve) * amp_hour, full_readings = 0
   var switched = List<Int>(), charge_from: Int? = none
   for at in 0..=readings.size {
@@ -60,7 +79,8 @@ fn careful_crew(readings: [Reading], reserve: Int) -> (List<Int>, Int?) {
     if spare < (3 - switched.size) * per_load and charge_from is none { charge_from = at * 10 }
 
     reading = readings.get(at) else break
-    milliamps = reading.milliamps + 7200 * switched.size
+    listed = [Gear.freezer, :fridge].first_items(switched.size)
+    milliamps = reading.milliamps + 7200 * listed.count(gear => not are_off[at][Int(gear)])
     spare += milliamps * if milliamps > 0 { 9500 } else { 10_000 }
     looks_full = reading.millivolts >= 14_100 and 0 <= reading.milliamps <= 2000
     full_readings = if looks_full { full_readings + 1 } else { 0 }
@@ -78,24 +98,30 @@ test "the new estimator advises just what a careful crew would do" (
 ) {
   passage = passage_of(stretches)
   advice = Replay.of(passage, reserve).watches[0].new_advice
-  (switched, charge_from) = careful_crew(Sensors.calibrate(passage.readings), reserve)
+  readings = Sensors.calibrate(passage.readings)
+  (switched, charge_from) = careful_crew(readings, really_off(stretches), reserve)
   expect advice.off.map(item => Int(item.at)) == switched
   expect advice.charge_from.map(time => Int(time)) == charge_from
 }
 
-// What the real firmware shows at sunrise, if the crew follows this advice.
-fn old_display_if_followed(passage: Passage, advice: Advice) -> Estimate {
+// What the real firmware shows at sunrise, if the crew keeps each listed load off from its time,
+// and otherwise does as the log says.
+fn old_display_if_followed(passage: Passage, stretches: Stretches, advice: Advice) -> Estimate {
   var readings = Sensors.calibrate(passage.readings), monitor = OldMonitor.start(passage.rated)
+  are_off = really_off(stretches)
   for item in advice.off {
-    for edit reading in readings[item.at / seconds_per_reading..] {
-      reading.milliamps = Milliamps(reading.milliamps + item.load.milliamps)
+    gear = Gear.from_name(item.load.name) else panic("the boat has no other loads")
+    for at in item.at / seconds_per_reading..readings.size {
+      if are_off[at][Int(gear)] { continue }
+      readings[at].milliamps = Milliamps(readings[at].milliamps + item.load.milliamps)
     }
   }
 
   (monitor.feed(readings).last() else panic("a night has readings")).step().estimate
 }
 
-// A sag sets the old display to a fifth. NOTES.md asks what to do about a reserve that's no higher.
+// A sag sets the old display to a fifth. With a reserve that's no higher, README.md warns that its
+// advice can fall short.
 type OverAFifth = Int where 20 < it <= 100
 
 test "the old monitor shows the reserve to a crew that follows it, unless it said to charge" (
@@ -105,7 +131,7 @@ test "the old monitor shows the reserve to a crew that follows it, unless it sai
 ) {
   passage = passage_of(stretches, boat)
   advice = Replay.of(passage, reserve).watches[0].old_advice
-  display = old_display_if_followed(passage, advice)
+  display = old_display_if_followed(passage, stretches, advice)
   expect advice.charge_from is not none or 100 * display.charge >= reserve * display.capacity
 }
 
@@ -119,5 +145,5 @@ test "without a sag, the old display and its credit are just what a following cr
 
   watch = Replay.of(passage, reserve).watches[0]
   expect watch.displays.old_monitor.charge + watch.old_advice.saved
-    == old_display_if_followed(passage, watch.old_advice).charge
+    == old_display_if_followed(passage, stretches, watch.old_advice).charge
 }
