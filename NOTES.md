@@ -5,12 +5,6 @@
   boat can know. A made-up passage also knows the actual charge, which is shown beside them.
 - **Does the old monitor choose loads itself?** The spec doesn't say. One rule chooses for both, so
   that any difference in advice comes from the estimates.
-- **Will a log be recorded with loads switched off?** It's taken to have every load on, so "the
-  estimate" in rule 4 is the monitor's own plus a credit for the listed loads (see below). If one
-  was really off, as in the crossing's calm, its saving is counted twice, and rule 4 can fail. Take
-  100 Ah, a 3 A pilot and a listed 3 A fridge. If the fridge is off and the pilot draws 6 A for
-  twelve hours, sunrise finds 28%, and nobody was told to charge. The readings are the same as with
-  both on, so only the log could tell them apart. The alternative is a line such as `off Fridge`.
 - **Would a crew that followed the advice have seen the same voltages?** The credit takes it that
   they'd have learned the log's capacity. After a sag, their old monitor would have learned less, so
   with a reserve of 20% or less it can end short with no word to charge: 12% for 15%, in one trial.
@@ -47,9 +41,9 @@
 - Advice is reviewed at every reading from sunset to sunrise, and counts on no charging. A load
   that's switched off stays off until sunrise. If it's the last reading that leaves a monitor short,
   nothing more is listed, and the crew is told at sunrise to charge.
-- Advice takes the log to have been recorded with every load on, and credits a monitor with what its
-  list has saved so far that night. The credit isn't carried to the next night, and isn't in the
-  displays or the drift.
+- Advice credits a monitor with what its list has saved so far that night. A listed load earns
+  credit only for readings at which the log has it on. The credit isn't carried to the next night,
+  and isn't in the displays or the drift.
 - The credit is what each monitor would itself have counted: 95% while charging, and whole mAh for
   the old one. It never takes a monitor past full.
 - The credit starts again from nothing when a monitor takes its charge from the voltage: at a reset

@@ -44,11 +44,14 @@ skipped. `replay -` reads it from standard input.
 | `load essential 2200 Autopilot` | Equipment, with its average mA at night. Loads come before the readings. |
 | `load optional 1300 Fridge` | Optional loads are switched off in the order that they're listed. |
 | `32785 2500 128` | Ten seconds' raw counts: shunt (to 65535), voltage (to 4095) and temperature (to 255). |
+| `off Fridge`, `on Fridge` | The crew really switched this load, from the next reading on. |
 | `sunset 06:20 306072` | The sun sets now, and rises at 06:20. The actual charge in mAh is optional. |
 | `note 4 Kettle on` | The crew's note on the next 4 minutes. |
 
-**The advice takes every load to have been on while the log was recorded.** If the crew had already
-switched a listed load off, its saving is counted twice, and the advice may fail to say to charge.
+Every load begins on, and stays as logged, also through sunrise. `off` and `on` name a load from an
+earlier line, in any case and with any spacing, and may change nothing. Lines between the same two
+readings take effect in order, and all before the advice at that moment. They never change the
+displays or the drift.
 
 ## What's proved
 These hold for every log that's accepted, whatever the C returns.

@@ -5,6 +5,7 @@ import ./passage { Load, Night }
 import ./sensors { Reading, seconds_per_reading }
 import ./shedding { Advice, ReservePercent, keeps_reserve }
 import ./ship_time { Time }
+import ./switchboard { Switchboard }
 
 pub data Displays { old_monitor: Estimate, new_estimator: Estimate }
 
@@ -87,6 +88,7 @@ pub fn NightWatch.record(
   old_step: Step,
   new_step: Step,
   loads: [Load],
+  switchboard: Switchboard,
   reserve: ReservePercent,
 ) {
   proved require @is_safe(loads, reserve)
@@ -95,8 +97,8 @@ pub fn NightWatch.record(
   claim @displays.old_monitor == old_step.estimate and @displays.new_estimator == new_step.estimate
 
   // Each monitor is credited for its own list, by its own step and its own way of counting.
-  spec old_flow = (old @old_advice).flow_if_followed(reading.milliamps)
-  spec new_flow = (old @new_advice).flow_if_followed(reading.milliamps)
+  spec old_flow = (old @old_advice).flow_if_followed(reading.milliamps, switchboard, old @now)
+  spec new_flow = (old @new_advice).flow_if_followed(reading.milliamps, switchboard, old @now)
   claim @old_advice.saved == (old @old_advice).saved_after(
     old @displays.old_monitor,
     old_step,
@@ -108,8 +110,8 @@ pub fn NightWatch.record(
   // What has been listed stays as it was.
   claim @old_advice.extends(old @old_advice, @now) and @new_advice.extends(old @new_advice, @now)
 
-  old_count = old_monitor.count(reading.milliamps + @old_advice.milliamps_off())
-  new_count = gain(reading.milliamps + @new_advice.milliamps_off())
+  old_count = old_monitor.count(reading.milliamps + @old_advice.milliamps_saved(switchboard, @now))
+  new_count = gain(reading.milliamps + @new_advice.milliamps_saved(switchboard, @now))
   @old_advice.credit(@displays.old_monitor, old_step, old_count)
   @new_advice.credit(@displays.new_estimator, new_step, new_count)
   @displays = Displays { old_monitor: old_step.estimate, new_estimator: new_step.estimate }

@@ -12,6 +12,7 @@ import ./passage { Load, Night, Passage, are_in_order }
 import ./sensors { RawReading, Reading, Sensors, seconds_per_reading }
 import ./shedding { Advice, ReservePercent }
 import ./ship_time { Time, TimeOfDay }
+import ./switchboard { Switchboard }
 
 // Readings go to C in batches, since each call is a trip to another process.
 const readings_per_batch = 4096
@@ -53,6 +54,7 @@ pub type Replay {
   pub readonly rated: RatedAmpHours,
   pub readonly start: TimeOfDay,
   pub readonly loads: List<Load>,
+  pub readonly switchboard: Switchboard,
   pub readonly nights: List<Night>,
   pub readonly reserve: ReservePercent,
   pub readonly now: Time,
@@ -89,7 +91,7 @@ pub type Replay {
   claim every watch in @watches {
     count = (watch.now - @start) / 10
     0 <= count <= @readings.size
-      and is_credit_exact(watch.new_advice, @start, @readings[..count], @rated)
+      and is_credit_exact(watch.new_advice, @switchboard, @start, @readings[..count], @rated)
   }
 
   // The events add up to exactly the gap between the two displays.
@@ -108,6 +110,7 @@ fn Replay.new(passage: Passage, reserve: ReservePercent) -> Replay {
     rated: passage.rated,
     start: passage.start,
     loads: passage.loads,
+    switchboard: passage.switchboard,
     nights: passage.nights,
     reserve,
     now: passage.start,
@@ -135,9 +138,9 @@ fn Replay.record(edit self, reading: Reading, tick: Tick) {
     spec advice = watch.new_advice
     spec before = watch.displays.new_estimator
     prove @readings[..(watch.now - @start) / 10] == @readings
-    watch.record(reading, old_step, new_step, @loads, @reserve)
+    watch.record(reading, old_step, new_step, @loads, @switchboard, @reserve)
     proof credit_stays_exact(
-      advice, watch.new_advice, before, new_step, @start, @readings, reading, @rated,
+      advice, watch.new_advice, before, new_step, @switchboard, @start, @readings, reading, @rated,
     )
   }
 
@@ -159,7 +162,7 @@ fn Replay.begin_watch_at_sunset(edit self) {
 
   if @nights.get(@watches.size) is some(night) and night.sunset == @now {
     watch = NightWatch(night, @displays, @loads, @reserve)
-    proof credit_starts_exact(watch.new_advice, @start, @readings, @rated)
+    proof credit_starts_exact(watch.new_advice, @switchboard, @start, @readings, @rated)
     @watches.push(watch)
   }
 }
@@ -186,19 +189,22 @@ pub fn Replay.of(passage: Passage, reserve: ReservePercent) -> Replay {
 
   claim result.rated == passage.rated and result.start == passage.start
   claim result.loads == passage.loads and result.nights == passage.nights
+  claim identical(result.switchboard, passage.switchboard)
   claim result.reserve == reserve and result.readings.size == passage.readings.size
 
   // No night is skipped.
   claim result.watches.size == passage.nights.size
 
-  // A crew that follows the new estimator's list, and isn't told to charge, has its reserve at
-  // sunrise.
+  // A crew that follows the new estimator's list, otherwise does as the log says, and isn't told to
+  // charge, has its reserve at sunrise.
   claim every watch in result.watches {
     count = (watch.night.sunrise - passage.start) / 10
     if count <= passage.readings.size and watch.new_advice.charge_from is none {
       history = calibrated()[..count]
       capacity = belief_after(history, passage.rated).capacity
-      used = used_if_followed(watch.new_advice.off, passage.start, history, passage.rated)
+      used = used_if_followed(
+        watch.new_advice.off, passage.switchboard, passage.start, history, passage.rated,
+      )
       (capacity - used) * 100 >= capacity * reserve
     }
   }

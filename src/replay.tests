@@ -89,6 +89,12 @@ test "a load that was really off saves nothing more by being listed" {
   expect watch.new_advice.time_to_charge() == "22:40"
 }
 
+test "a listed load earns credit for just the readings at which it was on" {
+  reading = lines(-50_000, 12_400)
+  watch = night_of("{reading}off Fridge\n{reading.repeat(4)}on Fridge\n{reading.repeat(2)}", 50)
+  expect watch.new_advice.saved == 3 * 3000 * 10 * 1000
+}
+
 // Few values, at the edges of the rules, so that random stretches often reach them.
 table Current | shunt: u16 {
   flat_out    | 0

@@ -4,6 +4,7 @@ import ./charge { Charge, Estimate, Step, milliamp_second }
 import ./estimator_rules { flow }
 import ./passage { Load }
 import ./ship_time { Time }
+import ./switchboard { Switchboard }
 
 // The share of its capacity that the battery should still hold at sunrise.
 pub type ReservePercent = Int where 0 <= it <= 100
@@ -15,7 +16,7 @@ pub type Advice {
   pub readonly off: List<SwitchOff> = [],
   pub readonly charge_from: Time? = none,  // when it found that switching off isn't enough
 
-  // The log was recorded with the loads left on, so this is added to the monitor's estimate.
+  // What the listed loads drew while the log had them on. It's added to the monitor's estimate.
   pub readonly saved: Charge = 0,
 }
   // Equipment marked essential is never on the list.
@@ -170,12 +171,24 @@ pub fn Advice.review(
   if not is_enough and @charge_from is none { @charge_from = now }
 }
 
-// How much less the boat draws with the listed loads off.
-pub fn Advice.milliamps_off(self) -> Int { @off.sum(item => item.load.milliamps) }
+// How much less than the log's reading at `now` the boat draws, with the listed loads off. One that
+// was really off is already missing from that reading.
+pub fn Advice.milliamps_saved(self, switchboard: Switchboard, now: Time) -> Int {
+  @off.sum(item => if switchboard.is_off(item.load.name, now) { 0 } else { item.load.milliamps })
+}
 
-// What would have flowed in a reading of this current, with the listed loads off.
-pub spec fn Advice.flow_if_followed(self, milliamps: Int) -> Int {
-  flow(milliamps + @off.sum(item => item.load.milliamps))
+// What would have flowed in a reading of this current at `now`, with the listed loads off.
+pub spec fn Advice.flow_if_followed(
+  self,
+  milliamps: Int,
+  switchboard: Switchboard,
+  now: Int,
+) -> Int {
+  flow(
+    milliamps + @off.sum(item => {
+      if switchboard.has_off(item.load.name, now) { 0 } else { item.load.milliamps }
+    })
+  )
 }
 
 // What the credit should be after this step.

@@ -41,7 +41,7 @@ fn advice_for(loads: [Load], at_sunset: Charge, milliamps: Int) -> Advice {
   for now in 0..10 * hour by seconds_per_reading {
     advice.review(loads, estimate, 20, now, 10 * hour)
     step = counting(estimate, -milliamps * seconds_per_reading * milliamp_second)
-    advice.credit(estimate, step, gain(advice.milliamps_off() - milliamps))
+    advice.credit(estimate, step, gain(advice.milliamps_saved(Switchboard(), now) - milliamps))
     estimate = step.estimate
   }
 
