@@ -18,12 +18,14 @@
 ## Rules that must always hold
 1. A tiny steady drain is never lost: every fraction of charge is carried forward exactly.
 2. A brief voltage rise never resets the new estimate to full.
-3. Equipment marked essential is never on a list to switch off.
-4. If I switch off what's listed, the estimate lasts until sunrise, or else I'm told to charge. I'm
-   not asked to go further down the list than that takes.
+3. Equipment marked essential is never listed, to switch off or to keep off.
+4. If I keep off and switch off what's listed, and otherwise do as the log says, the estimate has
+   the reserve at sunrise, or I'm told to charge. No saving is counted twice.
 5. The events that explain the drift add up to exactly the gap between the two displays.
 6. A voltage sag under load never shrinks the capacity that the new estimator believes in.
 7. Both monitors see the same readings, through the old monitor's calibration.
+8. A load is never listed to switch off while an unlisted optional load is already off, or when the
+   list so far is enough without it.
 
 ## Other rules
 - Both monitors begin by assuming a full battery of the rated capacity.
@@ -38,9 +40,13 @@
 - Printed figures are rounded to 0.1 Ah, so they may not quite add up. Percentages, times and
   durations are rounded down.
 - The reserve is a share of the capacity that each monitor believes in.
-- Advice is reviewed at every reading from sunset to sunrise, and counts on no charging. A load
-  that's switched off stays off until sunrise. If it's the last reading that leaves a monitor short,
-  nothing more is listed, and the crew is told at sunrise to charge.
+- Advice is reviewed at every reading from sunset to sunrise, and counts on no charging. If it's the
+  last reading that leaves a monitor short, nothing more is listed, and the crew is told at sunrise
+  to charge.
+- The forecast budgets for every load that isn't listed, even one that's off, essential or not.
+- A list that's too short takes first the optional loads that are off at that moment, in the crew's
+  order, and then those that are on, in the crew's order. It stops once that's enough.
+- A load stays listed until sunrise, with its time and wording, whatever the log says later.
 - Advice credits a monitor with what its list has saved so far that night. A listed load earns
   credit only for readings at which the log has it on. The credit isn't carried to the next night,
   and isn't in the displays or the drift.

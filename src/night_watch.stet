@@ -20,23 +20,29 @@ pub type NightWatch {
   pub readonly new_advice: Advice = Advice(),
 }
 
-// Whether each monitor lists the first few optional loads, and has either said to charge or would
+// Whether each monitor lists the optional loads in turn, and has either said to charge or would
 // show the reserve at sunrise with those off.
-pub spec fn NightWatch.is_safe(self, loads: [Load], reserve: Int) -> Bool {
+pub spec fn NightWatch.is_safe(
+  self,
+  loads: [Load],
+  switchboard: Switchboard,
+  reserve: Int,
+) -> Bool {
   seconds = max(@night.sunrise - @now, 0)
-  is_safe(@old_advice, @displays.old_monitor, loads, seconds, reserve)
-    and is_safe(@new_advice, @displays.new_estimator, loads, seconds, reserve)
+  is_safe(@old_advice, @displays.old_monitor, loads, switchboard, seconds, reserve)
+    and is_safe(@new_advice, @displays.new_estimator, loads, switchboard, seconds, reserve)
 }
 
 spec fn is_safe(
   advice: Advice,
   estimate: Estimate,
   loads: [Load],
+  switchboard: Switchboard,
   seconds: Int,
   reserve: Int,
 ) -> Bool {
   is_enough = keeps_reserve(estimate, advice.saved, loads, advice.shed(), seconds, reserve)
-  advice.follows_order(loads) and (is_enough or advice.charge_from is not none)
+  advice.follows_order(loads, switchboard) and (is_enough or advice.charge_from is not none)
 }
 
 // Whether neither monitor has added to this earlier advice more than it had to.
@@ -54,30 +60,34 @@ pub spec fn NightWatch.is_sparing(
     )
 }
 
-fn NightWatch.review(edit self, loads: [Load], reserve: ReservePercent) {
-  proved require @old_advice.follows_order(loads) and @new_advice.follows_order(loads)
-  claim @is_safe(loads, reserve) and @is_sparing(old @old_advice, old @new_advice, loads, reserve)
+fn NightWatch.review(edit self, loads: [Load], switchboard: Switchboard, reserve: ReservePercent) {
+  proved require @old_advice.follows_order(loads, switchboard)
+    and @new_advice.follows_order(loads, switchboard)
+  claim @is_safe(loads, switchboard, reserve)
+    and @is_sparing(old @old_advice, old @new_advice, loads, reserve)
   claim @old_advice.extends(old @old_advice, @now) and @new_advice.extends(old @new_advice, @now)
 
-  @old_advice.review(loads, @displays.old_monitor, reserve, @now, @night.sunrise)
-  @new_advice.review(loads, @displays.new_estimator, reserve, @now, @night.sunrise)
+  @old_advice.review(loads, switchboard, @displays.old_monitor, reserve, @now, @night.sunrise)
+  @new_advice.review(loads, switchboard, @displays.new_estimator, reserve, @now, @night.sunrise)
 }
 
 pub fn NightWatch.new(
   night: Night,
   displays: Displays,
   loads: [Load],
+  switchboard: Switchboard,
   reserve: ReservePercent,
 ) -> NightWatch {
   claim result.night == night and result.now == night.sunset
   claim result.at_sunset == displays and result.displays == displays
-  claim result.is_safe(loads, reserve) and result.is_sparing(Advice(), Advice(), loads, reserve)
+  claim result.is_safe(loads, switchboard, reserve)
+    and result.is_sparing(Advice(), Advice(), loads, reserve)
   claim result.old_advice.saved == 0
   claim result.new_advice.saved == 0
     and every item in result.new_advice.off { item.at == night.sunset }
 
   var watch = NightWatch { night, at_sunset: displays, now: night.sunset, displays }
-  watch.review(loads, reserve)
+  watch.review(loads, switchboard, reserve)
   watch
 }
 
@@ -91,8 +101,9 @@ pub fn NightWatch.record(
   switchboard: Switchboard,
   reserve: ReservePercent,
 ) {
-  proved require @is_safe(loads, reserve)
-  claim @is_safe(loads, reserve) and @is_sparing(old @old_advice, old @new_advice, loads, reserve)
+  proved require @is_safe(loads, switchboard, reserve)
+  claim @is_safe(loads, switchboard, reserve)
+    and @is_sparing(old @old_advice, old @new_advice, loads, reserve)
   claim @night == old @night and @at_sunset == old @at_sunset and @now == old @now + 10
   claim @displays.old_monitor == old_step.estimate and @displays.new_estimator == new_step.estimate
 
@@ -116,5 +127,5 @@ pub fn NightWatch.record(
   @new_advice.credit(@displays.new_estimator, new_step, new_count)
   @displays = Displays { old_monitor: old_step.estimate, new_estimator: new_step.estimate }
   @now += seconds_per_reading
-  @review(loads, reserve)
+  @review(loads, switchboard, reserve)
 }

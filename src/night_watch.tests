@@ -64,22 +64,26 @@ fn really_off(stretches: Stretches) -> List<[Bool; 3]> {
   history
 }
 
-// Keeps its own count with its loads really off, and so needs no credit. Returns when it switched
-// each load off, and when it first had to charge.
-fn careful_crew(readings: [Reading], are_off: [[Bool; 3]], reserve: Int) -> (List<Int>, Int?) {
+data Listing { name: Text, at: Int, was_off: Bool }
+
+// Keeps its own count with its loads really off, and so needs no credit. Returns the loads that it
+// gave up, and when it first had to charge.
+fn careful_crew(readings: [Reading], are_off: [[Bool; 3]], reserve: Int) -> (List<Listing>, Int?) {
   var spare = (100 - reserve) * amp_hour, full_readings = 0
-  var switched = List<Int>(), charge_from: Int? = none
+  var listed = List<Gear>(), switched = List<Listing>(), charge_from: Int? = none
   for at in 0..=readings.size {
     // One load, for the rest of the night.
     per_load = 7200 * (readings.size - at) * 10_000
     while per_load > 0 and switched.size < 2 and spare < (3 - switched.size) * per_load {
-      switched.push(at * 10)
+      left = [Gear.freezer, :fridge].filter(gear => not listed.has(gear))
+      next = left.first_where(gear => are_off[at][Int(gear)]) else left[0]
+      listed.push(next)
+      switched.push(Listing { name: next.name, at: at * 10, was_off: are_off[at][Int(next)] })
     }
 
     if spare < (3 - switched.size) * per_load and charge_from is none { charge_from = at * 10 }
 
     reading = readings.get(at) else break
-    listed = [Gear.freezer, :fridge].first_items(switched.size)
     milliamps = reading.milliamps + 7200 * listed.count(gear => not are_off[at][Int(gear)])
     spare += milliamps * if milliamps > 0 { 9500 } else { 10_000 }
     looks_full = reading.millivolts >= 14_100 and 0 <= reading.milliamps <= 2000
@@ -100,7 +104,8 @@ test "the new estimator advises just what a careful crew would do" (
   advice = Replay.of(passage, reserve).watches[0].new_advice
   readings = Sensors.calibrate(passage.readings)
   (switched, charge_from) = careful_crew(readings, really_off(stretches), reserve)
-  expect advice.off.map(item => Int(item.at)) == switched
+  expect switched
+    == advice.off.map(item => Listing { name: item.load.name, at: item.at, was_off: item.was_off })
   expect advice.charge_from.map(time => Int(time)) == charge_from
 }
 

@@ -87,7 +87,7 @@ pub type Replay {
       and were_displays_at(watch.displays, watch.now - @start, @readings, @ticks, @rated)
   }
 
-  claim every watch in @watches { watch.is_safe(@loads, @reserve) }
+  claim every watch in @watches { watch.is_safe(@loads, @switchboard, @reserve) }
   claim every watch in @watches {
     count = (watch.now - @start) / 10
     0 <= count <= @readings.size
@@ -161,7 +161,7 @@ fn Replay.begin_watch_at_sunset(edit self) {
   }
 
   if @nights.get(@watches.size) is some(night) and night.sunset == @now {
-    watch = NightWatch(night, @displays, @loads, @reserve)
+    watch = NightWatch(night, @displays, @loads, @switchboard, @reserve)
     proof credit_starts_exact(watch.new_advice, @switchboard, @start, @readings, @rated)
     @watches.push(watch)
   }

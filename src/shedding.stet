@@ -9,19 +9,22 @@ import ./switchboard { Switchboard }
 // The share of its capacity that the battery should still hold at sunrise.
 pub type ReservePercent = Int where 0 <= it <= 100
 
-pub data SwitchOff { load: Load, at: Time }
+// If the load was already off when it was listed, the crew only has to keep it off.
+pub data SwitchOff { load: Load, at: Time, was_off: Bool }
 
-// One monitor's advice for one night. A load that's switched off stays off until sunrise.
+// One monitor's advice for one night. A load stays listed until sunrise, whatever the log says.
 pub type Advice {
   pub readonly off: List<SwitchOff> = [],
   pub readonly charge_from: Time? = none,  // when it found that switching off isn't enough
 
   // What the listed loads drew while the log had them on. It's added to the monitor's estimate.
   pub readonly saved: Charge = 0,
+  listed_names: Set<Text> = Set(),
 }
   // Equipment marked essential is never on the list.
   claim every item in @off { not item.load.is_essential }
   claim @saved >= 0
+  claim every name: Text { @listed_names.has(name) == is_listed(name, @off) }
 
 pub fn Advice.new() -> Advice {
   claim result.off.is_empty() and result.charge_from is none and result.saved == 0
@@ -29,42 +32,12 @@ pub fn Advice.new() -> Advice {
   Advice {}
 }
 
-spec fn lasts(milliamps: Int, seconds: Int, spare: Int) -> Bool {
-  milliamps * seconds * 1000 <= spare
+spec fn is_listed(name: Str, off: [SwitchOff]) -> Bool {
+  any item in off { item.load.name == name }
 }
 
 spec fn draw_without(loads: [Load], shed: [Load]) -> Int {
   loads.sum(load => load.milliamps) - shed.sum(load => load.milliamps)
-}
-
-// Returns the loads to switch off so that `spare` lasts this long, and whether that's enough.
-pub fn choose(loads: [Load], spare: Charge, seconds: Int) -> (List<Load>, Bool) {
-  require seconds > 0
-
-  claim every load in result.0 { not load.is_essential }
-  claim result.1 == lasts(draw_without(loads, result.0), seconds, spare)
-
-  // They go in the crew's order, and it only gives up once they've all gone.
-  spec optional = loads.filter(load => not load.is_essential)
-  claim result.0.size <= optional.size and result.0 == optional[..result.0.size]
-  claim result.1 or result.0 == optional
-
-  // It stops as soon as it can.
-  claim if result.0.last() is some(last) {
-    not lasts(draw_without(loads, result.0) + last.milliamps, seconds, spare)
-  }
-
-  affordable_milliamps = spare.floor_div(seconds * milliamp_second)
-  candidates = loads.filter(load => not load.is_essential)
-  var milliamps = loads.sum(load => load.milliamps), count = 0
-  while count < candidates.size and milliamps > affordable_milliamps {
-    invariant milliamps == draw_without(loads, candidates[..count])
-
-    milliamps -= candidates[count].milliamps
-    count += 1
-  }
-
-  (copy candidates[..count], milliamps <= affordable_milliamps)
 }
 
 fn spare_charge(estimate: Estimate, reserve: ReservePercent) -> Charge {
@@ -76,9 +49,31 @@ fn spare_charge(estimate: Estimate, reserve: ReservePercent) -> Charge {
 
 pub spec fn Advice.shed(self) -> [Load] { @off.map(item => item.load) }
 
-// Whether the list is the first few of the crew's optional loads.
-pub spec fn Advice.follows_order(self, loads: [Load]) -> Bool {
-  @shed().is_prefix_of(loads.filter(load => not load.is_essential))
+spec fn may_be_added(load: Load, off: [SwitchOff]) -> Bool {
+  not load.is_essential and not is_listed(load.name, off)
+}
+
+// A list takes the optional loads that are off, in the crew's order, and then those that are on.
+spec fn next_in_line(
+  off: [SwitchOff],
+  loads: [Load],
+  switchboard: Switchboard,
+  time: Int,
+) -> Load? {
+  loads.first_where(load => may_be_added(load, off) and switchboard.has_off(load.name, time))
+    else loads.first_where(load => may_be_added(load, off))
+}
+
+// Whether each load was next in line when it was listed, and is marked as the log had it then.
+pub spec fn Advice.follows_order(self, loads: [Load], switchboard: Switchboard) -> Bool {
+  every i, item in @off {
+    next_in_line(@off[..i], loads, switchboard, item.at) == item.load
+      and item.was_off == switchboard.has_off(item.load.name, item.at)
+  }
+}
+
+pub spec fn Advice.lists_every_optional(self, loads: [Load]) -> Bool {
+  every load in loads { not may_be_added(load, @off) }
 }
 
 // Whether this is the earlier list, with anything that's new switched off at `now`.
@@ -118,22 +113,51 @@ pub spec fn Advice.adds_only_what_is_needed(
   if @charge_from == earlier.charge_from { return true }
   earlier.charge_from is none
     and not keeps_reserve(estimate, @saved, loads, @shed(), seconds, reserve)
-    and (seconds == 0 or @shed() == loads.filter(load => not load.is_essential))
+    and (seconds == 0 or @lists_every_optional(loads))
+}
+
+// The forecast budgets for every load that isn't listed, since one that's off may come on again.
+fn Advice.forecast_milliamps(self, loads: [Load]) -> Int {
+  claim result == draw_without(loads, @shed())
+
+  loads.sum(load => load.milliamps) - @off.sum(item => item.load.milliamps)
+}
+
+// Lists the optional loads that are off, or those that are on, until the forecast is affordable.
+fn Advice.list_until_affordable(
+  edit self,
+  affordable_milliamps: Int,
+  was_off: Bool,
+  loads: [Load],
+  switchboard: Switchboard,
+  now: Time,
+) {
+  var milliamps = @forecast_milliamps(loads)
+  for load in loads {
+    if milliamps <= affordable_milliamps { return }
+    if load.is_essential or @listed_names.has(load.name) { continue }
+    if switchboard.is_off(load.name, now) != was_off { continue }
+
+    @off.push(SwitchOff { load, at: now, was_off })
+    @listed_names.add(load.name)
+    milliamps -= load.milliamps
+  }
 }
 
 // Reviews the advice between two readings. At sunrise it's too late to switch anything off.
 pub fn Advice.review(
   edit self,
   loads: [Load],
+  switchboard: Switchboard,
   estimate: Estimate,
   reserve: ReservePercent,
   now: Time,
   sunrise: Time,
 ) {
-  proved require @follows_order(loads)
+  proved require @follows_order(loads, switchboard)
 
-  // The list only grows, in the crew's order.
-  claim @follows_order(loads) and @extends(old self, now) and @saved == old @saved
+  // The list only grows, by the load that's next in line.
+  claim @follows_order(loads, switchboard) and @extends(old self, now) and @saved == old @saved
   claim if now >= sunrise { @off == old @off }
 
   // The crew is told to charge the first time that the list isn't enough, and at no other.
@@ -149,25 +173,20 @@ pub fn Advice.review(
 
   // Before sunrise, that's only once there's nothing more to switch off.
   claim if now < sunrise and not keeps_reserve(estimate, @saved, loads, @shed(), seconds, reserve) {
-    @shed() == loads.filter(load => not load.is_essential)
+    @lists_every_optional(loads)
   }
 
   claim @adds_only_what_is_needed(old self, estimate, loads, seconds, reserve)
 
   spare = spare_charge(estimate, reserve) + @saved
-  (chosen, is_enough) = if now < sunrise {
-    choose(loads, spare, sunrise - now)
-  } else {
-    ([], spare >= 0)
+  var is_enough = spare >= 0
+  if now < sunrise {
+    affordable_milliamps = spare.floor_div((sunrise - now) * milliamp_second)
+    @list_until_affordable(affordable_milliamps, was_off: true, loads, switchboard, now)
+    @list_until_affordable(affordable_milliamps, was_off: false, loads, switchboard, now)
+    is_enough = @forecast_milliamps(loads) <= affordable_milliamps
   }
 
-  while @off.size < chosen.size { @off.push(SwitchOff { load: chosen[@off.size], at: now }) }
-  prove chosen.is_prefix_of(@shed())
-  prove chosen.sum(load => load.milliamps) <= @shed().sum(load => load.milliamps) by {
-    prove @shed() == chosen + @shed()[chosen.size..]
-  }
-
-  prove is_enough == keeps_reserve(estimate, @saved, loads, @shed(), seconds, reserve)
   if not is_enough and @charge_from is none { @charge_from = now }
 }
 

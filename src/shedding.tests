@@ -9,9 +9,13 @@ const boat: List<Load> = [
   Load { name: "Fridge", milliamps: 1000, is_essential: false },
 ]
 
-fn for_ten_hours(spare: Charge) -> (Text, Bool) {
-  (chosen, is_enough) = choose(boat, spare, 10 * hour)
-  (chosen.map(load => load.name).join(" "), is_enough)
+// The list for a ten-hour night with these loads off at sunset, and whether it's enough.
+fn for_ten_hours(spare: Charge, off: [Str] = [], loads: [Load] = boat) -> (Text, Bool) {
+  var advice = Advice(), switchboard = Switchboard()
+  for name in off { switchboard.record(name, is_off: true, now: 0) }
+  estimate = Estimate { charge: spare, capacity: 100 * amp_hour }
+  advice.review(loads, switchboard, estimate, 0, 0, 10 * hour)
+  (advice.off.map(item => item.load.name).join(" "), advice.charge_from is none)
 }
 
 test "loads go in order, just as each stops fitting" {
@@ -21,7 +25,18 @@ test "loads go in order, just as each stops fitting" {
   expect for_ten_hours(30 * amp_hour) == ("Freezer Fridge", true)
   expect for_ten_hours(30 * amp_hour - 1) == ("Freezer Fridge", false)
   expect for_ten_hours(-5 * amp_hour) == ("Freezer Fridge", false)
-  expect choose([], -1, hour) == ([], false)
+  expect for_ten_hours(-1, loads: []) == ("", false)
+}
+
+test "an optional load that's already off goes first, but only if the list needs it" {
+  expect for_ten_hours(60 * amp_hour, ["Fridge"]) == ("", true)
+  expect for_ten_hours(50 * amp_hour, ["Fridge"]) == ("Fridge", true)
+  expect for_ten_hours(50 * amp_hour - 1, ["Fridge"]) == ("Fridge Freezer", true)
+  expect for_ten_hours(50 * amp_hour, ["Fridge", "Freezer"]) == ("Freezer", true)
+}
+
+test "an essential load that's off is still budgeted for, and isn't listed" {
+  expect for_ten_hours(30 * amp_hour - 1, ["Autopilot"]) == ("Freezer Fridge", false)
 }
 
 // A step in which a monitor only counts.
@@ -39,7 +54,7 @@ fn counting(before: Estimate, counted: Charge) -> Step {
 fn advice_for(loads: [Load], at_sunset: Charge, milliamps: Int) -> Advice {
   var advice = Advice(), estimate = Estimate { charge: at_sunset, capacity: 100 * amp_hour }
   for now in 0..10 * hour by seconds_per_reading {
-    advice.review(loads, estimate, 20, now, 10 * hour)
+    advice.review(loads, Switchboard(), estimate, 20, now, 10 * hour)
     step = counting(estimate, -milliamps * seconds_per_reading * milliamp_second)
     advice.credit(estimate, step, gain(advice.milliamps_saved(Switchboard(), now) - milliamps))
     estimate = step.estimate
@@ -69,8 +84,9 @@ test "a crew that follows the advice keeps its reserve, or is told to charge" (
   equipment: [(u8, Bool); 4],
   milliamp_hours: u16,
 ) {
-  loads = equipment.map(((size, is_essential)) => {
-    Load { name: "", milliamps: Draw(1 + Int(size) * 10), is_essential }
+  loads = List.filled_by(equipment.size, i => {
+    (size, is_essential) = equipment[i]
+    Load { name: "Load {i}", milliamps: Draw(1 + Int(size) * 10), is_essential }
   })
 
   at_sunset = 15 * amp_hour + Int(milliamp_hours) * milliamp_hour
