@@ -46,6 +46,9 @@
 - The forecast budgets for every load that isn't listed, even one that's off, essential or not.
 - A list that's too short takes first the optional loads that are off at that moment, in the crew's
   order, and then those that are on, in the crew's order. It stops once that's enough.
+- A load that was off when it was listed prints as `keep off`. A minute has at most one `keep off`
+  line and then one `switch off` line, each in the order listed.
+- An empty list prints as `leave everything on`, even if the log has a load off.
 - A load stays listed until sunrise, with its time and wording, whatever the log says later.
 - Advice credits a monitor with what its list has saved so far that night. A listed load earns
   credit only for readings at which the log has it on. The credit isn't carried to the next night,

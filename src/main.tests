@@ -23,6 +23,13 @@ test "a log that can't be used is reported, and nothing is printed" with scenari
       exit_code: 1,
       stderr: "battery-count: line 2: expected `note MINUTES TEXT`\n",
     }
+
+    misspelled = "battery 100 18:00\nload essential 3000 Pilot\nload optional 3000 Fridge\n"
+      + "31799 2485 128\noff Frige\n32292 2485 128\n"
+    expect run_command("replay -", input: misspelled) == CommandResult {
+      exit_code: 1,
+      stderr: "battery-count: line 5: no earlier `load` line has this name\n",
+    }
   })
 }
 
@@ -102,6 +109,177 @@ test "a night is quiet only if neither monitor has anything to say" with scenari
 
       """)
   })
+}
+
+// The log has to get this advice, and its displays and drift have to be just what they are without
+// the switches.
+fn expect_advice(log: Str, advice: Str, reserve: Int = 50) {
+  command = "replay - --reserve {reserve}"
+  unswitched = log.lines().filter(line => line.cut(' ').0 is not "off" | "on").join("\n")
+  with_tool(() => {
+    displays_and_drift = run_command(command, input: unswitched).stdout.cut_text("ADVICE").0
+    expect run_command(command, input: log) == CommandResult {
+      stdout: "{displays_and_drift}ADVICE to have {reserve}% left at sunrise\n{advice}\n",
+    }
+  })
+}
+
+fn readings(shunt: u16, count: Size) -> Text { "{shunt} 2485 128\n".repeat(count) }
+
+test "a load that's off is kept off, and the crew is still told to charge" with scenarios {
+  evening = """
+    battery 10 18:00
+    load essential 30000 Pilot
+    load optional 30000 Fridge
+    off Fridge
+    sunset 18:07
+
+    """
+
+  log = evening + readings(22_926, 42)
+  expect_advice(log, """
+    day 1 18:00 to 18:07
+      old  18:00 keep off Fridge
+           18:03 charge the battery, as there's nothing more to switch off
+      new  18:00 keep off Fridge
+           18:03 charge the battery, as there's nothing more to switch off
+    Both would leave everything on for 0 of 1 night.
+    """)
+}
+
+test "a listed load that's then logged off keeps its wording, and earns no more" with scenarios {
+  evening = """
+    battery 10 18:00
+    load essential 15000 Pilot
+    load optional 20000 Fridge
+    load optional 10000 Cabin lights
+    sunset 18:10
+
+    """
+
+  log = evening + readings(25_391, 12) + "off Fridge\n" + readings(26_870, 48)
+  expect_advice(log, """
+    day 1 18:00 to 18:10
+      old  18:00 switch off Fridge
+           18:06 switch off Cabin lights
+           18:09 charge the battery, as there's nothing more to switch off
+      new  18:00 switch off Fridge
+           18:06 switch off Cabin lights
+           18:09 charge the battery, as there's nothing more to switch off
+    Both would leave everything on for 0 of 1 night.
+    """)
+}
+
+test "switches on either side of a sunset come before its review" with scenarios {
+  evening = """
+    battery 10 18:00
+    load essential 20000 Pilot
+    load optional 10000 Satellite link
+    load optional 10000 Fans
+    load optional 4000 Cabin lights
+    load optional 12000 Fridge
+    off Fridge
+    off Pilot
+    sunset 18:10
+    off cabin   LIGHTS
+    off Fridge
+    on Fans
+
+    """
+
+  log = evening + readings(29_499, 6)
+  expect_advice(
+    log,
+    """
+      day 1 18:00 to 18:10, but the log ends at 18:01
+        old  18:00 keep off Cabin lights, Fridge
+             18:00 switch off Satellite link
+        new  18:00 keep off Cabin lights, Fridge
+             18:00 switch off Satellite link
+      Both would leave everything on for 0 of 1 night.
+      """,
+    reserve: 40,
+  )
+}
+
+test "a load to keep off stays listed, and earns credit, once it's logged on" with scenarios {
+  evening = """
+    battery 10 18:00
+    load essential 15000 Pilot
+    load optional 10000 Cabin lights
+    load optional 20000 Fridge
+    off Fridge
+    sunset 18:10
+
+    """
+
+  log = evening + readings(28_677, 18) + "on Fridge\n" + readings(25_391, 42)
+  expect_advice(log, """
+    day 1 18:00 to 18:10
+      old  18:00 keep off Fridge
+      new  18:00 keep off Fridge
+    Both would leave everything on for 0 of 1 night.
+    """)
+}
+
+test "a load stays off through sunrise" with scenarios {
+  evening = """
+    battery 10 18:00
+    load essential 10000 Pilot
+    load optional 10000 Fans
+    load optional 20000 Fridge
+    sunset 18:03
+
+    """
+
+  log = evening
+    + readings(26_213, 6)
+    + "off Fridge\n"
+    + readings(29_499, 18)
+    + "sunset 18:13\n"
+    + readings(29_499, 54)
+  expect_advice(log, """
+    day 1 18:04 to 18:13
+      old  18:04 keep off Fridge
+      new  18:04 keep off Fridge
+    Both would leave everything on for 1 of 2 nights.
+    """)
+}
+
+test "a minute's loads to keep off come first, even if they were listed later" with scenarios {
+  evening = """
+    battery 10 18:00
+    load essential 15000 Pilot
+    load optional 10000 Fans
+    load optional 10000 Freezer
+    load optional 4000 Cabin lights
+    sunset 18:10
+
+    """
+
+  log = evening
+    + readings(26_377, 2)
+    + "off Cabin lights\n"
+    + readings(13_068, 1)
+    + readings(27_034, 3)
+  expect_advice(log, """
+    day 1 18:00 to 18:10, but the log ends at 18:01
+      old  18:00 keep off Cabin lights
+           18:00 switch off Fans
+      new  18:00 keep off Cabin lights
+           18:00 switch off Fans
+    Both would leave everything on for 0 of 1 night.
+    """)
+}
+
+test "a switch after the log's last reading counts in the last review" with scenarios {
+  log = small_boat + "sunset 20:00\n" + lines(-190_000, 12_400, 4) + "off Fridge\n"
+  expect_advice(log, """
+    day 1 12:00 to 20:00, but the log ends at 12:00
+      old  12:00 keep off Fridge
+      new  12:00 keep off Fridge
+    Both would leave everything on for 0 of 1 night.
+    """)
 }
 
 const surge_report: Str = embed "../test/surge.report"

@@ -97,11 +97,17 @@ fn causes_section(events: [Event]) -> Text {
 
 fn is_quiet(advice: Advice) -> Bool { advice.off.is_empty() and advice.charge_from is none }
 
-// Has one line for each minute in which the monitor adds to its list.
+// Each minute in which the monitor adds to its list has a line for the loads to keep off, if any,
+// and then one for those to switch off.
 fn advice_lines(monitor: Str, advice: Advice, sunrise: Time) -> Text {
   var lines = List<Text>()
   for group in advice.off.chunks_by(item => item.at / minute) {
-    lines.push("{clock(group[0].at)} switch off {group.map(item => item.load.name).join(", ")}")
+    for (was_off, verb) in [(true, "keep"), (false, "switch")] {
+      names = group.filter(item => item.was_off == was_off).map(item => item.load.name)
+      if not names.is_empty() {
+        lines.push("{clock(group[0].at)} {verb} off {names.join(", ")}")
+      }
+    }
   }
 
   if advice.charge_from is some(time) {
