@@ -10,13 +10,17 @@ Build it with `stet build`, which needs a C compiler. Keep tmp/main.foreign besi
     tmp/main passage --seed 7 > crossing.log       # its log, with other weather
     tmp/main replay crossing.log --reserve 40      # keep 40% at sunrise, in place of 50%
 
-On the made-up crossing, the 400 Ah battery has worn down to 310 Ah. A calm lets the new estimator
-measure that. A squall then fools the old monitor into reading full, and a kettle halves its
-capacity. These lines are from the report:
+On the made-up crossing, the 400 Ah battery has worn down to 310 Ah. A calm, with eight loads logged
+off, lets the new estimator measure that. A squall then fools the old monitor into reading full, and
+a kettle halves its capacity. These lines are from the report:
 
     day 8 16:40     10 s   +57.6  old reset on a high voltage  A squall spins up the wind generator
     day 13 05:30    10 s  -215.2  old changed its capacity     Electric kettle on the inverter
 
+    day 3 18:10 to 06:20
+      old  18:10 switch off Satellite link
+      new  18:10 switch off Satellite link
+           22:00 keep off Cabin fans, Freezer, Cabin lights, Fridge
     day 9 18:10 to 06:20
       old  leave everything on
       new  18:10 switch off Satellite link, Cabin fans, Freezer

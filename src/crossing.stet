@@ -55,7 +55,9 @@ const story: List<Episode> = [
   episode(16, "08:00", 5 * 60, :charger(60.0), "Motoring through a lull"),
 ]
 
-fn Episode.covers(self, time: Time) -> Bool { @from <= time < @from + @minutes * minute }
+fn Episode.end(self) -> Time { @from + @minutes * minute }
+
+fn Episode.covers(self, time: Time) -> Bool { @from <= time < @end() }
 
 // From 0 at night to 1 at noon.
 fn sun_height(time: Time) -> F64 {
@@ -106,11 +108,20 @@ fn heading(seed: Int) -> Text {
   text
 }
 
+// The lines with which the crew logs switching its loads "off" for a calm, or "on" after it.
+fn calm_switches(keyword: Str) -> Text {
+  switched = Equipment.all.filter(equipment => not equipment.stays_on_in_a_calm)
+  switched.map(equipment => "{keyword} {equipment.label}\n").join("")
+}
+
 pub fn make_log(seed: Int) -> Text {
   var log = heading(seed), battery = SimulatedBattery(), rng = random.new(seed), sky = 1.0
   for time in departure..landfall by seconds_per_reading {
     for next in story {
       if next.from == time { log.add("note {next.minutes} {next.note}\n") }
+      if next.happening is not :calm { continue }
+      if next.from == time { log.add(calm_switches("off")) }
+      if next.end() == time { log.add(calm_switches("on")) }
     }
 
     if time % day == sunset {

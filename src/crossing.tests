@@ -12,6 +12,20 @@ test "a crossing's log can be read, and the battery never runs flat" {
   }
 }
 
+test "the log has all but a light and the gas alarm off for just the calm" {
+  set_time_limit(120s)
+  log = make_log(1)
+  expect log.count("\noff ") == 8 and log.count("\non ") == 8
+
+  crossing = Passage.read(log)
+  (from, to) = (2 * day + 20 * hour, 3 * day + 6 * hour)
+  for load in crossing.loads {
+    goes_off = load.name is not "Masthead light" | "Gas alarm"
+    expect [from - 10, from, to - 10, to].map(time => crossing.switchboard.is_off(load.name, time))
+      == [false, goes_off, goes_off, false]
+  }
+}
+
 test "the calm teaches the new estimator, and the squall and the kettle fool the old monitor" {
   set_time_limit(120s)
   for watch in Replay.of(Passage.read(make_log(each(1, 2))), 40).watches {

@@ -17,11 +17,12 @@ test "$(grep -v '^#' first.log | cksum)" != "$(grep -v '^#' second.log | cksum)"
 grep -q '^day 8 16:40     10 s   +57.6  old reset on a high voltage  A squall' report
 grep -q '^day 13 05:30    10 s  -215.2  old changed its capacity     Electric kettle' report
 grep -q '^  new  18:10 switch off Satellite link, Cabin fans, Freezer$' report
+grep -q '^       22:00 keep off Cabin fans, Freezer, Cabin lights, Fridge$' report
 
 # Even with every optional load off on every night, it names no essential one.
 "$PROGRAM" replay --reserve 100 > dire
 test "$(grep -c 'switch off Satellite link, Cabin fans, Freezer, Cabin lights, Fridge$' dire)" = 36
-if grep 'switch off' dire | grep -E 'Autopilot|Instruments|VHF|Masthead|Gas alarm'; then exit 1; fi
+if grep ' off ' dire | grep -E 'Autopilot|Instruments|VHF|Masthead|Gas alarm'; then exit 1; fi
 
 # A reader that has seen enough ends it quietly.
 { "$PROGRAM" passage 2> error || echo "$?" > status; } | head -n 1 > /dev/null
