@@ -282,4 +282,15 @@ test "a switch after the log's last reading counts in the last review" with scen
     """)
 }
 
+test "a comma in a load's name is refused, with the reason" with scenarios {
+  with_tool(() => {
+    log = "battery 100 18:00\nload essential 3000 Autopilot\n"
+      + "load optional 3000 Radar, Autopilot\nsunset 06:00\n"
+    expect run_command("replay -", input: log) == CommandResult {
+      exit_code: 1,
+      stderr: "battery-count: line 3: a load's name can't have a comma, as it would read as two\n",
+    }
+  })
+}
+
 const surge_report: Str = embed "../test/surge.report"
