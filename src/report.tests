@@ -1,3 +1,5 @@
+import ./passage { BadLog }
+
 expect [49, 50, -49, -50, -12_340].map(mah => signed_amp_hours(mah * amp_hour / 1000))
   == ["0.0", "+0.1", "0.0", "-0.1", "-12.3"]
 
@@ -23,4 +25,32 @@ test "small events are added up on one line, so that the lines still make the to
     in all             -1.6
 
     """
+}
+
+table Piece | text: Str {
+  radar     | "Radar"
+  autopilot | "Autopilot"
+  space     | " "
+  comma     | ","
+  semicolon | ";"
+  slash     | "/"
+}
+
+test "a printed list reads back as just the loads that are on it" (
+  spellings: [[Piece; 3]; 2],
+  are_off: Bool,
+) {
+  names = spellings.map(pieces => "{pieces.map(piece => piece.text).join("").trim()}")
+  var log = "battery 1 18:00\nload essential 3000 Autopilot\n"
+  for name in names {
+    log.add("load optional 3000 {name}\n{if are_off { "off" } else { "on" }} {name}\n")
+  }
+
+  // A name that can't be printed clearly may be refused.
+  passage = Passage.read("{log}sunset 06:00\n") catch BadLog(_) { return }
+  report = write(passage, Replay.of(passage, 50), 50)
+  line =
+    report.lines().first_where(line => line.starts_with("  new  ")) else panic("it has a night")
+  list = line.cut_text(" off ").1 else panic("both loads are listed")
+  expect list.split(',').map(name => copy name.trim()) == names
 }
