@@ -12,8 +12,6 @@
 - **How small a drain is "under load" in rule 6?** Up to 0.5% of the rating counts as rest, since a
   boat is never quite idle. So 2 A at a steady 12.3 V, for two hours after a full charge, takes
   400 Ah down to 40. The alternative is to distrust so large a fall until it's measured twice.
-- **May a name hold a comma?** It may, as in `Lights, cabin`. But lists are printed with commas, so
-  an optional `Radar, Autopilot` seems to list the autopilot. The alternative is to refuse commas.
 
 ## Rules that must always hold
 1. A tiny steady drain is never lost: every fraction of charge is carried forward exactly.

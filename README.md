@@ -45,7 +45,7 @@ skipped. `replay -` reads it from standard input.
 | Line | Meaning |
 |-|-|
 | `battery 400 10:00` | The rated Ah, and the time of the first reading. It comes first. |
-| `load essential 2200 Autopilot` | Equipment, with its average mA at night. Loads come before the readings. |
+| `load essential 2200 Autopilot` | Equipment, with its average mA at night. Loads come before the readings, and a name has no comma. |
 | `load optional 1300 Fridge` | Optional loads are given up in this order, but those that are already off go first. |
 | `32785 2500 128` | Ten seconds' raw counts: shunt (to 65535), voltage (to 4095) and temperature (to 255). |
 | `off Fridge`, `on Fridge` | The crew really switched this load, from the next reading on. |

@@ -50,6 +50,7 @@ pub spec fn Passage.has_orderly_nights(self) -> Bool {
 pub table Problem | message: Str {
   bad_battery     | "expected `battery AH HH:MM` first, with 1 to 65535 Ah"
   bad_load        | "expected `load essential|optional MA NAME`, with 1 to 200000 mA"
+  comma_in_name   | "a load's name can't have a comma, as it would read as two"
   late_load       | "loads have to come before the first reading"
   repeated_load   | "another load has this name"
   bad_switch      | "expected `off NAME` or `on NAME`"
@@ -132,6 +133,7 @@ fn Passage.add_line(edit self, line: Str, edit load_names: Map<Text, Text>) {
     "load" => {
       load = read_load(rest) else fail Problem.bad_load
       if not @readings.is_empty() { fail Problem.late_load }
+      if load.name.contains(",") { fail Problem.comma_in_name }
 
       // An essential load's name could otherwise appear on a list to switch off.
       key = name_key(load.name)

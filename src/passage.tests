@@ -44,6 +44,8 @@ const mistakes: List<(Text, Problem)> = [
   ("load optional 0 Radar", :bad_load),
   ("load optional 200001 Radar", :bad_load),
   ("load optional 100", :bad_load),
+  ("load essential 100 Lights, cabin", :comma_in_name),
+  ("load optional 100 Radar,", :comma_in_name),
   ("1 2 3\nload optional 100 Radar", :late_load),
   ("load essential 100 Radar\nload optional 100 RADAR", :repeated_load),
   ("load essential 180 Masthead light\nload optional 180 Masthead  light", :repeated_load),
@@ -90,7 +92,7 @@ test "an essential load can't come back as optional in any spelling that reads t
 }
 
 test "names that read differently are different loads" {
-  names = ["Pump 12", "Pump 1 2", "Pump", "Pümp", "Lights, cabin", "Lights, deck"]
+  names = ["Pump 12", "Pump 1 2", "Pump", "Pümp", "Lights (cabin)", "Lights (deck)"]
   log = "battery 400 18:00\n" + names.map(name => "load optional 100 {name}\n").join("")
   expect Passage.read(log).loads.size == names.size
 }
