@@ -123,6 +123,19 @@ fn Advice.forecast_milliamps(self, loads: [Load]) -> Int {
   loads.sum(load => load.milliamps) - @off.sum(item => item.load.milliamps)
 }
 
+// Whether it has all the optional loads that are off at this time, or all those that are on.
+spec fn Advice.lists_those(
+  self,
+  are_off: Bool,
+  loads: [Load],
+  switchboard: Switchboard,
+  time: Int,
+) -> Bool {
+  every load in loads {
+    not (may_be_added(load, @off) and switchboard.has_off(load.name, time) == are_off)
+  }
+}
+
 // Lists the optional loads that are off, or those that are on, until the forecast is affordable.
 fn Advice.list_until_affordable(
   edit self,
@@ -132,8 +145,30 @@ fn Advice.list_until_affordable(
   switchboard: Switchboard,
   now: Time,
 ) {
+  proved require @follows_order(loads, switchboard)
+  proved require was_off
+    or draw_without(loads, @shed()) <= affordable_milliamps
+    or @lists_those(true, loads, switchboard, now)
+
+  claim @follows_order(loads, switchboard) and @extends(old self, now)
+  claim @saved == old @saved and @charge_from == old @charge_from
+
+  // It stops as soon as it can, and only gives up once they've all gone.
+  claim @off == old @off or draw_without(loads, @shed()[..@off.size - 1]) > affordable_milliamps
+  claim draw_without(loads, @shed()) <= affordable_milliamps
+    or @lists_those(was_off, loads, switchboard, now)
+
   var milliamps = @forecast_milliamps(loads)
-  for load in loads {
+  for at, load in loads {
+    invariant @follows_order(loads, switchboard) and @extends(old self, now)
+    invariant milliamps == draw_without(loads, @shed())
+    invariant @off == old @off
+      or draw_without(loads, @shed()[..@off.size - 1]) > affordable_milliamps
+    invariant @lists_those(was_off, loads[..at], switchboard, now)
+    invariant was_off
+      or milliamps <= affordable_milliamps
+      or @lists_those(true, loads, switchboard, now)
+
     if milliamps <= affordable_milliamps { return }
     if load.is_essential or @listed_names.has(load.name) { continue }
     if switchboard.is_off(load.name, now) != was_off { continue }
