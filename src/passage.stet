@@ -119,10 +119,20 @@ fn read_counts(line: Str) -> RawReading? {
   }
 }
 
+// The switchboard and the advice know a load by its name, and lists are printed with commas.
+spec fn have_clear_names(loads: [Load]) -> Bool {
+  every i, load in loads {
+    not load.name.contains(",") and every earlier in 0..i { loads[earlier].name != load.name }
+  }
+}
+
 spec fn load_on(line: Str) -> Load? { read_load(first_word(line).1) }
 
 // `load_names` has each load's name so far, by its key.
 fn Passage.add_line(edit self, line: Str, edit load_names: Map<Text, Text>) {
+  proved require every load in @loads { load_names.has(name_key(load.name)) }
+  claim every load in @loads { load_names.has(name_key(load.name)) }
+  claim if have_clear_names(old @loads) { have_clear_names(@loads) }
   claim every load in @loads { (old @loads).has(load) or load_on(line) == load }
   claim if (old self).has_orderly_nights() { @has_orderly_nights() }
 
@@ -157,7 +167,9 @@ fn Passage.add_line(edit self, line: Str, edit load_names: Map<Text, Text>) {
 }
 
 pub fn Passage.read(log: Str) -> Passage {
-  claim if succeeds { result.has_orderly_nights() }
+  claim if succeeds {
+    result.has_orderly_nights() and have_clear_names(result.loads)
+  }
 
   // Each load is just as one of the lines gives it, so none loses its mark on the way.
   claim if succeeds {

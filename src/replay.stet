@@ -209,6 +209,12 @@ pub fn Replay.of(passage: Passage, reserve: ReservePercent) -> Replay {
     }
   }
 
+  // Neither monitor says to switch a load off before it has listed those that are already off.
+  claim every watch in result.watches {
+    watch.old_advice.spares_what_is_running(passage.loads, passage.switchboard)
+      and watch.new_advice.spares_what_is_running(passage.loads, passage.switchboard)
+  }
+
   // Every reading is calibrated once, in order, and both monitors get just what comes back.
   claim sent_to_calibrate() == passage.readings
   claim result.readings == calibrated() and result.readings == sent_to_old_monitor()

@@ -23,6 +23,9 @@ pub type Advice {
 }
   // Equipment marked essential is never on the list.
   claim every item in @off { not item.load.is_essential }
+
+  // No load is on it twice, so no saving is counted twice.
+  claim every i, item in @off { not is_listed(item.load.name, @off[..i]) }
   claim @saved >= 0
   claim every name: Text { @listed_names.has(name) == is_listed(name, @off) }
 
@@ -69,6 +72,17 @@ pub spec fn Advice.follows_order(self, loads: [Load], switchboard: Switchboard) 
   every i, item in @off {
     next_in_line(@off[..i], loads, switchboard, item.at) == item.load
       and item.was_off == switchboard.has_off(item.load.name, item.at)
+  }
+}
+
+// Whether the crew is never asked to switch a load off while an unlisted optional one is off.
+pub spec fn Advice.spares_what_is_running(self, loads: [Load], switchboard: Switchboard) -> Bool {
+  every i, item in @off {
+    item.was_off or every load in loads {
+      load.is_essential
+        or not switchboard.has_off(load.name, item.at)
+        or is_listed(load.name, @off[..i])
+    }
   }
 }
 
