@@ -1,17 +1,7 @@
 # Notes
 
 ## Open questions about the spec
-- **Whose drift?** "Their drift" is read as the gap between the two displays, since that is all a
-  boat can know. A made-up passage also knows the actual charge, which is shown beside them.
-- **Does the old monitor choose loads itself?** The spec doesn't say. One rule chooses for both, so
-  that any difference in advice comes from the estimates.
-- **Would a crew that followed the advice have seen the same voltages?** The credit takes it that
-  they'd have learned the log's capacity. After a sag, their old monitor would have learned less, so
-  with a reserve of 20% or less it can end short with no word to charge: 12% for 15%, in one trial.
-  The alternative is to run a second copy of the firmware with the listed loads off.
-- **How small a drain is "under load" in rule 6?** Up to 0.5% of the rating counts as rest, since a
-  boat is never quite idle. So 2 A at a steady 12.3 V, for two hours after a full charge, takes
-  400 Ah down to 40. The alternative is to distrust so large a fall until it's measured twice.
+None.
 
 ## Rules that must always hold
 1. A tiny steady drain is never lost: every fraction of charge is carried forward exactly.
@@ -33,6 +23,9 @@
   when the rested voltage shows that 30% to 100% is gone. Steady means within 20 mV.
 - It takes a lower measurement at once, and goes halfway to a higher one. The capacity stays between
   a tenth of the rating and all of it.
+- A drain of up to 0.5% of the rating is rest, and not a load, so a low measurement there is
+  believed.
+- Drift is the gap between the two displays. A made-up passage shows the actual charge beside them.
 - Drift from one cause is one event, until that cause has been quiet for half an hour. Events under
   2 Ah are added up on one line. An event shows the latest note that covers all of it.
 - Printed figures are rounded to 0.1 Ah, so they may not quite add up. Percentages, times and
@@ -41,9 +34,11 @@
 - Advice is reviewed at every reading from sunset to sunrise, and counts on no charging. If it's the
   last reading that leaves a monitor short, nothing more is listed, and the crew is told at sunrise
   to charge.
+- One rule chooses the loads for both monitors.
 - The forecast budgets for every load that isn't listed, even one that's off, essential or not.
 - A list that's too short takes first the optional loads that are off at that moment, in the crew's
-  order, and then those that are on, in the crew's order. It stops once that's enough.
+  order, and then those that are on, in the crew's order. It stops once that's enough. An earlier
+  load isn't taken back because a later one would have been enough alone.
 - A load that was off when it was listed prints as `keep off`. A minute has at most one `keep off`
   line and then one `switch off` line, each in the order listed.
 - An empty list prints as `leave everything on`, even if the log has a load off.
@@ -53,8 +48,10 @@
   and isn't in the displays or the drift.
 - The credit is what each monitor would itself have counted: 95% while charging, and whole mAh for
   the old one. It never takes a monitor past full.
+- The credit takes it that a crew that followed the advice would have seen the log's voltages.
 - The credit starts again from nothing when a monitor takes its charge from the voltage: at a reset
   to full, or when the old one takes a sag to mean a fifth. A drain that the old display can't show,
   at empty, uses it up.
 - Two loads can't share a name, even in another case, with other spacing or with invisible marks.
+  `off` and `on` match names in the same way. Only the plain comma, `,`, is refused in a name.
 - A log has no gaps: time moves only by its readings.

@@ -53,9 +53,18 @@ skipped. `replay -` reads it from standard input.
 | `note 4 Kettle on` | The crew's note on the next 4 minutes. |
 
 Every load begins on, and stays as logged, also through sunrise. `off` and `on` name a load from an
-earlier line, in any case and with any spacing, and may change nothing. Lines between the same two
-readings take effect in order, and all before the advice at that moment. They never change the
-displays or the drift.
+earlier line, in any case and with any spacing, and it's no mistake if the load is already that way.
+Lines between the same two readings take effect in order, and all before the advice at that moment.
+They never change the displays or the drift.
+
+## Limits
+- **A switch that wasn't logged is still credited twice.** If a listed load was really off and the
+  log doesn't say so, the advice may fail to say to charge.
+- **The old monitor's advice can fall short after a sag.** A crew that followed it would have taught
+  it a smaller capacity than the log did. With a reserve of 20% or less, it can then end short with
+  no word to charge: 12% for 15%, in one trial.
+- **One low rest can cut the capacity to a tenth.** The new estimator believes the measurement, so
+  2 A at a steady 12.3 V, for two hours after a full charge, takes 400 Ah down to 40.
 
 ## What's proved
 These hold for every log that's accepted, whatever the C returns.
@@ -73,15 +82,20 @@ These hold for every log that's accepted, whatever the C returns.
 - The drift events add up to exactly the gap between the two estimates.
 
 **The advice**
-- Neither monitor's list ever holds a load that's marked essential. Each is the first few of the
-  optional loads, in the crew's order, and a load is only optional if its line says so.
+- Neither monitor's list ever holds a load that's marked essential, or the same load twice. A load
+  is only optional if its line says so. No two loads have the same name, and no name has a comma.
+- Each load on a list was the first unlisted optional one that was off at the time, or if none was
+  off, the first that was on. It's marked to keep off exactly if it was off. So nothing is listed to
+  switch off while an unlisted optional load is off.
 - After every reading of a night, each monitor has either said to charge, or its estimate and its
-  credit for the loads that are off would leave the reserve at sunrise.
-- Judged the same way, a review adds a load only if the list would be too short without it. It says
-  to charge only if every optional load is off and that isn't enough, or if it's short at sunrise.
-- If the new estimator doesn't say to charge, a crew that switches each load off at its listed time
-  has the reserve at sunrise, by the new estimator's count. That takes the log to have been recorded
-  with every load on, and the crew's battery to be found full, and measured, as the log's was.
+  credit would leave the reserve at sunrise, with every unlisted load running. A listed load earns
+  credit only while the log has it on.
+- Judged the same way, a review adds a load only if the list so far is too short. It says to charge
+  only if every optional load is listed and that isn't enough, or if it's short at sunrise.
+- If the new estimator doesn't say to charge, a crew that has each listed load off from its time,
+  and otherwise does as the log says, has the reserve at sunrise, by the new estimator's count. That
+  takes every switch to have been logged, and the crew's battery to be found full, and measured, as
+  the log's was.
 
 **Where the proofs stop.** They begin at the log as it has been read, and end at the figures and
 lists that the report is printed from. They say nothing of how near an estimate is to the actual
@@ -89,8 +103,8 @@ charge. The old monitor's credit is proved to follow the rule in NOTES.md, but n
 display would have shown. That's only tested, against the real firmware, on nights with no sag.
 
 Only tested: all of the C, the stages that the old monitor reports within a reading, which cause and
-event each drift is booked to, the rest of reading the log, printing the report, and the made-up
-passage.
+event each drift is booked to, the rest of reading the log (including which load an `off` or `on`
+line switches, and when), printing the report, and the made-up passage.
 
 Checked on every call: the C runs in a sandbox, and has to return one result for each reading,
 within range. Arithmetic that overflowed would stop the program.
