@@ -8,15 +8,19 @@ None.
 2. A brief voltage rise never resets the new estimate to full.
 3. Equipment marked essential is never listed, to switch off or to keep off.
 4. If I keep off and switch off what's listed, and otherwise do as the log says, the estimate has
-   the reserve at sunrise, or I'm told to charge. No saving is counted twice.
-5. The events that explain the drift add up to exactly the gap between the two displays.
+   the reserve at sunrise, or I'm told to charge. No saving is counted twice. That holds through
+   sets and gaps.
+5. The events that explain the drift add up to exactly the difference between the two displays,
+   through sets and gaps too.
 6. A voltage sag under load never shrinks the capacity that the new estimator believes in.
 7. Both monitors see the same readings, through the old monitor's calibration.
 8. A load is never listed to switch off while an unlisted optional load is already off, or when the
    list so far is enough without it.
+9. A gap never raises the new estimate, and never helps to confirm a full battery.
+10. The new estimator never measures capacity from a count that includes a gap or a set figure.
 
 ## Other rules
-- Both monitors begin by assuming a full battery of the rated capacity.
+- Both monitors begin by assuming a full battery of the rated capacity, unless they're set.
 - The new estimate goes below zero if more is drawn than it believes the battery holds. The old one
   stops at zero.
 - The new estimator measures the capacity at most once after each confirmed full charge, and only
@@ -25,15 +29,15 @@ None.
   a tenth of the rating and all of it.
 - A drain of up to 0.5% of the rating is rest, and not a load, so a low measurement there is
   believed.
-- Drift is the gap between the two displays. A made-up passage shows the actual charge beside them.
+- Drift is the difference between the two displays. A made-up passage shows the actual charge too.
 - Drift from one cause is one event, until that cause has been quiet for half an hour. Events under
   2 Ah are added up on one line. An event shows the latest note that covers all of it.
 - Printed figures are rounded to 0.1 Ah, so they may not quite add up. Percentages, times and
   durations are rounded down.
 - The reserve is a share of the capacity that each monitor believes in.
-- Advice is reviewed at every reading from sunset to sunrise, and counts on no charging. If it's the
-  last reading that leaves a monitor short, nothing more is listed, and the crew is told at sunrise
-  to charge.
+- Advice is reviewed every ten seconds from sunset to sunrise, in a gap too, and counts on no
+  charging. If it's the last step, or a `set` at sunrise, that leaves a monitor short, nothing more
+  is listed, and the crew is told at sunrise to charge.
 - One rule chooses the loads for both monitors.
 - The forecast budgets for every load that isn't listed, even one that's off, essential or not.
 - A list that's too short takes first the optional loads that are off at that moment, in the crew's
@@ -44,8 +48,8 @@ None.
 - An empty list prints as `leave everything on`, even if the log has a load off.
 - A load stays listed until sunrise, with its time and wording, whatever the log says later.
 - Advice credits a monitor with what its list has saved so far that night. A listed load earns
-  credit only for readings at which the log has it on. The credit isn't carried to the next night,
-  and isn't in the displays or the drift.
+  credit only while the log has it on. The credit isn't carried to the next night, and isn't in the
+  displays or the drift.
 - The credit is what each monitor would itself have counted: 95% while charging, and whole mAh for
   the old one. It never takes a monitor past full.
 - The credit takes it that a crew that followed the advice would have seen the log's voltages.
@@ -54,4 +58,20 @@ None.
   at empty, uses it up.
 - Two loads can't share a name, even in another case, with other spacing or with invisible marks.
   `off` and `on` match names in the same way. Only the plain comma, `,`, is refused in a name.
-- A log has no gaps: time moves only by its readings.
+- A monitor that's set learns no capacity until it next finds the battery full. Being set to full
+  isn't finding it full.
+- A `set` doesn't interrupt the half hour of looking full, so the very next reading can overrule it.
+- A `set` starts that monitor's credit again from nothing. Its listed loads stay listed.
+- A `set` comes before that moment's advice, even at sunrise, and shows in that moment's sunset row,
+  whichever line comes first.
+- Each `set` line's net change to the drift is booked to `the crew set a display`, as a ten-second
+  event. The clock doesn't move.
+- In a gap, the old monitor stays as it was, with its credit. The new estimator counts each load
+  that's logged on at its average, booked to `new allowed for a gap`, and its list earns credit.
+- After a gap, the half hour of looking full begins again, and the new estimator measures no
+  capacity until it next confirms a full battery.
+- `guessed` is what gaps have taken off the new estimate since it was last set or confirmed full.
+  Charging doesn't bring it down, even to 100%.
+- The report has the `guessed` column, and each of those two causes, only if the log has that kind
+  of line, even one that changed nothing.
+- The numbers in `set` and `gap` lines take no sign. Leading zeros are allowed.
