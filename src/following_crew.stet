@@ -88,11 +88,24 @@ pub proof fn credit_stays_exact(
     step,
     advice.flow_if_followed(reading.milliamps, switchboard, start + 10 * earlier.size),
   )
-  require next.extends(advice, start + 10 * earlier.size + 10)
+  require next.off == advice.off
 
   claim is_credit_exact(next, switchboard, start, earlier + [reading], rated)
+}
 
-  history = earlier + [reading]
+pub proof fn credit_survives_review(
+  advice: Advice,
+  next: Advice,
+  switchboard: Switchboard,
+  start: Int,
+  history: [Reading],
+  rated: RatedAmpHours,
+) {
+  require is_credit_exact(advice, switchboard, start, history, rated)
+  require next.saved == advice.saved, next.extends(advice, start + 10 * history.size)
+
+  claim is_credit_exact(next, switchboard, start, history, rated)
+
   later_advice_changes_nothing(advice.off, next.off, switchboard, start, history, rated)
 }
 

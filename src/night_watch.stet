@@ -60,12 +60,21 @@ pub spec fn NightWatch.is_sparing(
     )
 }
 
-fn NightWatch.review(edit self, loads: [Load], switchboard: Switchboard, reserve: ReservePercent) {
-  proved require @old_advice.follows_order(loads, switchboard)
-    and @new_advice.follows_order(loads, switchboard)
+pub spec fn NightWatch.follows_order(self, loads: [Load], switchboard: Switchboard) -> Bool {
+  @old_advice.follows_order(loads, switchboard) and @new_advice.follows_order(loads, switchboard)
+}
+
+pub fn NightWatch.review(
+  edit self,
+  loads: [Load],
+  switchboard: Switchboard,
+  reserve: ReservePercent,
+) {
+  proved require @follows_order(loads, switchboard)
   claim @is_safe(loads, switchboard, reserve)
     and @is_sparing(old @old_advice, old @new_advice, loads, reserve)
   claim @old_advice.extends(old @old_advice, @now) and @new_advice.extends(old @new_advice, @now)
+  claim @old_advice.saved == old @old_advice.saved and @new_advice.saved == old @new_advice.saved
 
   @old_advice.review(loads, switchboard, @displays.old_monitor, reserve, @now, @night.sunrise)
   @new_advice.review(loads, switchboard, @displays.new_estimator, reserve, @now, @night.sunrise)
@@ -91,19 +100,23 @@ pub fn NightWatch.new(
   watch
 }
 
+// Whether both monitors still give this earlier watch's advice.
+pub spec fn NightWatch.advises_as(self, earlier: NightWatch) -> Bool {
+  @old_advice.off == earlier.old_advice.off
+    and @old_advice.charge_from == earlier.old_advice.charge_from
+    and @new_advice.off == earlier.new_advice.off
+    and @new_advice.charge_from == earlier.new_advice.charge_from
+}
+
 // Takes the next reading, and what the two monitors did with it.
 pub fn NightWatch.record(
   edit self,
   reading: Reading,
   old_step: Step,
   new_step: Step,
-  loads: [Load],
   switchboard: Switchboard,
-  reserve: ReservePercent,
 ) {
-  proved require @is_safe(loads, switchboard, reserve)
-  claim @is_safe(loads, switchboard, reserve)
-    and @is_sparing(old @old_advice, old @new_advice, loads, reserve)
+  claim @advises_as(old self)
   claim @night == old @night and @at_sunset == old @at_sunset and @now == old @now + 10
   claim @displays.old_monitor == old_step.estimate and @displays.new_estimator == new_step.estimate
 
@@ -118,14 +131,10 @@ pub fn NightWatch.record(
   claim @new_advice.saved
     == (old @new_advice).saved_after(old @displays.new_estimator, new_step, new_flow)
 
-  // What has been listed stays as it was.
-  claim @old_advice.extends(old @old_advice, @now) and @new_advice.extends(old @new_advice, @now)
-
   old_count = old_monitor.count(reading.milliamps + @old_advice.milliamps_saved(switchboard, @now))
   new_count = gain(reading.milliamps + @new_advice.milliamps_saved(switchboard, @now))
   @old_advice.credit(@displays.old_monitor, old_step, old_count)
   @new_advice.credit(@displays.new_estimator, new_step, new_count)
   @displays = Displays { old_monitor: old_step.estimate, new_estimator: new_step.estimate }
   @now += seconds_per_reading
-  @review(loads, switchboard, reserve)
 }

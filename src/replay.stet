@@ -4,7 +4,8 @@ import ./drift { Ledger }
 import ./estimator { Estimator }
 import ./estimator_rules { belief_after, is_estimate_after }
 import ./following_crew {
-  credit_starts_exact, credit_stays_exact, is_credit_exact, used_if_followed,
+  credit_starts_exact, credit_stays_exact, credit_survives_review, is_credit_exact,
+  used_if_followed,
 }
 import ./night_watch { Displays, NightWatch }
 import ./old_monitor { OldMonitor, Tick }
@@ -81,13 +82,16 @@ pub type Replay {
     were_displays_at(watch.at_sunset, watch.night.sunset - @start, @readings, @ticks, @rated)
   }
 
-  // It has followed them at every reading until sunrise, and its advice is safe.
+  // It has followed them at every reading until sunrise.
   claim every watch in @watches {
     watch.now == min(@now, watch.night.sunrise)
       and were_displays_at(watch.displays, watch.now - @start, @readings, @ticks, @rated)
   }
 
-  claim every watch in @watches { watch.is_safe(@loads, @switchboard, @reserve) }
+  claim every watch in @watches { watch.follows_order(@loads, @switchboard) }
+  claim every watch in @watches {
+    watch.now == @now or watch.is_safe(@loads, @switchboard, @reserve)
+  }
   claim every watch in @watches {
     count = (watch.now - @start) / 10
     0 <= count <= @readings.size
@@ -98,8 +102,15 @@ pub type Replay {
   claim @ledger.events.list.sum(event => event.drift)
     == @displays.old_monitor.charge - @displays.new_estimator.charge
 
-spec fn Replay.has_seen_every_sunset(self) -> Bool {
-  if @nights.get(@watches.size) is some(next) { next.sunset > @now } else { true }
+// Whether this moment's advice has been given: no sunset is missed, and every watch is safe.
+spec fn Replay.has_advised(self) -> Bool {
+  (if @nights.get(@watches.size) is some(next) { next.sunset > @now } else { true })
+    and every watch in @watches { watch.is_safe(@loads, @switchboard, @reserve) }
+}
+
+// Whether a sunset at this moment has yet to be seen.
+spec fn Replay.awaits_advice(self) -> Bool {
+  every watch in @watches { watch.night.sunset < @now }
 }
 
 fn Replay.new(passage: Passage, reserve: ReservePercent) -> Replay {
@@ -122,15 +133,11 @@ fn Replay.new(passage: Passage, reserve: ReservePercent) -> Replay {
 
 // Takes the next reading, and what the old monitor did with it.
 fn Replay.record(edit self, reading: Reading, tick: Tick) {
-  proved require @has_seen_every_sunset()
+  proved require @has_advised()
+  claim @awaits_advice()
   claim @readings == old @readings + [reading] and @ticks == old @ticks + [tick]
-
-  // No watch asks more of the crew than this passage's loads and reserve call for.
   claim @watches.size == old @watches.size
-  claim every i, watch in @watches {
-    earlier = (old @watches)[i]
-    watch == earlier or watch.is_sparing(earlier.old_advice, earlier.new_advice, @loads, @reserve)
-  }
+  claim every i, watch in @watches { watch.advises_as((old @watches)[i]) }
 
   old_step = tick.step()
   new_step = @estimator.update(reading)
@@ -138,7 +145,7 @@ fn Replay.record(edit self, reading: Reading, tick: Tick) {
     spec advice = watch.new_advice
     spec before = watch.displays.new_estimator
     prove @readings[..(watch.now - @start) / 10] == @readings
-    watch.record(reading, old_step, new_step, @loads, @switchboard, @reserve)
+    watch.record(reading, old_step, new_step, @switchboard)
     proof credit_stays_exact(
       advice, watch.new_advice, before, new_step, @switchboard, @start, @readings, reading, @rated,
     )
@@ -151,13 +158,26 @@ fn Replay.record(edit self, reading: Reading, tick: Tick) {
   @ticks = proof_only(@ticks + [tick])
 }
 
-fn Replay.begin_watch_at_sunset(edit self) {
-  claim @has_seen_every_sunset()
+// Gives this moment's advice. It comes last, just before the clock moves on or the log ends.
+fn Replay.advise(edit self) {
+  proved require @awaits_advice()
+  claim @has_advised()
 
-  // A new watch asks no more of the crew than this passage's loads and reserve call for.
-  claim (old @watches).is_prefix_of(@watches)
+  // No watch asks more of the crew than this passage's loads and reserve call for.
+  claim @watches.size >= old @watches.size
+  claim every i, earlier in old @watches {
+    @watches[i] == earlier
+      or @watches[i].is_sparing(earlier.old_advice, earlier.new_advice, @loads, @reserve)
+  }
+
   claim every i in old @watches.size..@watches.size {
     @watches[i].is_sparing(Advice(), Advice(), @loads, @reserve)
+  }
+
+  if edit @watches.last() is some(watch) and @now <= watch.night.sunrise {
+    spec advice = watch.new_advice
+    watch.review(@loads, @switchboard, @reserve)
+    proof credit_survives_review(advice, watch.new_advice, @switchboard, @start, @readings, @rated)
   }
 
   if @nights.get(@watches.size) is some(night) and night.sunset == @now {
@@ -192,8 +212,9 @@ pub fn Replay.of(passage: Passage, reserve: ReservePercent) -> Replay {
   claim identical(result.switchboard, passage.switchboard)
   claim result.reserve == reserve and result.readings.size == passage.readings.size
 
-  // No night is skipped.
+  // No night is skipped, and none is left with unsafe advice.
   claim result.watches.size == passage.nights.size
+  claim every watch in result.watches { watch.is_safe(passage.loads, passage.switchboard, reserve) }
 
   // A crew that follows the new estimator's list, otherwise does as the log says, and isn't told to
   // charge, has its reserve at sunrise.
@@ -225,9 +246,8 @@ pub fn Replay.of(passage: Passage, reserve: ReservePercent) -> Replay {
   claim result.ticks == old_monitor_ticks()
 
   var monitor = OldMonitor.start(passage.rated), replay = Replay(passage, reserve)
-  replay.begin_watch_at_sunset()
   for batch in passage.readings.chunks(readings_per_batch) {
-    invariant replay.has_seen_every_sunset()
+    invariant replay.awaits_advice()
     invariant replay.readings.size <= passage.readings.size
     invariant sent_to_calibrate() == passage.readings[..replay.readings.size]
     invariant _rest.remaining().flat_map(part => part) == passage.readings[replay.readings.size..]
@@ -238,14 +258,15 @@ pub fn Replay.of(passage: Passage, reserve: ReservePercent) -> Replay {
     readings = Sensors.calibrate(batch)
     ticks = monitor.feed(readings)
     for at, reading in readings {
-      invariant replay.has_seen_every_sunset()
+      invariant replay.awaits_advice()
       invariant replay.readings == earlier.readings + readings[..at]
       invariant replay.ticks == earlier.ticks + ticks[..at]
 
+      replay.advise()
       replay.record(reading, ticks[at])
-      replay.begin_watch_at_sunset()
     }
   }
 
+  replay.advise()
   replay
 }
