@@ -16,6 +16,13 @@ void monitor_init(struct monitor *m, uint16_t rated_ah)
     m->may_learn = 0;
 }
 
+void monitor_set(struct monitor *m, int32_t charge_mah, int32_t capacity_mah)
+{
+    m->charge_mah = charge_mah;
+    m->capacity_mah = capacity_mah;
+    m->may_learn = 0;
+}
+
 /* Fault: the division drops its remainder, so a drain under 360 mA counts as nothing. */
 int32_t monitor_count(struct monitor *m, int32_t milliamps)
 {

@@ -18,6 +18,9 @@ struct monitor {
 /* Starts with a full battery of the rated capacity. */
 void monitor_init(struct monitor *m, uint16_t rated_ah);
 
+/* Takes the crew's figures. It learns no capacity until it next finds the battery full. */
+void monitor_set(struct monitor *m, int32_t charge_mah, int32_t capacity_mah);
+
 /* Returns the mAh that it counted, even if the display had no room to move. */
 int32_t monitor_count(struct monitor *m, int32_t milliamps);
 

@@ -12,6 +12,10 @@ static OldMonitor *old_monitor_OldMonitor_start(int64_t rated) {
   return (OldMonitor *)monitor;
 }
 
+static void old_monitor_OldMonitor_set(OldMonitor *self, int32_t charge, int32_t capacity) {
+  monitor_set((struct monitor *)self, charge, capacity);
+}
+
 static Tick run_tick(struct monitor *monitor, Reading reading) {
   int32_t millivolts = (int32_t)reading.millivolts;
   Tick tick;

@@ -18,6 +18,8 @@ pub data Tick {
 pub port Firmware {
   OldMonitor.start(rated: RatedAmpHours) -> OldMonitor
 
+  OldMonitor.set(edit self, charge_milliamp_hours: i32, capacity_milliamp_hours: i32)
+
   OldMonitor.feed(edit self, readings: [Reading]) -> List<Tick>
     guarded claim result.size == readings.size
 }

@@ -3,11 +3,15 @@ import ./charge { amp_hour }
 import ./helpers { hour, raw }
 import ./sensors { Milliamps, Millivolts, RawReading, Sensors }
 
-// Returns the charge and the capacity that a 400 Ah monitor shows after these readings.
+// Returns the charge and the capacity that the monitor shows after these readings.
+fn OldMonitor.shows_after(edit self, readings: [RawReading]) -> (Int, Int) {
+  last = @feed(Sensors.calibrate(readings)).last() else panic("there's a reading")
+  (last.charge, last.capacity)
+}
+
 fn display_after(readings: [RawReading]) -> (Int, Int) {
   var monitor = OldMonitor.start(400)
-  last = monitor.feed(Sensors.calibrate(readings)).last() else panic("there's a reading")
-  (last.charge, last.capacity)
+  monitor.shows_after(readings)
 }
 
 test "it counts whole milliamp-hours, and 95% of what goes in" {
@@ -71,6 +75,22 @@ test "at every charge, a step says whether the voltage set it" {
     expect step.is_set_by_voltage
       == (millivolts == 14_200 or (millivolts == 11_700 and drawn >= 250))
   }
+}
+
+test "it counts on from the figures that it's set to" {
+  var monitor = OldMonitor.start(400)
+  monitor.set(187_700, 323_400)
+  expect monitor.shows_after(raw(-36_100, 12_300, hour)) == (151_700, 323_400)
+  expect monitor.shows_after(raw(0, 14_400)) == (323_400, 323_400)
+}
+
+test "once set, even to full, it learns nothing until it finds the battery full" {
+  drained = raw(-36_100, 12_300, 5 * hour) + raw(0, 11_690)
+  var monitor = OldMonitor.start(400)
+  _ = monitor.shows_after(raw(0, 14_400))
+  monitor.set(400_000, 400_000)
+  expect monitor.shows_after(drained) == (220_000, 400_000)
+  expect monitor.shows_after(raw(0, 14_400) + drained) == (45_000, 225_000)
 }
 
 // A figure that broke Tick's rule would panic.
