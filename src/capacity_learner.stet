@@ -1,6 +1,6 @@
 // Learns a worn battery's capacity. After a rest, the voltage tells what share of the charge is
 // gone, and the count tells how much that share was.
-import ./charge { Charge, RatedAmpHours, amp_hour }
+import ./charge { Charge, RatedAmpHours, amp_hour, is_possible_capacity }
 import ./sensors { Millivolts, Reading, seconds_per_reading }
 
 // A lead-acid battery's voltage at rest is close to a straight line between these.
@@ -57,7 +57,7 @@ type Rest { millivolts: Millivolts, readings: Size }
 pub type CapacityLearner {
   pub readonly rated: RatedAmpHours,
   pub readonly capacity: Charge,
-  pub readonly has_been_full: Bool = false,  // since it last learned
+  pub readonly has_been_full: Bool = false,  // since it last learned, or was set
   rest: Rest? = none,
   pub readonly history: ProofOnly<List<Reading>> = proof_only([]),
 }
@@ -79,6 +79,14 @@ pub fn CapacityLearner.new(rated: RatedAmpHours) -> CapacityLearner {
 
 // From here on, the count starts from a known charge, so it can be used for one measurement.
 pub fn CapacityLearner.note_full(edit self) { @has_been_full = true }
+
+// The count now starts from the crew's word, which isn't known to be right.
+pub fn CapacityLearner.set(edit self, capacity: Charge) {
+  require is_possible_capacity(capacity, @rated)
+
+  @capacity = capacity
+  @has_been_full = false
+}
 
 fn rest_after(rest: Rest?, reading: Reading, rated: RatedAmpHours) -> Rest? {
   if not is_idle(reading, rated) { return none }

@@ -28,6 +28,18 @@ pub fn gain(milliamps: Int) -> Charge {
 // What a monitor displays.
 pub data Estimate { charge: Charge, capacity: Charge }
 
+// The figures that the crew gives to one monitor, or to both.
+pub data DisplaySetting { is_for_old: Bool, is_for_new: Bool, charge: Charge, capacity: Charge }
+  where 0 <= charge <= capacity
+
+pub fn DisplaySetting.estimate(self) -> Estimate {
+  Estimate { charge: @charge, capacity: @capacity }
+}
+
+pub fn is_possible_capacity(capacity: Charge, rated: RatedAmpHours) -> Bool {
+  rated * amp_hour / 10 <= capacity <= rated * amp_hour
+}
+
 // What a monitor did with one reading. It counts, checks for a full battery, and then learns.
 pub data Step {
   counted: Charge,  // This is all that it counted, even if its estimate had no room to move.

@@ -1,8 +1,9 @@
 // The new charge estimator. It takes readings that the old monitor's C has calibrated.
 import ./capacity_learner { CapacityLearner, has_rested }
-import ./charge { Charge, Estimate, RatedAmpHours, Step, amp_hour, gain }
+import ./charge { Charge, DisplaySetting, Estimate, RatedAmpHours, Step, amp_hour, gain }
 import ./estimator_rules { belief_after, flow, is_estimate_after, is_step_for, used_after }
 import ./full_detector { FullDetector, has_stayed_full }
+import ./history { Input, readings_in }
 import ./sensors { Reading }
 
 // It counts what has been used since the battery was full. That has no upper limit, so a drain is
@@ -11,29 +12,30 @@ pub type Estimator {
   pub readonly used: Charge = 0,
   detector: FullDetector,
   learner: CapacityLearner,
+  history: ProofOnly<List<Input>> = proof_only([]),
 }
   claim @used >= 0 and @detector.rated == @learner.rated
-  claim @detector.history == @learner.history
+  claim @detector.history == readings_in(@history) and @learner.history == @detector.history
 
-  // All that it believes follows from the readings that it has been given.
-  claim @used == used_after(@detector.history, @detector.rated)
-  claim @learner.capacity == belief_after(@detector.history, @detector.rated).capacity
-  claim @learner.has_been_full == belief_after(@detector.history, @detector.rated).may_measure
+  // All that it believes follows from what it has been given.
+  claim @used == used_after(@history, @detector.rated)
+  claim @learner.capacity == belief_after(@history, @detector.rated).capacity
+  claim @learner.has_been_full == belief_after(@history, @detector.rated).may_measure
 
-pub spec fn Estimator.has_seen(self, history: [Reading], rated: RatedAmpHours) -> Bool {
-  @detector.history == history and @detector.rated == rated
+pub spec fn Estimator.has_seen(self, history: [Input], rated: RatedAmpHours) -> Bool {
+  @history == history and @detector.rated == rated
 }
 
 pub fn Estimator.new(rated: RatedAmpHours) -> Estimator {
   claim result.used == 0 and result.learner.capacity == rated * amp_hour
-  claim result.detector.rated == rated and result.detector.history.is_empty()
+  claim result.detector.rated == rated and result.history.is_empty()
 
   Estimator { detector: FullDetector(rated), learner: CapacityLearner(rated) }
 }
 
 pub fn Estimator.estimate(self) -> Estimate {
   claim result.charge == @learner.capacity - @used and result.capacity == @learner.capacity
-  claim is_estimate_after(result, @detector.history, @detector.rated)
+  claim is_estimate_after(result, @history, @detector.rated)
 
   Estimate { charge: @learner.capacity - @used, capacity: @learner.capacity }
 }
@@ -43,7 +45,7 @@ pub fn Estimator.update(edit self, reading: Reading) -> Step {
   claim if reading.milliamps < 0 { @used == old @used - reading.milliamps * 10 * 1000 }
 
   // Until the battery has looked full for half an hour, the count moves by the current alone.
-  claim @detector.history == old @detector.history + [reading]
+  claim @history == old @history + [:reading(reading)]
   claim @detector.rated == old @detector.rated
   claim if has_stayed_full(@detector.history, @detector.rated) {
     @used == 0
@@ -60,7 +62,7 @@ pub fn Estimator.update(edit self, reading: Reading) -> Step {
   claim result.estimate == @estimate()
 
   // The step tells truly how it got there, since the advice and the drift go by that.
-  claim is_step_for(result, old @detector.history, reading, @detector.rated)
+  claim is_step_for(result, old @history, reading, @detector.rated)
 
   counted = gain(reading.milliamps)
   @used = max(@used - counted, 0)  // A full battery stores no more.
@@ -74,6 +76,7 @@ pub fn Estimator.update(edit self, reading: Reading) -> Step {
 
   after_full_check = @learner.capacity - @used
   @learner.update(reading, @used)
+  @history = proof_only(@history + [:reading(reading)])
 
   Step {
     counted,
@@ -82,4 +85,20 @@ pub fn Estimator.update(edit self, reading: Reading) -> Step {
     estimate: @estimate(),
     is_set_by_voltage: is_full,
   }
+}
+
+// A setting that's just for the old monitor changes nothing.
+pub fn Estimator.set(edit self, setting: DisplaySetting) {
+  claim @history == old @history + [:set(setting)]
+  claim @estimate() == if setting.is_for_new { setting.estimate() } else { (old self).estimate() }
+
+  // The half hour of looking full goes on.
+  claim @detector == old @detector
+
+  if setting.is_for_new {
+    @learner.set(setting.capacity)
+    @used = setting.capacity - setting.charge
+  }
+
+  @history = proof_only(@history + [:set(setting)])
 }

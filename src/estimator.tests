@@ -142,3 +142,48 @@ test "the capacity stays between a tenth of the label's and all of it" {
   estimator.hold(0, half_full_at_rest, 2 * hour)
   expect estimator.capacity_in_amp_hours() == capacity
 }
+
+fn Estimator.set_to(edit self, charge: Int, capacity: Int, is_for_new: Bool = true) {
+  @set(DisplaySetting {
+    is_for_old: true,
+    is_for_new,
+    charge: charge * amp_hour,
+    capacity: capacity * amp_hour,
+  })
+}
+
+test "it counts on from the figures that it's set to" {
+  var estimator = half_empty()
+  estimator.set_to(187, 323)
+  estimator.hold(-20_000, 12_300, hour)
+  expect estimator.estimate() == Estimate { charge: 167 * amp_hour, capacity: 323 * amp_hour }
+}
+
+test "once set, even to full, it measures nothing until it finds the battery full" {
+  var estimator = Estimator(400)
+  estimator.hold(0, 14_400, 30 * minute)
+  estimator.set_to(380, 380)
+  estimator.hold(-10_000, 12_400, 15 * hour)
+  estimator.hold(0, half_full_at_rest, 5 * hour)
+  expect estimator.capacity_in_amp_hours() == 380
+
+  estimator.fill_and_draw(150)
+  estimator.hold(0, half_full_at_rest, 2 * hour)
+  expect estimator.capacity_in_amp_hours() == 300
+}
+
+test "a set doesn't interrupt the half hour of looking full" {
+  var estimator = half_empty()
+  estimator.hold(0, 14_400, 30 * minute - 1)
+  estimator.set_to(100, 300)
+  estimator.hold(0, 14_400)
+  expect estimator.estimate() == Estimate { charge: 300 * amp_hour, capacity: 300 * amp_hour }
+}
+
+test "setting the old monitor doesn't stop it from measuring" {
+  var estimator = Estimator(400)
+  estimator.fill_and_draw(150)
+  estimator.set_to(10, 100, is_for_new: false)
+  estimator.hold(0, half_full_at_rest, 2 * hour)
+  expect estimator.estimate() == Estimate { charge: 150 * amp_hour, capacity: 300 * amp_hour }
+}

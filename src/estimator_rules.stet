@@ -1,8 +1,9 @@
-// What the new estimator should show after any readings at all, in README.md's terms. Only proofs
+// What the new estimator should show after any history at all, in README.md's terms. Only proofs
 // use this. It shares no arithmetic with the estimator, so that one slip can't change both.
 import ./capacity_learner { rest_length }
 import ./charge { Estimate, RatedAmpHours, Step }
 import ./full_detector { has_stayed_full }
+import ./history { Input, readings_in }
 import ./sensors { Reading }
 
 // The microcoulombs that ten seconds of this current add: all of a drain, and 95% of a charge.
@@ -10,25 +11,46 @@ pub spec fn flow(milliamps: Int) -> Int {
   milliamps * if milliamps > 0 { 9500 } else { 10_000 }
 }
 
+// Whether the latest reading ends half an hour of looking full.
+pub spec fn confirms_full(history: [Input], rated: RatedAmpHours) -> Bool {
+  history.last() is some(:reading(_)) and has_stayed_full(readings_in(history), rated)
+}
+
 // What has been used since the battery was full.
-pub spec fn used_after(history: [Reading], rated: RatedAmpHours) -> Int {
+pub spec fn used_after(history: [Input], rated: RatedAmpHours) -> Int {
   claim result >= 0
 
   latest = history.last() else return 0
-  if has_stayed_full(history, rated) { return 0 }
-  max(used_after(history[..history.size - 1], rated) - flow(latest.milliamps), 0)
+  before = used_after(history[..history.size - 1], rated)
+  match latest {
+    :reading(reading) => if confirms_full(history, rated) {
+      0
+    } else {
+      max(before - flow(reading.milliamps), 0)
+    }
+    :set(setting) => if setting.is_for_new { setting.capacity - setting.charge } else { before }
+  }
 }
 
 pub spec data Belief { capacity: Int, may_measure: Bool }
 
 // The capacity is measured once after each full charge, at a rest that shows 30% to 100% gone.
-pub spec fn belief_after(history: [Reading], rated: RatedAmpHours) -> Belief {
+pub spec fn belief_after(history: [Input], rated: RatedAmpHours) -> Belief {
   as_new = rated * 3_600_000_000
   latest = history.last() else return Belief { capacity: as_new, may_measure: false }
   before = belief_after(history[..history.size - 1], rated)
-  may_measure = before.may_measure or has_stayed_full(history, rated)
-  drop = 12_750 - latest.millivolts
-  if not (may_measure and rest_length(history, rated) >= 720 and 405 <= drop <= 1350) {
+  reading = match latest {
+    :reading(reading) => reading
+    :set(setting) if setting.is_for_new => return Belief {
+      capacity: setting.capacity,
+      may_measure: false,
+    }
+    :set(_) => return before
+  }
+
+  may_measure = before.may_measure or confirms_full(history, rated)
+  drop = 12_750 - reading.millivolts
+  if not (may_measure and rest_length(readings_in(history), rated) >= 720 and 405 <= drop <= 1350) {
     return Belief { capacity: before.capacity, may_measure }
   }
 
@@ -37,32 +59,28 @@ pub spec fn belief_after(history: [Reading], rated: RatedAmpHours) -> Belief {
   Belief { capacity, may_measure: false }
 }
 
-pub spec fn is_estimate_after(
-  estimate: Estimate,
-  history: [Reading],
-  rated: RatedAmpHours,
-) -> Bool {
+pub spec fn is_estimate_after(estimate: Estimate, history: [Input], rated: RatedAmpHours) -> Bool {
   estimate.capacity == belief_after(history, rated).capacity
     and estimate.charge == estimate.capacity - used_after(history, rated)
 }
 
 pub spec fn is_step_for(
   step: Step,
-  earlier: [Reading],
+  earlier: [Input],
   reading: Reading,
   rated: RatedAmpHours,
 ) -> Bool {
   used = max(used_after(earlier, rated) - flow(reading.milliamps), 0)
   step.counted == flow(reading.milliamps)
     and step.after_counting == belief_after(earlier, rated).capacity - used
-    and step.is_set_by_voltage == has_stayed_full(earlier + [reading], rated)
-    and is_estimate_after(step.estimate, earlier + [reading], rated)
+    and step.is_set_by_voltage == confirms_full(earlier + [:reading(reading)], rated)
+    and is_estimate_after(step.estimate, earlier + [:reading(reading)], rated)
 }
 
 // However long a drain goes on, and whatever came before, all of it is counted.
-pub proof fn no_drain_is_lost(before: [Reading], drain: [Reading], rated: RatedAmpHours) {
+pub proof fn no_drain_is_lost(before: [Input], drain: [Reading], rated: RatedAmpHours) {
   require every reading in drain { reading.milliamps < 0 }
 
-  claim used_after(before + drain, rated)
+  claim used_after(before + drain.map(reading => Input.reading(reading)), rated)
     == used_after(before, rated) - drain.sum(reading => reading.milliamps) * 10 * 1000
 }

@@ -2,8 +2,8 @@
 // and otherwise does as the log says. It's worked out from the list and the log alone, to check the
 // credit that the advice relies on. Only proofs use it.
 import ./charge { Estimate, RatedAmpHours, Step }
-import ./estimator_rules { flow, is_estimate_after, is_step_for, used_after }
-import ./full_detector { has_stayed_full }
+import ./estimator_rules { confirms_full, flow, is_estimate_after, is_step_for, used_after }
+import ./history { Input, steps_in }
 import ./sensors { Reading }
 import ./shedding { Advice, SwitchOff }
 import ./switchboard { Switchboard }
@@ -16,28 +16,33 @@ pub spec fn milliamps_off_at(off: [SwitchOff], switchboard: Switchboard, time: I
   })
 }
 
-// The history was recorded from `start`, with the loads as the switchboard has them.
+// The history was recorded from `start`, with the loads as the switchboard has them. This crew
+// sets its display to the same figures as the log's did.
 pub spec fn used_if_followed(
   off: [SwitchOff],
   switchboard: Switchboard,
   start: Int,
-  history: [Reading],
+  history: [Input],
   rated: RatedAmpHours,
 ) -> Int {
   claim result >= 0
 
   latest = history.last() else return 0
-  if has_stayed_full(history, rated) { return 0 }
   earlier = history[..history.size - 1]
-  milliamps = latest.milliamps + milliamps_off_at(off, switchboard, start + 10 * earlier.size)
-  max(used_if_followed(off, switchboard, start, earlier, rated) - flow(milliamps), 0)
+  before = used_if_followed(off, switchboard, start, earlier, rated)
+  spared = milliamps_off_at(off, switchboard, start + 10 * steps_in(earlier))
+  match latest {
+    :reading(_) if confirms_full(history, rated) => 0
+    :reading(reading) => max(before - flow(reading.milliamps + spared), 0)
+    :set(setting) => if setting.is_for_new { setting.capacity - setting.charge } else { before }
+  }
 }
 
 spec fn saved_by(
   off: [SwitchOff],
   switchboard: Switchboard,
   start: Int,
-  history: [Reading],
+  history: [Input],
   rated: RatedAmpHours,
 ) -> Int {
   used_after(history, rated) - used_if_followed(off, switchboard, start, history, rated)
@@ -48,21 +53,21 @@ pub spec fn is_credit_exact(
   advice: Advice,
   switchboard: Switchboard,
   start: Int,
-  history: [Reading],
+  history: [Input],
   rated: RatedAmpHours,
 ) -> Bool {
   advice.saved == saved_by(advice.off, switchboard, start, history, rated)
-    and every item in advice.off { item.at <= start + 10 * history.size }
+    and every item in advice.off { item.at <= start + 10 * steps_in(history) }
 }
 
 pub proof fn credit_starts_exact(
   advice: Advice,
   switchboard: Switchboard,
   start: Int,
-  history: [Reading],
+  history: [Input],
   rated: RatedAmpHours,
 ) {
-  require advice.saved == 0, every item in advice.off { item.at == start + 10 * history.size }
+  require advice.saved == 0, every item in advice.off { item.at == start + 10 * steps_in(history) }
 
   claim is_credit_exact(advice, switchboard, start, history, rated)
 
@@ -77,7 +82,7 @@ pub proof fn credit_stays_exact(
   step: Step,
   switchboard: Switchboard,
   start: Int,
-  earlier: [Reading],
+  earlier: [Input],
   reading: Reading,
   rated: RatedAmpHours,
 ) {
@@ -86,11 +91,11 @@ pub proof fn credit_stays_exact(
   require next.saved == advice.saved_after(
     before,
     step,
-    advice.flow_if_followed(reading.milliamps, switchboard, start + 10 * earlier.size),
+    advice.flow_if_followed(reading.milliamps, switchboard, start + 10 * steps_in(earlier)),
   )
   require next.off == advice.off
 
-  claim is_credit_exact(next, switchboard, start, earlier + [reading], rated)
+  claim is_credit_exact(next, switchboard, start, earlier + [:reading(reading)], rated)
 }
 
 pub proof fn credit_survives_review(
@@ -98,11 +103,11 @@ pub proof fn credit_survives_review(
   next: Advice,
   switchboard: Switchboard,
   start: Int,
-  history: [Reading],
+  history: [Input],
   rated: RatedAmpHours,
 ) {
   require is_credit_exact(advice, switchboard, start, history, rated)
-  require next.saved == advice.saved, next.extends(advice, start + 10 * history.size)
+  require next.saved == advice.saved, next.extends(advice, start + 10 * steps_in(history))
 
   claim is_credit_exact(next, switchboard, start, history, rated)
 
@@ -112,7 +117,7 @@ pub proof fn credit_survives_review(
 proof fn empty_list_changes_nothing(
   switchboard: Switchboard,
   start: Int,
-  history: [Reading],
+  history: [Input],
   rated: RatedAmpHours,
 ) {
   claim used_if_followed([], switchboard, start, history, rated) == used_after(history, rated)
@@ -123,11 +128,11 @@ proof fn later_advice_changes_nothing(
   longer: [SwitchOff],
   switchboard: Switchboard,
   start: Int,
-  history: [Reading],
+  history: [Input],
   rated: RatedAmpHours,
 ) {
   require off.is_prefix_of(longer)
-  require every i in off.size..longer.size { longer[i].at >= start + 10 * history.size }
+  require every i in off.size..longer.size { longer[i].at >= start + 10 * steps_in(history) }
 
   claim used_if_followed(longer, switchboard, start, history, rated)
     == used_if_followed(off, switchboard, start, history, rated)

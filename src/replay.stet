@@ -7,6 +7,7 @@ import ./following_crew {
   credit_starts_exact, credit_stays_exact, credit_survives_review, is_credit_exact,
   used_if_followed,
 }
+import ./history { Input, readings_in, steps_in, until }
 import ./night_watch { Displays, NightWatch }
 import ./old_monitor { OldMonitor, Tick }
 import ./passage { Load, Night, Passage, are_in_order }
@@ -28,27 +29,40 @@ spec fn is_last_tick(estimate: Estimate, ticks: [Tick], rated: RatedAmpHours) ->
   }
 }
 
-spec fn are_displays_after(
-  displays: Displays,
-  readings: [Reading],
+// The same, unless it has been set since. There's a tick for each reading, and may be later ones.
+spec fn is_old_display_after(
+  estimate: Estimate,
+  history: [Input],
   ticks: [Tick],
   rated: RatedAmpHours,
 ) -> Bool {
-  is_estimate_after(displays.new_estimator, readings, rated)
-    and is_last_tick(displays.old_monitor, ticks, rated)
+  count = readings_in(history).size
+  match history.last_where(input => input is :reading(_) or (input is :set(it) and it.is_for_old)) {
+    some(:set(setting)) => estimate == setting.estimate()
+    else => count <= ticks.size and is_last_tick(estimate, ticks[..count], rated)
+  }
+}
+
+spec fn are_displays_after(
+  displays: Displays,
+  history: [Input],
+  ticks: [Tick],
+  rated: RatedAmpHours,
+) -> Bool {
+  is_estimate_after(displays.new_estimator, history, rated)
+    and is_old_display_after(displays.old_monitor, history, ticks, rated)
 }
 
 // The same, at this many seconds into the passage.
 spec fn were_displays_at(
   displays: Displays,
   seconds: Int,
-  readings: [Reading],
+  history: [Input],
   ticks: [Tick],
   rated: RatedAmpHours,
 ) -> Bool {
-  count = seconds / 10
-  0 <= count <= min(readings.size, ticks.size)
-    and are_displays_after(displays, readings[..count], ticks[..count], rated)
+  0 <= seconds / 10 <= steps_in(history)
+    and are_displays_after(displays, until(history, seconds / 10), ticks, rated)
 }
 
 pub type Replay {
@@ -64,28 +78,28 @@ pub type Replay {
   pub readonly watches: List<NightWatch> = [],
   estimator: Estimator,
 
-  // The readings so far, and the firmware's answer to each.
-  readings: ProofOnly<List<Reading>> = proof_only([]),
+  // What has happened so far, and the firmware's answer to each reading.
+  history: ProofOnly<List<Input>> = proof_only([]),
   ticks: ProofOnly<List<Tick>> = proof_only([]),
 }
-  claim @now == @start + 10 * @readings.size and @ticks.size == @readings.size
-  claim @estimator.has_seen(@readings, @rated)
+  claim @now == @start + 10 * steps_in(@history) and @ticks.size == readings_in(@history).size
+  claim @estimator.has_seen(@history, @rated)
 
   // The displays are the two monitors' own.
-  claim are_displays_after(@displays, @readings, @ticks, @rated)
+  claim are_displays_after(@displays, @history, @ticks, @rated)
 
   // Each night that has begun has a watch, which saw the displays as they were at its sunset.
   claim are_in_order(@nights, @start) and @watches.size <= @nights.size
   claim if @nights.get(@watches.size) is some(next) { next.sunset >= @now }
   claim every i, watch in @watches { watch.night == @nights[i] and watch.night.sunset <= @now }
   claim every watch in @watches {
-    were_displays_at(watch.at_sunset, watch.night.sunset - @start, @readings, @ticks, @rated)
+    were_displays_at(watch.at_sunset, watch.night.sunset - @start, @history, @ticks, @rated)
   }
 
   // It has followed them at every reading until sunrise.
   claim every watch in @watches {
     watch.now == min(@now, watch.night.sunrise)
-      and were_displays_at(watch.displays, watch.now - @start, @readings, @ticks, @rated)
+      and were_displays_at(watch.displays, watch.now - @start, @history, @ticks, @rated)
   }
 
   claim every watch in @watches { watch.follows_order(@loads, @switchboard) }
@@ -93,9 +107,8 @@ pub type Replay {
     watch.now == @now or watch.is_safe(@loads, @switchboard, @reserve)
   }
   claim every watch in @watches {
-    count = (watch.now - @start) / 10
-    0 <= count <= @readings.size
-      and is_credit_exact(watch.new_advice, @switchboard, @start, @readings[..count], @rated)
+    history = until(@history, (watch.now - @start) / 10)
+    is_credit_exact(watch.new_advice, @switchboard, @start, history, @rated)
   }
 
   // The events add up to exactly the gap between the two displays.
@@ -135,7 +148,7 @@ fn Replay.new(passage: Passage, reserve: ReservePercent) -> Replay {
 fn Replay.record(edit self, reading: Reading, tick: Tick) {
   proved require @has_advised()
   claim @awaits_advice()
-  claim @readings == old @readings + [reading] and @ticks == old @ticks + [tick]
+  claim @history == old @history + [:reading(reading)] and @ticks == old @ticks + [tick]
   claim @watches.size == old @watches.size
   claim every i, watch in @watches { watch.advises_as((old @watches)[i]) }
 
@@ -144,17 +157,16 @@ fn Replay.record(edit self, reading: Reading, tick: Tick) {
   if edit @watches.last() is some(watch) and @now < watch.night.sunrise {
     spec advice = watch.new_advice
     spec before = watch.displays.new_estimator
-    prove @readings[..(watch.now - @start) / 10] == @readings
     watch.record(reading, old_step, new_step, @switchboard)
     proof credit_stays_exact(
-      advice, watch.new_advice, before, new_step, @switchboard, @start, @readings, reading, @rated,
+      advice, watch.new_advice, before, new_step, @switchboard, @start, @history, reading, @rated,
     )
   }
 
   @ledger.record(@now, old_step, new_step)
   @displays = Displays { old_monitor: old_step.estimate, new_estimator: new_step.estimate }
   @now += seconds_per_reading
-  @readings = proof_only(@readings + [reading])
+  @history = proof_only(@history + [:reading(reading)])
   @ticks = proof_only(@ticks + [tick])
 }
 
@@ -177,12 +189,12 @@ fn Replay.advise(edit self) {
   if edit @watches.last() is some(watch) and @now <= watch.night.sunrise {
     spec advice = watch.new_advice
     watch.review(@loads, @switchboard, @reserve)
-    proof credit_survives_review(advice, watch.new_advice, @switchboard, @start, @readings, @rated)
+    proof credit_survives_review(advice, watch.new_advice, @switchboard, @start, @history, @rated)
   }
 
   if @nights.get(@watches.size) is some(night) and night.sunset == @now {
     watch = NightWatch(night, @displays, @loads, @switchboard, @reserve)
-    proof credit_starts_exact(watch.new_advice, @switchboard, @start, @readings, @rated)
+    proof credit_starts_exact(watch.new_advice, @switchboard, @start, @history, @rated)
     @watches.push(watch)
   }
 }
@@ -210,7 +222,7 @@ pub fn Replay.of(passage: Passage, reserve: ReservePercent) -> Replay {
   claim result.rated == passage.rated and result.start == passage.start
   claim result.loads == passage.loads and result.nights == passage.nights
   claim identical(result.switchboard, passage.switchboard)
-  claim result.reserve == reserve and result.readings.size == passage.readings.size
+  claim result.reserve == reserve and steps_in(result.history) == passage.readings.size
 
   // No night is skipped, and none is left with unsafe advice.
   claim result.watches.size == passage.nights.size
@@ -221,7 +233,7 @@ pub fn Replay.of(passage: Passage, reserve: ReservePercent) -> Replay {
   claim every watch in result.watches {
     count = (watch.night.sunrise - passage.start) / 10
     if count <= passage.readings.size and watch.new_advice.charge_from is none {
-      history = calibrated()[..count]
+      history = until(result.history, count)
       capacity = belief_after(history, passage.rated).capacity
       used = used_if_followed(
         watch.new_advice.off, passage.switchboard, passage.start, history, passage.rated,
@@ -238,7 +250,8 @@ pub fn Replay.of(passage: Passage, reserve: ReservePercent) -> Replay {
 
   // Every reading is calibrated once, in order, and both monitors get just what comes back.
   claim sent_to_calibrate() == passage.readings
-  claim result.readings == calibrated() and result.readings == sent_to_old_monitor()
+  claim readings_in(result.history) == calibrated()
+    and readings_in(result.history) == sent_to_old_monitor()
 
   // There's one old monitor, for this battery, and none of its answers is lost.
   claim OldMonitor.start.calls.size == 1
@@ -248,10 +261,12 @@ pub fn Replay.of(passage: Passage, reserve: ReservePercent) -> Replay {
   var monitor = OldMonitor.start(passage.rated), replay = Replay(passage, reserve)
   for batch in passage.readings.chunks(readings_per_batch) {
     invariant replay.awaits_advice()
-    invariant replay.readings.size <= passage.readings.size
-    invariant sent_to_calibrate() == passage.readings[..replay.readings.size]
-    invariant _rest.remaining().flat_map(part => part) == passage.readings[replay.readings.size..]
-    invariant replay.readings == calibrated() and replay.readings == sent_to_old_monitor()
+    invariant readings_in(replay.history).size <= passage.readings.size
+    invariant sent_to_calibrate() == passage.readings[..readings_in(replay.history).size]
+    invariant _rest.remaining().flat_map(part => part)
+      == passage.readings[readings_in(replay.history).size..]
+    invariant readings_in(replay.history) == calibrated()
+      and readings_in(replay.history) == sent_to_old_monitor()
     invariant replay.ticks == old_monitor_ticks()
 
     spec earlier = replay
@@ -259,7 +274,7 @@ pub fn Replay.of(passage: Passage, reserve: ReservePercent) -> Replay {
     ticks = monitor.feed(readings)
     for at, reading in readings {
       invariant replay.awaits_advice()
-      invariant replay.readings == earlier.readings + readings[..at]
+      invariant readings_in(replay.history) == readings_in(earlier.history) + readings[..at]
       invariant replay.ticks == earlier.ticks + ticks[..at]
 
       replay.advise()

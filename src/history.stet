@@ -1,0 +1,21 @@
+// What the monitors have been given so far, in order. Only proofs use this.
+import ./charge { DisplaySetting }
+import ./sensors { Reading }
+
+pub type Input = reading(Reading) | set(DisplaySetting)
+
+pub spec fn readings_in(history: [Input]) -> [Reading] {
+  history.filter_map(input => if input is :reading(reading) { some(reading) } else { none })
+}
+
+// How many times the clock has moved on by ten seconds.
+pub spec fn steps_in(history: [Input]) -> Int { history.count(input => input is not :set(_)) }
+
+// The history as it stood when the advice was given, after this many steps. So it has that moment's
+// sets.
+pub spec fn until(history: [Input], steps: Int) -> [Input] {
+  claim result.is_prefix_of(history)
+
+  if history.is_empty() or steps_in(history) <= steps { return history }
+  until(history[..history.size - 1], steps)
+}
