@@ -16,6 +16,7 @@ pub table Cause | description: Str {
   new_reset     | "new confirmed a full battery"
   old_learning  | "old changed its capacity"
   new_learning  | "new measured the capacity"
+  crew_setting  | "the crew set a display"
 }
 
 pub data Event { cause: Cause, from: Time, to: Time, drift: Charge }
@@ -78,4 +79,19 @@ pub fn Ledger.record(edit self, now: Time, old_step: Step, new_step: Step) {
 
   @old_charge = old_step.estimate.charge
   @new_charge = new_step.estimate.charge
+}
+
+// Books a move of either display, or of both, that no reading made.
+pub fn Ledger.record_move(
+  edit self,
+  cause: Cause,
+  now: Time,
+  old_charge: Charge,
+  new_charge: Charge,
+) {
+  claim @old_charge == old_charge and @new_charge == new_charge
+
+  @events.book(cause, now, (old_charge - @old_charge) - (new_charge - @new_charge))
+  @old_charge = old_charge
+  @new_charge = new_charge
 }

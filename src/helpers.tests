@@ -1,4 +1,5 @@
-import ./sensors { RawReading, VoltageCounts }
+import ./passage { Passage }
+import ./sensors { RawReading, Reading, Sensors, VoltageCounts }
 
 pub const minute = 6  // in readings
 pub const hour = 60 * minute
@@ -17,4 +18,12 @@ pub fn raw(milliamps: Int, millivolts: Int, count: Size = 1) -> List<RawReading>
 pub fn lines(milliamps: Int, millivolts: Int, count: Size = 1) -> Text {
   reading = raw(milliamps, millivolts)[0]
   "{reading.shunt} {reading.voltage} {reading.temperature}\n".repeat(count)
+}
+
+pub fn calibrated_readings(passage: Passage) -> List<Reading> {
+  passage.entries.flat_map(entry => if entry is :readings(run) {
+    Sensors.calibrate(run)
+  } else {
+    []
+  })
 }

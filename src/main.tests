@@ -124,7 +124,9 @@ fn expect_advice(log: Str, advice: Str, reserve: Int = 50) {
   })
 }
 
-fn readings(shunt: u16, count: Size) -> Text { "{shunt} 2485 128\n".repeat(count) }
+fn readings(shunt: u16, count: Size, voltage: Int = 2485) -> Text {
+  "{shunt} {voltage} 128\n".repeat(count)
+}
 
 test "a load that's off is kept off, and the crew is still told to charge" with scenarios {
   evening = """
@@ -289,6 +291,148 @@ test "a comma in a load's name is refused, with the reason" with scenarios {
     expect run_command("replay -", input: log) == CommandResult {
       exit_code: 1,
       stderr: "battery-count: line 3: a load's name can't have a comma, as it would read as two\n",
+    }
+  })
+}
+
+fn expect_report(log: Str, report: Str, reserve: Int = 50) {
+  with_tool(() => {
+    expect run_command("replay - --reserve {reserve}", input: log)
+      == CommandResult { stdout: "{report}\n" }
+  })
+}
+
+test "sets on either side of a sunset show in its row, and come before its advice" with scenarios {
+  log = """
+    battery 20 18:00
+    set old 18 of 20
+    load essential 6000 Pilot
+    load optional 6000 Freezer
+    load optional 12000 Heater
+    note 1 From the last report
+    sunset 18:10
+    set new 11.5 of 16.0
+    {readings(28_842, 60, voltage: 2465)}
+    """
+
+  expect_report(log, """
+    CHARGE at each sunset and at the end, in Ah. Drift is old minus new.
+                       old monitor      new estimator  drift  actual
+    day 1 18:00  18.0 of 20.0  90%  11.5 of 16.0  71%   +6.5       -
+    day 1 18:10  14.0 of 20.0  70%   7.5 of 16.0  46%   +6.5       -
+
+    DRIFT by event
+                  for    Ah  cause                   crew's note
+    day 1 18:00  10 s  +6.5  the crew set a display  From the last report
+                        0.0  1 smaller event
+    in all             +6.5
+
+    DRIFT by cause, in Ah
+    old lost a tiny drain          0.0
+    old dropped fractions          0.0
+    old sat at full or empty       0.0
+    new sat at full                0.0
+    old reset on a high voltage    0.0
+    new confirmed a full battery   0.0
+    old changed its capacity       0.0
+    new measured the capacity      0.0
+    the crew set a display        +6.5
+
+    ADVICE to have 50% left at sunrise
+    day 1 18:00 to 18:10
+      old  leave everything on
+      new  18:00 switch off Freezer
+    Both would leave everything on for 0 of 1 night.
+    """)
+}
+
+test "being set to full isn't finding it full, for either monitor" with scenarios {
+  log = """
+    battery 20 12:00
+    {readings(32_785, 180, voltage: 2856)}
+    set both 20 of 20
+    {readings(3209, 12, voltage: 2465)}
+    3209 2325 128
+    {readings(32_785, 720, voltage: 2420)}
+    """
+
+  expect_report(log, """
+    CHARGE at each sunset and at the end, in Ah. Drift is old minus new.
+                       old monitor      new estimator  drift  actual
+    day 1 14:32  13.5 of 20.0  67%  13.5 of 20.0  67%    0.0       -
+
+    DRIFT by event
+            for   Ah  cause  crew's note
+    in all       0.0
+
+    DRIFT by cause, in Ah
+    old lost a tiny drain         0.0
+    old dropped fractions         0.0
+    old sat at full or empty      0.0
+    new sat at full               0.0
+    old reset on a high voltage   0.0
+    new confirmed a full battery  0.0
+    old changed its capacity      0.0
+    new measured the capacity     0.0
+    the crew set a display        0.0
+
+    ADVICE to have 50% left at sunrise
+    Both would leave everything on for 0 of 0 nights.
+    """)
+}
+
+test "a set starts the credit again, and comes before the advice at sunrise" with scenarios {
+  log = """
+    battery 20 18:00
+    load essential 6000 Pilot
+    load optional 6000 Freezer
+    load optional 12000 Heater
+    set both 13.5 of 20
+    sunset 18:10
+    {readings(28_842, 30, voltage: 2465)}
+    set new 11.2 of 20
+    {readings(28_842, 30, voltage: 2465)}
+    set old 9.9 of 20
+    """
+
+  expect_report(log, """
+    CHARGE at each sunset and at the end, in Ah. Drift is old minus new.
+                       old monitor      new estimator  drift  actual
+    day 1 18:00  13.5 of 20.0  67%  13.5 of 20.0  67%    0.0       -
+    day 1 18:10   9.9 of 20.0  49%   9.2 of 20.0  46%   +0.7       -
+
+    DRIFT by event
+            for    Ah  cause             crew's note
+                 +0.7  2 smaller events
+    in all       +0.7
+
+    DRIFT by cause, in Ah
+    old lost a tiny drain          0.0
+    old dropped fractions          0.0
+    old sat at full or empty       0.0
+    new sat at full                0.0
+    old reset on a high voltage    0.0
+    new confirmed a full battery   0.0
+    old changed its capacity       0.0
+    new measured the capacity      0.0
+    the crew set a display        +0.7
+
+    ADVICE to have 50% left at sunrise
+    day 1 18:00 to 18:10
+      old  18:00 switch off Freezer
+           18:10 charge the battery, as it's below the reserve
+      new  18:00 switch off Freezer
+           18:05 switch off Heater
+    Both would leave everything on for 0 of 1 night.
+    """)
+}
+
+test "a capacity under a tenth of the rating is refused, with the reason" with scenarios {
+  with_tool(() => {
+    log = "battery 400 10:00\nset both 40 of 40\nset new 30 of 39.9\n"
+    expect run_command("replay -", input: log) == CommandResult {
+      exit_code: 1,
+      stderr: "battery-count: line 3: the capacity has to be from a tenth of the rating to all of it\n",
     }
   })
 }

@@ -1,5 +1,5 @@
 // Both monitors' advice through one night.
-import ./charge { Estimate, Step, gain }
+import ./charge { DisplaySetting, Estimate, Step, gain }
 import ./old_monitor { whole_milliamp_hours }
 import ./passage { Load, Night }
 import ./sensors { Reading, seconds_per_reading }
@@ -137,4 +137,18 @@ pub fn NightWatch.record(
   @new_advice.credit(@displays.new_estimator, new_step, new_count)
   @displays = Displays { old_monitor: old_step.estimate, new_estimator: new_step.estimate }
   @now += seconds_per_reading
+}
+
+// Takes a `set` line, and the displays that it left.
+pub fn NightWatch.set(edit self, setting: DisplaySetting, displays: Displays) {
+  claim @advises_as(old self) and @displays == displays
+  claim @night == old @night and @at_sunset == old @at_sunset and @now == old @now
+
+  // Only a monitor that's set loses its credit.
+  claim @old_advice.saved == if setting.is_for_old { 0 } else { old @old_advice.saved }
+  claim @new_advice.saved == if setting.is_for_new { 0 } else { old @new_advice.saved }
+
+  if setting.is_for_old { @old_advice.restart_credit() }
+  if setting.is_for_new { @new_advice.restart_credit() }
+  @displays = displays
 }

@@ -1,10 +1,10 @@
 // These tests replay a night, and then sail it again with a crew that does as it's told.
 import ./charge { amp_hour }
-import ./helpers { lines, minute }
+import ./helpers { calibrated_readings, lines, minute }
 import ./old_monitor { OldMonitor }
 import ./passage { Passage }
 import ./replay { Replay }
-import ./sensors { Milliamps, Sensors }
+import ./sensors { Milliamps }
 
 table Weather | milliamps: Int | millivolts: Int {
   as_planned  | -21_600        | 12_400
@@ -102,7 +102,7 @@ test "the new estimator advises just what a careful crew would do" (
 ) {
   passage = passage_of(stretches)
   advice = Replay.of(passage, reserve).watches[0].new_advice
-  readings = Sensors.calibrate(passage.readings)
+  readings = calibrated_readings(passage)
   (switched, charge_from) = careful_crew(readings, really_off(stretches), reserve)
   expect switched
     == advice.off.map(item => Listing { name: item.load.name, at: item.at, was_off: item.was_off })
@@ -112,7 +112,7 @@ test "the new estimator advises just what a careful crew would do" (
 // What the real firmware shows at sunrise, if the crew keeps each listed load off from its time,
 // and otherwise does as the log says.
 fn old_display_if_followed(passage: Passage, stretches: Stretches, advice: Advice) -> Estimate {
-  var readings = Sensors.calibrate(passage.readings), monitor = OldMonitor.start(passage.rated)
+  var readings = calibrated_readings(passage), monitor = OldMonitor.start(passage.rated)
   are_off = really_off(stretches)
   for item in advice.off {
     gear = Gear.from_name(item.load.name) else panic("the boat has no other loads")
@@ -146,7 +146,11 @@ test "without a sag, the old display and its credit are just what a following cr
   reserve: ReservePercent,
 ) {
   var passage = passage_of(stretches, boat)
-  for edit reading in passage.readings { reading.voltage = max(reading.voltage, 2400) }  // 12 V
+  for edit entry in passage.entries {
+    if edit entry is :readings(run) {
+      for edit reading in run { reading.voltage = max(reading.voltage, 2400) }  // 12 V
+    }
+  }
 
   watch = Replay.of(passage, reserve).watches[0]
   expect watch.displays.old_monitor.charge + watch.old_advice.saved

@@ -1,6 +1,8 @@
 // A passage, and the reader of its log. README.md describes the format.
 import unicode
-import ./charge { Charge, RatedAmpHours, milliamp_hour }
+import ./charge {
+  Charge, DisplaySetting, RatedAmpHours, amp_hour, is_possible_capacity, milliamp_hour,
+}
 import ./sensors { RawReading, VoltageCounts, seconds_per_reading }
 import ./ship_time { Time, TimeOfDay }
 import ./switchboard { Switchboard }
@@ -16,20 +18,28 @@ pub data Note { from: Time, to: Time, text: Text }
 // Only a made-up passage can know the actual charge at sunset.
 pub data Night { sunset: Time, sunrise: Time, actual: Charge? }
 
+// What the monitors are given: an unbroken run of readings, or a `set` line.
+pub type Entry = readings(List<RawReading>) | set(DisplaySetting)
+
 pub data Passage {
   rated: RatedAmpHours,
   start: TimeOfDay,
   loads: List<Load> = [],  // The optional ones are given up in this order.
-  readings: List<RawReading> = [],
+  entries: List<Entry> = [],
+  steps: Size = 0,  // how long the entries last, in steps of ten seconds
   notes: List<Note> = [],
   nights: List<Night> = [],
   switchboard: Switchboard = Switchboard(),
 }
 
-// When the reading at this index begins.
-pub fn Passage.time_of(self, index: Size) -> Time { @start + index * seconds_per_reading }
+pub fn Passage.end(self) -> Time { @start + @steps * seconds_per_reading }
 
-pub fn Passage.end(self) -> Time { @time_of(@readings.size) }
+pub spec fn steps_of(entries: [Entry]) -> Int {
+  entries.sum(entry => match entry {
+    :readings(raw) => raw.size
+    :set(_) => 0
+  })
+}
 
 // Whether the nights begin and end between readings, and don't overlap.
 pub spec fn are_in_order(nights: [Night], start: Int) -> Bool {
@@ -44,7 +54,8 @@ pub spec fn are_in_order(nights: [Night], start: Int) -> Bool {
 pub spec fn Passage.has_orderly_nights(self) -> Bool {
   @start % 60 == 0
     and are_in_order(@nights, @start)
-    and every night in @nights { night.sunset <= @start + 10 * @readings.size }
+    and every night in @nights { night.sunset <= @start + 10 * @steps }
+    and @steps == steps_of(@entries)
 }
 
 pub table Problem | message: Str {
@@ -58,7 +69,10 @@ pub table Problem | message: Str {
   bad_note        | "expected `note MINUTES TEXT`"
   bad_sunset      | "expected `sunset HH:MM [MAH]`, with the time of the next sunrise"
   early_sunset    | "the sun hasn't risen since the last sunset"
-  bad_reading     | "expected load, off, on, note, sunset, or three counts up to 65535, 4095 and 255"
+  bad_set         | "expected `set old|new|both AH of AH`, in digits with one decimal place or none"
+  bad_capacity    | "the capacity has to be from a tenth of the rating to all of it"
+  bad_charge      | "the charge can't be more than the capacity"
+  bad_reading     | "expected load, off, on, note, sunset, set, or three counts up to 65535, 4095 and 255"
   unprintable     | "the line has a control character"
 }
 
@@ -110,6 +124,25 @@ fn read_sunset(text: Str, now: Time) -> Night? {
   Night { sunset: now, sunrise: ship_time.next_at(try ship_time.read_clock(clock), now), actual }
 }
 
+// Reads a figure such as "187" or "187.7".
+fn read_amp_hours(text: Str) -> Charge? {
+  (whole, decimals) = text.cut('.')
+  tenths = decimals else "0"
+  if tenths.size != 1 { return none }
+  whole_part = try (try whole.parse_digits(10)).checked_mul(amp_hour)
+  whole_part.checked_add((try tenths.parse_digits(10)) * (amp_hour / 10))
+}
+
+fn read_set(text: Str, rated: RatedAmpHours) -> DisplaySetting {
+  [monitor, charge_text, "of", capacity_text] = text.words().list() else fail Problem.bad_set
+  if monitor is not "old" | "new" | "both" { fail Problem.bad_set }
+  charge = read_amp_hours(charge_text) else fail Problem.bad_set
+  capacity = read_amp_hours(capacity_text) else fail Problem.bad_set
+  if not is_possible_capacity(capacity, rated) { fail Problem.bad_capacity }
+  if charge > capacity { fail Problem.bad_charge }
+  DisplaySetting { is_for_old: monitor != "new", is_for_new: monitor != "old", charge, capacity }
+}
+
 fn read_counts(line: Str) -> RawReading? {
   [shunt, voltage, temperature] = line.words().list() else return none
   RawReading {
@@ -128,6 +161,15 @@ spec fn have_clear_names(loads: [Load]) -> Bool {
 
 spec fn load_on(line: Str) -> Load? { read_load(first_word(line).1) }
 
+fn Passage.add_reading(edit self, reading: RawReading) {
+  @steps += 1
+  if edit @entries.last() is some(:readings(run)) {
+    run.push(reading)
+  } else {
+    @entries.push(:readings([reading]))
+  }
+}
+
 // `load_names` has each load's name so far, by its key.
 fn Passage.add_line(edit self, line: Str, edit load_names: Map<Text, Text>) {
   proved require every load in @loads { load_names.has(name_key(load.name)) }
@@ -142,7 +184,7 @@ fn Passage.add_line(edit self, line: Str, edit load_names: Map<Text, Text>) {
   match keyword {
     "load" => {
       load = read_load(rest) else fail Problem.bad_load
-      if not @readings.is_empty() { fail Problem.late_load }
+      if @steps > 0 { fail Problem.late_load }
       if load.name.contains(",") { fail Problem.comma_in_name }
 
       // An essential load's name could otherwise appear on a list to switch off.
@@ -162,7 +204,8 @@ fn Passage.add_line(edit self, line: Str, edit load_names: Map<Text, Text>) {
       if @nights.last() is some(last) and night.sunset < last.sunrise { fail Problem.early_sunset }
       @nights.push(night)
     }
-    else => @readings.push(read_counts(line) else fail Problem.bad_reading)
+    "set" => @entries.push(:set(read_set(rest, @rated)))
+    else => @add_reading(read_counts(line) else fail Problem.bad_reading)
   }
 }
 

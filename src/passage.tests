@@ -11,6 +11,8 @@ const sample = """
   note 2 Kettle on
   off Cabin fans
   0 4095 255
+  set  new 187.7  of 323
+  1 2 3
   """
 
 test "each kind of line is read, at the time that the readings have reached" {
@@ -24,10 +26,20 @@ test "each kind of line is read, at the time that the readings have reached" {
       Load { name: "Autopilot", milliamps: 2200, is_essential: true },
       Load { name: "Cabin fans", milliamps: 1300, is_essential: false },
     ],
-    readings: [
-      RawReading { shunt: 32_785, voltage: 2500, temperature: 128 },
-      RawReading { shunt: 0, voltage: 4095, temperature: 255 },
+    entries: [
+      :readings([
+        RawReading { shunt: 32_785, voltage: 2500, temperature: 128 },
+        RawReading { shunt: 0, voltage: 4095, temperature: 255 },
+      ]),
+      :set(DisplaySetting {
+        is_for_old: false,
+        is_for_new: true,
+        charge: 187_700 * milliamp_hour,
+        capacity: 323 * amp_hour,
+      }),
+      :readings([RawReading { shunt: 1, voltage: 2, temperature: 3 }]),
     ],
+    steps: 3,
     notes: [Note { from: now, to: now + 120, text: "Kettle on" }],
     nights: [Night { sunset: now, sunrise: day + 6 * hour, actual: 250_000 * milliamp_hour }],
     switchboard,
@@ -58,6 +70,21 @@ const mistakes: List<(Text, Problem)> = [
   ("sunset", :bad_sunset),
   ("sunset 06:00 -1", :bad_sunset),
   ("sunset 06:00\n1 2 3\nsunset 06:00", :early_sunset),
+  ("set", :bad_set),
+  ("set 100 of 400", :bad_set),
+  ("set New 100 of 400", :bad_set),
+  ("set new 100 in 400", :bad_set),
+  ("set new 100 of 400 Ah", :bad_set),
+  ("set new 100. of 400", :bad_set),
+  ("set new .5 of 400", :bad_set),
+  ("set new 100 of 399.95", :bad_set),
+  ("set new 1.x of 400", :bad_set),
+  ("set new +1 of 400", :bad_set),
+  ("set new -0.0 of 400", :bad_set),
+  ("set new 1 of 9000000000000000000", :bad_set),
+  ("set both 40 of 40\nset new 30 of 39.9", :bad_capacity),
+  ("set old 0 of 400\nset old 0 of 400.1", :bad_capacity),
+  ("set new 300.1 of 300", :bad_charge),
   ("65536 0 0", :bad_reading),
   ("0 4096 0", :bad_reading),
   ("0 0 256", :bad_reading),
@@ -144,4 +171,22 @@ test "a damaged log is read or refused, and never panics" (position: u16, byte: 
   if byte is some(new_byte) { log[index] = new_byte } else { log.truncate(index) }
   text = log.utf8_lossy()
   _ = Passage.read(text) catch e { expect 1 <= e.line_number <= max(text.lines().size, 1) }
+}
+
+test "any figures that a battery could show are read exactly" (
+  rated: RatedAmpHours,
+  a: u32,
+  b: u32,
+) {
+  capacity = rated + Int(a) % (9 * rated + 1)  // in tenths
+  charge = Int(b) % (capacity + 1)
+  line = "set both {charge / 10}.{charge % 10} of {capacity / 10}.{capacity % 10}"
+  expect Passage.read("battery {rated} 18:00\n{line}").entries == [
+    :set(DisplaySetting {
+      is_for_old: true,
+      is_for_new: true,
+      charge: charge * 100 * milliamp_hour,
+      capacity: capacity * 100 * milliamp_hour,
+    }),
+  ]
 }

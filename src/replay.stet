@@ -1,5 +1,5 @@
 // Replays a passage through the old monitor and the new estimator, side by side.
-import ./charge { Estimate, RatedAmpHours, milliamp_hour }
+import ./charge { DisplaySetting, Estimate, RatedAmpHours, milliamp_hour }
 import ./drift { Ledger }
 import ./estimator { Estimator }
 import ./estimator_rules { belief_after, is_estimate_after }
@@ -10,7 +10,7 @@ import ./following_crew {
 import ./history { Input, readings_in, steps_in, until }
 import ./night_watch { Displays, NightWatch }
 import ./old_monitor { OldMonitor, Tick }
-import ./passage { Load, Night, Passage, are_in_order }
+import ./passage { Entry, Load, Night, Passage, are_in_order }
 import ./sensors { RawReading, Reading, Sensors, seconds_per_reading }
 import ./shedding { Advice, ReservePercent }
 import ./ship_time { Time, TimeOfDay }
@@ -170,6 +170,26 @@ fn Replay.record(edit self, reading: Reading, tick: Tick) {
   @ticks = proof_only(@ticks + [tick])
 }
 
+// Takes a `set` line, once the firmware has had it. The clock doesn't move.
+fn Replay.set(edit self, setting: DisplaySetting) {
+  proved require @awaits_advice()
+  claim @awaits_advice() and @history == old @history + [:set(setting)]
+  claim @watches.size == old @watches.size
+  claim every i, watch in @watches { watch.advises_as((old @watches)[i]) }
+
+  @estimator.set(setting)
+  @displays.new_estimator = @estimator.estimate()
+  if setting.is_for_old { @displays.old_monitor = setting.estimate() }
+  if edit @watches.last() is some(watch) and @now <= watch.night.sunrise {
+    watch.set(setting, @displays)
+  }
+
+  @ledger.record_move(
+    :crew_setting, @now, @displays.old_monitor.charge, @displays.new_estimator.charge,
+  )
+  @history = proof_only(@history + [:set(setting)])
+}
+
 // Gives this moment's advice. It comes last, just before the clock moves on or the log ends.
 fn Replay.advise(edit self) {
   proved require @awaits_advice()
@@ -216,13 +236,34 @@ spec fn old_monitor_ticks() -> [Tick] {
   OldMonitor.feed.calls.flat_map(call => call.result else [])
 }
 
+fn Replay.play_readings(edit self, raw: [RawReading], edit monitor: OldMonitor) {
+  proved require @awaits_advice()
+  claim @awaits_advice()
+  claim @history == old @history + calibrated().map(reading => Input.reading(reading))
+  claim sent_to_calibrate() == raw and sent_to_old_monitor() == calibrated()
+  claim @ticks == old @ticks + old_monitor_ticks()
+
+  for batch in raw.chunks(readings_per_batch) {
+    readings = Sensors.calibrate(batch)
+    ticks = monitor.feed(readings)
+    for at, reading in readings {
+      @advise()
+      @record(reading, ticks[at])
+    }
+  }
+}
+
+spec fn readings_of(entries: [Entry]) -> [RawReading] {
+  entries.flat_map(entry => if entry is :readings(raw) { raw } else { [] })
+}
+
 pub fn Replay.of(passage: Passage, reserve: ReservePercent) -> Replay {
   proved require passage.has_orderly_nights()
 
   claim result.rated == passage.rated and result.start == passage.start
   claim result.loads == passage.loads and result.nights == passage.nights
   claim identical(result.switchboard, passage.switchboard)
-  claim result.reserve == reserve and steps_in(result.history) == passage.readings.size
+  claim result.reserve == reserve and steps_in(result.history) == passage.steps
 
   // No night is skipped, and none is left with unsafe advice.
   claim result.watches.size == passage.nights.size
@@ -232,7 +273,7 @@ pub fn Replay.of(passage: Passage, reserve: ReservePercent) -> Replay {
   // charge, has its reserve at sunrise.
   claim every watch in result.watches {
     count = (watch.night.sunrise - passage.start) / 10
-    if count <= passage.readings.size and watch.new_advice.charge_from is none {
+    if count <= passage.steps and watch.new_advice.charge_from is none {
       history = until(result.history, count)
       capacity = belief_after(history, passage.rated).capacity
       used = used_if_followed(
@@ -249,7 +290,7 @@ pub fn Replay.of(passage: Passage, reserve: ReservePercent) -> Replay {
   }
 
   // Every reading is calibrated once, in order, and both monitors get just what comes back.
-  claim sent_to_calibrate() == passage.readings
+  claim sent_to_calibrate() == readings_of(passage.entries)
   claim readings_in(result.history) == calibrated()
     and readings_in(result.history) == sent_to_old_monitor()
 
@@ -259,26 +300,16 @@ pub fn Replay.of(passage: Passage, reserve: ReservePercent) -> Replay {
   claim result.ticks == old_monitor_ticks()
 
   var monitor = OldMonitor.start(passage.rated), replay = Replay(passage, reserve)
-  for batch in passage.readings.chunks(readings_per_batch) {
-    invariant replay.awaits_advice()
-    invariant readings_in(replay.history).size <= passage.readings.size
-    invariant sent_to_calibrate() == passage.readings[..readings_in(replay.history).size]
-    invariant _rest.remaining().flat_map(part => part)
-      == passage.readings[readings_in(replay.history).size..]
-    invariant readings_in(replay.history) == calibrated()
-      and readings_in(replay.history) == sent_to_old_monitor()
-    invariant replay.ticks == old_monitor_ticks()
+  for entry in passage.entries {
+    match entry {
+      :readings(raw) => replay.play_readings(raw, edit monitor)
+      :set(setting) => {
+        if setting.is_for_old {
+          monitor.set(i32(setting.charge / milliamp_hour), i32(setting.capacity / milliamp_hour))
+        }
 
-    spec earlier = replay
-    readings = Sensors.calibrate(batch)
-    ticks = monitor.feed(readings)
-    for at, reading in readings {
-      invariant replay.awaits_advice()
-      invariant readings_in(replay.history) == readings_in(earlier.history) + readings[..at]
-      invariant replay.ticks == earlier.ticks + ticks[..at]
-
-      replay.advise()
-      replay.record(reading, ticks[at])
+        replay.set(setting)
+      }
     }
   }
 

@@ -1,6 +1,6 @@
 import ./charge { amp_hour, milliamp_hour }
 import ./drift { Cause }
-import ./helpers { hour, lines }
+import ./helpers { calibrated_readings, hour, lines }
 import ./report
 import ./sensors { Reading }
 import ./shedding { Advice }
@@ -95,6 +95,28 @@ test "a listed load earns credit for just the readings at which it was on" {
   expect watch.new_advice.saved == 3 * 3000 * 10 * 1000
 }
 
+test "a set takes away just that monitor's credit, and leaves its list" {
+  (monitor, old_has_credit, new_has_credit) =
+    each(("old", false, true), ("new", true, false), ("both", false, false))
+  watch = night_of(lines(-6000, 12_400, hour) + "set {monitor} 100 of 100\n", 50)
+  expect (watch.old_advice.saved > 0, watch.new_advice.saved > 0)
+    == (old_has_credit, new_has_credit)
+  expect watch.old_advice.off.size == 1 and watch.new_advice.off.size == 1
+}
+
+test "only the last of a moment's sets is advised on" {
+  shortage = lines(-190_000, 12_400)
+  watch = night_of("{shortage}set both 0 of 100\nset both 100 of 100\n", 28)
+  expect watch.old_advice.off.is_empty() and watch.new_advice.off.is_empty()
+}
+
+test "a set between a sunrise and a sunset at the same moment counts for both nights" {
+  lines_then = each("set new 0 of 400\nsunset 20:00", "sunset 20:00\nset new 0 of 400")
+  watches = replayed("sunset 19:00\n{lines(0, 12_700, hour)}{lines_then}").watches
+  expect watches.map(watch => watch.new_advice.time_to_charge()) == ["19:00", "19:00"]
+  expect watches.map(watch => watch.at_sunset.new_estimator.charge) == [400 * amp_hour, 0]
+}
+
 // Few values, at the edges of the rules, so that random stretches often reach them.
 table Current | shunt: u16 {
   flat_out    | 0
@@ -146,7 +168,7 @@ test "any passage matches a plain count, and counting explains under 1 mAh a rea
   passage = Passage.read(log)
   replay = Replay.of(passage, 50)
   estimate = replay.displays.new_estimator
-  expect estimate.capacity - estimate.charge == model_used(Sensors.calibrate(passage.readings))
+  expect estimate.capacity - estimate.charge == model_used(calibrated_readings(passage))
 
   for event in replay.ledger.events.list {
     if event.cause is :fractions | :tiny_drain {

@@ -87,8 +87,16 @@ fn events_section(events: [Event], notes: [Note]) -> Text {
   "DRIFT by event\n" + unicode.format_table(rows, [:left, :right, :right, :left, :left])
 }
 
-fn causes_section(events: [Event]) -> Text {
-  rows: List<List<Text>> = Cause.all.map(cause => {
+// A cause that needs its own kind of line has a row only if the log has one.
+fn has_row(cause: Cause, passage: Passage) -> Bool {
+  match cause {
+    :crew_setting => passage.entries.any(entry => entry is :set(_))
+    else => true
+  }
+}
+
+fn causes_section(events: [Event], passage: Passage) -> Text {
+  rows: List<List<Text>> = Cause.all.filter(cause => has_row(cause, passage)).map(cause => {
     [cause.description, total_drift(events.filter(event => event.cause == cause))]
   })
 
@@ -148,7 +156,7 @@ pub fn write(passage: Passage, replay: Replay, reserve: ReservePercent) -> Text 
   [
     displays_section(passage, replay),
     events_section(events, passage.notes),
-    causes_section(events),
+    causes_section(events, passage),
     advice_section(replay, reserve, passage.end()),
   ].join("\n")
 }

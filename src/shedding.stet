@@ -296,3 +296,10 @@ pub fn Advice.credit(edit self, before: Estimate, step: Step, counted_if_followe
   room = step.estimate.capacity - step.estimate.charge
   @saved = max(min(if_followed - step.after_counting, room), 0)
 }
+
+// A crew that had followed the list would have set its display to the same figure.
+pub fn Advice.restart_credit(edit self) {
+  claim @saved == 0 and @off == old @off and @charge_from == old @charge_from
+
+  @saved = 0
+}
