@@ -57,7 +57,7 @@ type Rest { millivolts: Millivolts, readings: Size }
 pub type CapacityLearner {
   pub readonly rated: RatedAmpHours,
   pub readonly capacity: Charge,
-  pub readonly has_been_full: Bool = false,  // since it last learned, or was set
+  pub readonly has_been_full: Bool = false,  // since it last learned, was set or met a gap
   rest: Rest? = none,
   pub readonly history: ProofOnly<List<Reading>> = proof_only([]),
 }
@@ -86,6 +86,13 @@ pub fn CapacityLearner.set(edit self, capacity: Charge) {
 
   @capacity = capacity
   @has_been_full = false
+}
+
+// The count now has a guess in it, and the battery may not have rested.
+pub fn CapacityLearner.note_gap(edit self) {
+  @has_been_full = false
+  @rest = none
+  @history = proof_only([])
 }
 
 fn rest_after(rest: Rest?, reading: Reading, rated: RatedAmpHours) -> Rest? {

@@ -26,7 +26,11 @@ pub fn gain(milliamps: Int) -> Charge {
 }
 
 // What a monitor displays.
-pub data Estimate { charge: Charge, capacity: Charge }
+pub data Estimate {
+  charge: Charge,
+  capacity: Charge,
+  guessed: Charge = 0,  // what gaps have taken off since it was last set or confirmed full
+}
 
 // The figures that the crew gives to one monitor, or to both.
 pub data DisplaySetting { is_for_old: Bool, is_for_new: Bool, charge: Charge, capacity: Charge }

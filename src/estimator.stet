@@ -1,24 +1,28 @@
 // The new charge estimator. It takes readings that the old monitor's C has calibrated.
 import ./capacity_learner { CapacityLearner, has_rested }
 import ./charge { Charge, DisplaySetting, Estimate, RatedAmpHours, Step, amp_hour, gain }
-import ./estimator_rules { belief_after, flow, is_estimate_after, is_step_for, used_after }
+import ./estimator_rules {
+  belief_after, flow, guessed_after, is_estimate_after, is_step_for, used_after,
+}
 import ./full_detector { FullDetector, has_stayed_full }
-import ./history { Input, readings_in }
+import ./history { Input, readings_since_gap }
 import ./sensors { Reading }
 
 // It counts what has been used since the battery was full. That has no upper limit, so a drain is
 // still counted after the estimate has passed empty.
 pub type Estimator {
   pub readonly used: Charge = 0,
+  guessed: Charge = 0,
   detector: FullDetector,
   learner: CapacityLearner,
   history: ProofOnly<List<Input>> = proof_only([]),
 }
   claim @used >= 0 and @detector.rated == @learner.rated
-  claim @detector.history == readings_in(@history) and @learner.history == @detector.history
+  claim @detector.history == readings_since_gap(@history) and @learner.history == @detector.history
 
   // All that it believes follows from what it has been given.
   claim @used == used_after(@history, @detector.rated)
+  claim @guessed == guessed_after(@history, @detector.rated)
   claim @learner.capacity == belief_after(@history, @detector.rated).capacity
   claim @learner.has_been_full == belief_after(@history, @detector.rated).may_measure
 
@@ -37,7 +41,7 @@ pub fn Estimator.estimate(self) -> Estimate {
   claim result.charge == @learner.capacity - @used and result.capacity == @learner.capacity
   claim is_estimate_after(result, @history, @detector.rated)
 
-  Estimate { charge: @learner.capacity - @used, capacity: @learner.capacity }
+  Estimate { charge: @learner.capacity - @used, capacity: @learner.capacity, guessed: @guessed }
 }
 
 pub fn Estimator.update(edit self, reading: Reading) -> Step {
@@ -62,7 +66,7 @@ pub fn Estimator.update(edit self, reading: Reading) -> Step {
   claim result.estimate == @estimate()
 
   // The step tells truly how it got there, since the advice and the drift go by that.
-  claim is_step_for(result, old @history, reading, @detector.rated)
+  claim is_step_for(result, old @history, :reading(reading), @detector.rated)
 
   counted = gain(reading.milliamps)
   @used = max(@used - counted, 0)  // A full battery stores no more.
@@ -71,6 +75,7 @@ pub fn Estimator.update(edit self, reading: Reading) -> Step {
   is_full = @detector.confirms(reading)
   if is_full {
     @used = 0
+    @guessed = 0
     @learner.note_full()
   }
 
@@ -87,6 +92,27 @@ pub fn Estimator.update(edit self, reading: Reading) -> Step {
   }
 }
 
+// Takes ten seconds of a gap, in which it assumes that nothing charged and this much was drawn.
+pub fn Estimator.allow_for_gap(edit self, milliamps: Size) -> Step {
+  claim @history == old @history + [:gap(milliamps)] and @detector.rated == old @detector.rated
+  claim result.estimate == @estimate()
+  claim is_step_for(result, old @history, :gap(milliamps), @detector.rated)
+
+  // A gap never raises the estimate.
+  claim result.estimate.charge <= (old self).estimate().charge
+  claim result.estimate.capacity == (old self).estimate().capacity
+
+  counted = gain(-milliamps)
+  @used -= counted
+  @guessed -= counted
+  @detector = FullDetector(@detector.rated)  // The half hour begins again.
+  @learner.note_gap()
+  @history = proof_only(@history + [:gap(milliamps)])
+
+  estimate = @estimate()
+  Step { counted, after_counting: estimate.charge, after_full_check: estimate.charge, estimate }
+}
+
 // A setting that's just for the old monitor changes nothing.
 pub fn Estimator.set(edit self, setting: DisplaySetting) {
   claim @history == old @history + [:set(setting)]
@@ -98,6 +124,7 @@ pub fn Estimator.set(edit self, setting: DisplaySetting) {
   if setting.is_for_new {
     @learner.set(setting.capacity)
     @used = setting.capacity - setting.charge
+    @guessed = 0
   }
 
   @history = proof_only(@history + [:set(setting)])

@@ -187,3 +187,48 @@ test "setting the old monitor doesn't stop it from measuring" {
   estimator.hold(0, half_full_at_rest, 2 * hour)
   expect estimator.estimate() == Estimate { charge: 150 * amp_hour, capacity: 300 * amp_hour }
 }
+
+fn Estimator.wait_out_gap(edit self, milliamps: Size, steps: Int = 1) {
+  for _ in 0..steps { _ = @allow_for_gap(milliamps) }
+}
+
+test "a gap's draw is counted exactly, even past empty" {
+  var estimator = Estimator(1)
+  estimator.wait_out_gap(1, 1001 * hour)
+  expect estimator.estimate()
+    == Estimate { charge: -milliamp_hour, capacity: amp_hour, guessed: 1001 * milliamp_hour }
+}
+
+test "the half hour of looking full begins again after a gap, even with nothing on" {
+  var estimator = half_empty()
+  estimator.hold(0, 14_400, 30 * minute - 1)
+  estimator.wait_out_gap(0, each(1, hour))
+  estimator.hold(0, 14_400, 30 * minute - 1)
+  expect estimator.used == 200 * amp_hour
+
+  estimator.hold(0, 14_400)
+  expect estimator.used == 0
+}
+
+test "after a gap, it measures nothing until it confirms a full battery" {
+  var estimator = Estimator(400)
+  estimator.fill_and_draw(150)
+  estimator.wait_out_gap(each(0, 1000))
+  estimator.hold(0, half_full_at_rest, 5 * hour)
+  expect estimator.capacity_in_amp_hours() == 400
+
+  estimator.fill_and_draw(150)
+  estimator.hold(0, half_full_at_rest, 2 * hour)
+  expect estimator.capacity_in_amp_hours() == 300
+}
+
+test "a guess stands until the estimate is set or confirmed full" {
+  var estimator = Estimator(400)
+  estimator.wait_out_gap(5000, hour)
+  estimator.hold(50_000, 13_500, hour)
+  estimator.set_to(10, 100, is_for_new: false)
+  expect estimator.used == 0 and estimator.estimate().guessed == 5 * amp_hour
+
+  if each(true, false) { estimator.set_to(10, 100) } else { estimator.hold(0, 14_400, 30 * minute) }
+  expect estimator.estimate().guessed == 0
+}

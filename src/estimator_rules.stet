@@ -3,7 +3,7 @@
 import ./capacity_learner { rest_length }
 import ./charge { Estimate, RatedAmpHours, Step }
 import ./full_detector { has_stayed_full }
-import ./history { Input, readings_in }
+import ./history { Input, readings_since_gap }
 import ./sensors { Reading }
 
 // The microcoulombs that ten seconds of this current add: all of a drain, and 95% of a charge.
@@ -13,7 +13,7 @@ pub spec fn flow(milliamps: Int) -> Int {
 
 // Whether the latest reading ends half an hour of looking full.
 pub spec fn confirms_full(history: [Input], rated: RatedAmpHours) -> Bool {
-  history.last() is some(:reading(_)) and has_stayed_full(readings_in(history), rated)
+  history.last() is some(:reading(_)) and has_stayed_full(readings_since_gap(history), rated)
 }
 
 // What has been used since the battery was full.
@@ -28,7 +28,19 @@ pub spec fn used_after(history: [Input], rated: RatedAmpHours) -> Int {
     } else {
       max(before - flow(reading.milliamps), 0)
     }
+    :gap(milliamps) => before + milliamps * 10_000
     :set(setting) => if setting.is_for_new { setting.capacity - setting.charge } else { before }
+  }
+}
+
+// What gaps have added to that since it was last set or confirmed full.
+pub spec fn guessed_after(history: [Input], rated: RatedAmpHours) -> Int {
+  latest = history.last() else return 0
+  before = guessed_after(history[..history.size - 1], rated)
+  match latest {
+    :reading(_) => if confirms_full(history, rated) { 0 } else { before }
+    :gap(milliamps) => before + milliamps * 10_000
+    :set(setting) => if setting.is_for_new { 0 } else { before }
   }
 }
 
@@ -41,6 +53,7 @@ pub spec fn belief_after(history: [Input], rated: RatedAmpHours) -> Belief {
   before = belief_after(history[..history.size - 1], rated)
   reading = match latest {
     :reading(reading) => reading
+    :gap(_) => return Belief { capacity: before.capacity, may_measure: false }
     :set(setting) if setting.is_for_new => return Belief {
       capacity: setting.capacity,
       may_measure: false,
@@ -50,7 +63,9 @@ pub spec fn belief_after(history: [Input], rated: RatedAmpHours) -> Belief {
 
   may_measure = before.may_measure or confirms_full(history, rated)
   drop = 12_750 - reading.millivolts
-  if not (may_measure and rest_length(readings_in(history), rated) >= 720 and 405 <= drop <= 1350) {
+  if not (may_measure
+      and rest_length(readings_since_gap(history), rated) >= 720
+      and 405 <= drop <= 1350) {
     return Belief { capacity: before.capacity, may_measure }
   }
 
@@ -62,19 +77,25 @@ pub spec fn belief_after(history: [Input], rated: RatedAmpHours) -> Belief {
 pub spec fn is_estimate_after(estimate: Estimate, history: [Input], rated: RatedAmpHours) -> Bool {
   estimate.capacity == belief_after(history, rated).capacity
     and estimate.charge == estimate.capacity - used_after(history, rated)
+    and estimate.guessed == guessed_after(history, rated)
 }
 
-pub spec fn is_step_for(
-  step: Step,
-  earlier: [Input],
-  reading: Reading,
-  rated: RatedAmpHours,
-) -> Bool {
-  used = max(used_after(earlier, rated) - flow(reading.milliamps), 0)
-  step.counted == flow(reading.milliamps)
+// The current that ten seconds are counted at.
+pub spec fn milliamps_in(input: Input) -> Int {
+  match input {
+    :reading(reading) => reading.milliamps
+    :gap(milliamps) => -milliamps
+    :set(_) => 0
+  }
+}
+
+pub spec fn is_step_for(step: Step, earlier: [Input], input: Input, rated: RatedAmpHours) -> Bool {
+  used = max(used_after(earlier, rated) - flow(milliamps_in(input)), 0)
+  input is not :set(_)
+    and step.counted == flow(milliamps_in(input))
     and step.after_counting == belief_after(earlier, rated).capacity - used
-    and step.is_set_by_voltage == confirms_full(earlier + [:reading(reading)], rated)
-    and is_estimate_after(step.estimate, earlier + [:reading(reading)], rated)
+    and step.is_set_by_voltage == confirms_full(earlier + [input], rated)
+    and is_estimate_after(step.estimate, earlier + [input], rated)
 }
 
 // However long a drain goes on, and whatever came before, all of it is counted.

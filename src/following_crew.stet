@@ -2,9 +2,10 @@
 // and otherwise does as the log says. It's worked out from the list and the log alone, to check the
 // credit that the advice relies on. Only proofs use it.
 import ./charge { Estimate, RatedAmpHours, Step }
-import ./estimator_rules { confirms_full, flow, is_estimate_after, is_step_for, used_after }
+import ./estimator_rules {
+  confirms_full, flow, is_estimate_after, is_step_for, milliamps_in, used_after,
+}
 import ./history { Input, steps_in }
-import ./sensors { Reading }
 import ./shedding { Advice, SwitchOff }
 import ./switchboard { Switchboard }
 
@@ -33,7 +34,7 @@ pub spec fn used_if_followed(
   spared = milliamps_off_at(off, switchboard, start + 10 * steps_in(earlier))
   match latest {
     :reading(_) if confirms_full(history, rated) => 0
-    :reading(reading) => max(before - flow(reading.milliamps + spared), 0)
+    :reading(_) | :gap(_) => max(before - flow(milliamps_in(latest) + spared), 0)
     :set(setting) => if setting.is_for_new { setting.capacity - setting.charge } else { before }
   }
 }
@@ -83,19 +84,19 @@ pub proof fn credit_stays_exact(
   switchboard: Switchboard,
   start: Int,
   earlier: [Input],
-  reading: Reading,
+  input: Input,
   rated: RatedAmpHours,
 ) {
   require is_credit_exact(advice, switchboard, start, earlier, rated)
-  require is_estimate_after(before, earlier, rated), is_step_for(step, earlier, reading, rated)
+  require is_estimate_after(before, earlier, rated), is_step_for(step, earlier, input, rated)
   require next.saved == advice.saved_after(
     before,
     step,
-    advice.flow_if_followed(reading.milliamps, switchboard, start + 10 * steps_in(earlier)),
+    advice.flow_if_followed(milliamps_in(input), switchboard, start + 10 * steps_in(earlier)),
   )
   require next.off == advice.off
 
-  claim is_credit_exact(next, switchboard, start, earlier + [:reading(reading)], rated)
+  claim is_credit_exact(next, switchboard, start, earlier + [input], rated)
 }
 
 pub proof fn credit_survives_review(

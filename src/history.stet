@@ -2,10 +2,23 @@
 import ./charge { DisplaySetting }
 import ./sensors { Reading }
 
-pub type Input = reading(Reading) | set(DisplaySetting)
+pub type Input =
+  | reading(Reading)
+  | gap(milliamps: Size)  // ten seconds of a gap, and what the loads that were on would draw
+  | set(DisplaySetting)
 
 pub spec fn readings_in(history: [Input]) -> [Reading] {
   history.filter_map(input => if input is :reading(reading) { some(reading) } else { none })
+}
+
+pub spec fn readings_since_gap(history: [Input]) -> [Reading] {
+  latest = history.last() else return []
+  earlier = readings_since_gap(history[..history.size - 1])
+  match latest {
+    :reading(reading) => earlier + [reading]
+    :gap(_) => []
+    :set(_) => earlier
+  }
 }
 
 // How many times the clock has moved on by ten seconds.

@@ -159,7 +159,15 @@ fn Replay.record(edit self, reading: Reading, tick: Tick) {
     spec before = watch.displays.new_estimator
     watch.record(reading, old_step, new_step, @switchboard)
     proof credit_stays_exact(
-      advice, watch.new_advice, before, new_step, @switchboard, @start, @history, reading, @rated,
+      advice,
+      watch.new_advice,
+      before,
+      new_step,
+      @switchboard,
+      @start,
+      @history,
+      :reading(reading),
+      @rated,
     )
   }
 
