@@ -17,6 +17,7 @@ pub table Cause | description: Str {
   old_learning  | "old changed its capacity"
   new_learning  | "new measured the capacity"
   crew_setting  | "the crew set a display"
+  new_gap       | "new allowed for a gap"
 }
 
 pub data Event { cause: Cause, from: Time, to: Time, drift: Charge }

@@ -437,4 +437,159 @@ test "a capacity under a tenth of the rating is refused, with the reason" with s
   })
 }
 
+test "a night ends within a gap, and the guess follows the switches" with scenarios {
+  log = """
+    battery 20 18:00
+    load essential 6000 Pilot
+    load optional 6000 Freezer
+    load optional 12000 Heater
+    set both 17.5 of 20
+    sunset 18:20
+    {readings(28_842, 6, voltage: 2465)}
+    note 40 Blown fuse
+    gap 9
+    off Freezer
+    gap 15
+    sunset 18:35
+    gap 10
+    {readings(29_827, 3, voltage: 2445)}
+    """
+
+  expect_report(log, """
+    CHARGE at each sunset and at the end, in Ah. Drift is old minus new.
+                       old monitor      new estimator  drift  actual  guessed
+    day 1 18:00  17.5 of 20.0  87%  17.5 of 20.0  87%    0.0       -      0.0
+    day 1 18:25  17.1 of 20.0  85%   9.0 of 20.0  45%   +8.1       -      8.1
+    day 1 18:35  17.0 of 20.0  84%   5.9 of 20.0  29%  +11.1       -     11.1
+
+    DRIFT by event
+                    for     Ah  cause                  crew's note
+    day 1 18:01  34 min  +11.1  new allowed for a gap  Blown fuse
+                           0.0  2 smaller events
+    in all               +11.1
+
+    DRIFT by cause, in Ah
+    old lost a tiny drain           0.0
+    old dropped fractions           0.0
+    old sat at full or empty        0.0
+    new sat at full                 0.0
+    old reset on a high voltage     0.0
+    new confirmed a full battery    0.0
+    old changed its capacity        0.0
+    new measured the capacity       0.0
+    the crew set a display          0.0
+    new allowed for a gap         +11.1
+
+    ADVICE to have 50% left at sunrise
+    day 1 18:00 to 18:20
+      old  18:00 switch off Freezer
+      new  18:00 switch off Freezer
+    day 1 18:25 to 18:35
+      old  leave everything on
+      new  18:25 keep off Freezer
+           18:25 switch off Heater
+           18:25 charge the battery, as there's nothing more to switch off
+    Both would leave everything on for 0 of 2 nights.
+    """)
+}
+
+test "a gap interrupts the half hour of looking full, and a set doesn't" with scenarios {
+  log = """
+    battery 20 12:00
+    load essential 6000 Pilot
+    set both 10 of 20
+    {readings(32_785, 120, voltage: 2836)}
+    gap 6
+    {readings(32_785, 174, voltage: 2836)}
+    sunset 12:56
+    {readings(32_785, 6, voltage: 2836)}
+    sunset 12:57
+    {readings(32_785, 6, voltage: 2836)}
+    set new 5 of 10
+    32785 2836 128
+    """
+
+  expect_report(
+    log,
+    """
+      CHARGE at each sunset and at the end, in Ah. Drift is old minus new.
+                         old monitor      new estimator  drift  actual  guessed
+      day 1 12:55  10.0 of 20.0  50%   9.4 of 20.0  47%   +0.6       -      0.6
+      day 1 12:56  10.0 of 20.0  50%  20.0 of 20.0 100%  -10.0       -      0.0
+      day 1 12:57  10.0 of 20.0  50%  10.0 of 10.0 100%    0.0       -      0.0
+
+      DRIFT by event
+                     for     Ah  cause                         crew's note
+      day 1 12:55  1 min  -15.6  new confirmed a full battery
+      day 1 12:57   10 s  +15.0  the crew set a display
+                           +0.6  1 smaller event
+      in all                0.0
+
+      DRIFT by cause, in Ah
+      old lost a tiny drain           0.0
+      old dropped fractions           0.0
+      old sat at full or empty        0.0
+      new sat at full                 0.0
+      old reset on a high voltage     0.0
+      new confirmed a full battery  -15.6
+      old changed its capacity        0.0
+      new measured the capacity       0.0
+      the crew set a display        +15.0
+      new allowed for a gap          +0.6
+
+      ADVICE to have 0% left at sunrise
+      Both would leave everything on for 2 of 2 nights.
+      """,
+    reserve: 0,
+  )
+}
+
+test "a gap stops the new estimator from learning, and not the old monitor" with scenarios {
+  log = """
+    battery 20 12:00
+    load essential 60 Alarm
+    {readings(32_785, 180, voltage: 2856)}
+    {readings(3209, 12, voltage: 2465)}
+    gap 1
+    3209 2325 128
+    {readings(32_785, 720, voltage: 2420)}
+    """
+
+  expect_report(log, """
+    CHARGE at each sunset and at the end, in Ah. Drift is old minus new.
+                      old monitor      new estimator  drift  actual  guessed
+    day 1 14:33  2.0 of 10.0  20%  13.5 of 20.0  67%  -11.5       -      0.0
+
+    DRIFT by event
+                  for     Ah  cause                     crew's note
+    day 1 12:33  10 s  -11.5  old changed its capacity
+                         0.0  1 smaller event
+    in all             -11.5
+
+    DRIFT by cause, in Ah
+    old lost a tiny drain           0.0
+    old dropped fractions           0.0
+    old sat at full or empty        0.0
+    new sat at full                 0.0
+    old reset on a high voltage     0.0
+    new confirmed a full battery    0.0
+    old changed its capacity      -11.5
+    new measured the capacity       0.0
+    new allowed for a gap           0.0
+
+    ADVICE to have 50% left at sunrise
+    Both would leave everything on for 0 of 0 nights.
+    """)
+}
+
+test "a gap of more than a day is refused, with the reason" with scenarios {
+  with_tool(() => {
+    log = "battery 400 10:00\nload essential 2200 Autopilot\ngap 1440\ngap 1441\n"
+    expect run_command("replay -", input: log) == CommandResult {
+      exit_code: 1,
+      stderr: "battery-count: line 4: expected `gap MINUTES`, with a whole number from 1 to 1440\n",
+    }
+  })
+}
+
 const surge_report: Str = embed "../test/surge.report"

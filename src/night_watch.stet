@@ -139,6 +139,25 @@ pub fn NightWatch.record(
   @now += seconds_per_reading
 }
 
+// Takes ten seconds of a gap, and what the new estimator did with this draw.
+pub fn NightWatch.record_gap(edit self, milliamps: Size, new_step: Step, switchboard: Switchboard) {
+  claim @advises_as(old self) and @displays.new_estimator == new_step.estimate
+  claim @night == old @night and @at_sunset == old @at_sunset and @now == old @now + 10
+
+  // The old monitor stays as it was, with its credit.
+  claim @displays.old_monitor == old @displays.old_monitor
+  claim @old_advice.saved == old @old_advice.saved
+
+  spec new_flow = (old @new_advice).flow_if_followed(-milliamps, switchboard, old @now)
+  claim @new_advice.saved
+    == (old @new_advice).saved_after(old @displays.new_estimator, new_step, new_flow)
+
+  new_count = gain(@new_advice.milliamps_saved(switchboard, @now) - milliamps)
+  @new_advice.credit(@displays.new_estimator, new_step, new_count)
+  @displays.new_estimator = new_step.estimate
+  @now += seconds_per_reading
+}
+
 // Takes a `set` line, and the displays that it left.
 pub fn NightWatch.set(edit self, setting: DisplaySetting, displays: Displays) {
   claim @advises_as(old self) and @displays == displays

@@ -18,8 +18,14 @@ pub data Note { from: Time, to: Time, text: Text }
 // Only a made-up passage can know the actual charge at sunset.
 pub data Night { sunset: Time, sunrise: Time, actual: Charge? }
 
-// What the monitors are given: an unbroken run of readings, or a `set` line.
-pub type Entry = readings(List<RawReading>) | set(DisplaySetting)
+pub type GapMinutes = Int where 1 <= it <= 1440
+
+pub fn steps_in_gap(minutes: GapMinutes) -> Size {
+  minutes * ship_time.minute / seconds_per_reading
+}
+
+// What the monitors are given: an unbroken run of readings, a `gap` line or a `set` line.
+pub type Entry = readings(List<RawReading>) | gap(GapMinutes) | set(DisplaySetting)
 
 pub data Passage {
   rated: RatedAmpHours,
@@ -34,9 +40,14 @@ pub data Passage {
 
 pub fn Passage.end(self) -> Time { @start + @steps * seconds_per_reading }
 
+pub fn Passage.has_gap(self) -> Bool { @entries.any(entry => entry is :gap(_)) }
+
+pub fn Passage.has_set(self) -> Bool { @entries.any(entry => entry is :set(_)) }
+
 pub spec fn steps_of(entries: [Entry]) -> Int {
   entries.sum(entry => match entry {
     :readings(raw) => raw.size
+    :gap(minutes) => 6 * minutes
     :set(_) => 0
   })
 }
@@ -62,7 +73,7 @@ pub table Problem | message: Str {
   bad_battery     | "expected `battery AH HH:MM` first, with 1 to 65535 Ah"
   bad_load        | "expected `load essential|optional MA NAME`, with 1 to 200000 mA"
   comma_in_name   | "a load's name can't have a comma, as it would read as two"
-  late_load       | "loads have to come before the first reading"
+  late_load       | "loads have to come before the first reading or gap"
   repeated_load   | "another load has this name"
   bad_switch      | "expected `off NAME` or `on NAME`"
   unknown_load    | "no earlier `load` line has this name"
@@ -72,7 +83,8 @@ pub table Problem | message: Str {
   bad_set         | "expected `set old|new|both AH of AH`, in digits with one decimal place or none"
   bad_capacity    | "the capacity has to be from a tenth of the rating to all of it"
   bad_charge      | "the charge can't be more than the capacity"
-  bad_reading     | "expected load, off, on, note, sunset, set, or three counts up to 65535, 4095 and 255"
+  bad_gap         | "expected `gap MINUTES`, with a whole number from 1 to 1440"
+  bad_reading     | "expected load, off, on, note, sunset, set, gap, or three counts up to 65535, 4095 and 255"
   unprintable     | "the line has a control character"
 }
 
@@ -143,6 +155,8 @@ fn read_set(text: Str, rated: RatedAmpHours) -> DisplaySetting {
   DisplaySetting { is_for_old: monitor != "new", is_for_new: monitor != "old", charge, capacity }
 }
 
+fn read_gap(text: Str) -> GapMinutes? { GapMinutes.of(try text.parse_digits(10)) }
+
 fn read_counts(line: Str) -> RawReading? {
   [shunt, voltage, temperature] = line.words().list() else return none
   RawReading {
@@ -205,6 +219,11 @@ fn Passage.add_line(edit self, line: Str, edit load_names: Map<Text, Text>) {
       @nights.push(night)
     }
     "set" => @entries.push(:set(read_set(rest, @rated)))
+    "gap" => {
+      minutes = read_gap(rest) else fail Problem.bad_gap
+      @entries.push(:gap(minutes))
+      @steps += steps_in_gap(minutes)
+    }
     else => @add_reading(read_counts(line) else fail Problem.bad_reading)
   }
 }

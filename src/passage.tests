@@ -13,6 +13,7 @@ const sample = """
   0 4095 255
   set  new 187.7  of 323
   1 2 3
+  gap 2
   """
 
 test "each kind of line is read, at the time that the readings have reached" {
@@ -38,8 +39,9 @@ test "each kind of line is read, at the time that the readings have reached" {
         capacity: 323 * amp_hour,
       }),
       :readings([RawReading { shunt: 1, voltage: 2, temperature: 3 }]),
+      :gap(2),
     ],
-    steps: 3,
+    steps: 15,
     notes: [Note { from: now, to: now + 120, text: "Kettle on" }],
     nights: [Night { sunset: now, sunrise: day + 6 * hour, actual: 250_000 * milliamp_hour }],
     switchboard,
@@ -85,6 +87,14 @@ const mistakes: List<(Text, Problem)> = [
   ("set both 40 of 40\nset new 30 of 39.9", :bad_capacity),
   ("set old 0 of 400\nset old 0 of 400.1", :bad_capacity),
   ("set new 300.1 of 300", :bad_charge),
+  ("gap", :bad_gap),
+  ("gap 0", :bad_gap),
+  ("gap 1\ngap 1440\ngap 1441", :bad_gap),
+  ("gap +5", :bad_gap),
+  ("gap 5.0", :bad_gap),
+  ("gap 5 minutes", :bad_gap),
+  ("gap 1\nload optional 100 Radar", :late_load),
+  ("sunset 06:00\ngap 719\nsunset 06:00", :early_sunset),
   ("65536 0 0", :bad_reading),
   ("0 4096 0", :bad_reading),
   ("0 0 256", :bad_reading),

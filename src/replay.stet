@@ -10,7 +10,7 @@ import ./following_crew {
 import ./history { Input, readings_in, steps_in, until }
 import ./night_watch { Displays, NightWatch }
 import ./old_monitor { OldMonitor, Tick }
-import ./passage { Entry, Load, Night, Passage, are_in_order }
+import ./passage { Entry, GapMinutes, Load, Night, Passage, are_in_order, steps_in_gap }
 import ./sensors { RawReading, Reading, Sensors, seconds_per_reading }
 import ./shedding { Advice, ReservePercent }
 import ./ship_time { Time, TimeOfDay }
@@ -178,6 +178,46 @@ fn Replay.record(edit self, reading: Reading, tick: Tick) {
   @ticks = proof_only(@ticks + [tick])
 }
 
+spec fn milliamps_on_at(loads: [Load], switchboard: Switchboard, time: Int) -> Int {
+  loads.sum(load => if switchboard.has_off(load.name, time) { 0 } else { load.milliamps })
+}
+
+// Takes ten seconds of a gap, which the old monitor knows nothing of.
+fn Replay.record_gap(edit self) {
+  proved require @has_advised()
+  claim @awaits_advice()
+  claim @watches.size == old @watches.size
+  claim every i, watch in @watches { watch.advises_as((old @watches)[i]) }
+
+  // Every load that's logged on is taken to draw its average, and nothing else flows.
+  claim @history == old @history + [:gap(milliamps_on_at(@loads, @switchboard, old @now))]
+
+  milliamps =
+    @loads.sum(load => if @switchboard.is_off(load.name, @now) { 0 } else { load.milliamps })
+  new_step = @estimator.allow_for_gap(milliamps)
+  if edit @watches.last() is some(watch) and @now < watch.night.sunrise {
+    spec advice = watch.new_advice
+    spec before = watch.displays.new_estimator
+    watch.record_gap(milliamps, new_step, @switchboard)
+    proof credit_stays_exact(
+      advice,
+      watch.new_advice,
+      before,
+      new_step,
+      @switchboard,
+      @start,
+      @history,
+      :gap(milliamps),
+      @rated,
+    )
+  }
+
+  @displays.new_estimator = new_step.estimate
+  @ledger.record_move(:new_gap, @now, @displays.old_monitor.charge, new_step.estimate.charge)
+  @now += seconds_per_reading
+  @history = proof_only(@history + [:gap(milliamps)])
+}
+
 // Takes a `set` line, once the firmware has had it. The clock doesn't move.
 fn Replay.set(edit self, setting: DisplaySetting) {
   proved require @awaits_advice()
@@ -261,6 +301,16 @@ fn Replay.play_readings(edit self, raw: [RawReading], edit monitor: OldMonitor) 
   }
 }
 
+fn Replay.play_gap(edit self, minutes: GapMinutes) {
+  proved require @awaits_advice()
+  claim @awaits_advice()
+
+  for _ in 0..steps_in_gap(minutes) {
+    @advise()
+    @record_gap()
+  }
+}
+
 spec fn readings_of(entries: [Entry]) -> [RawReading] {
   entries.flat_map(entry => if entry is :readings(raw) { raw } else { [] })
 }
@@ -311,6 +361,7 @@ pub fn Replay.of(passage: Passage, reserve: ReservePercent) -> Replay {
   for entry in passage.entries {
     match entry {
       :readings(raw) => replay.play_readings(raw, edit monitor)
+      :gap(minutes) => replay.play_gap(minutes)
       :set(setting) => {
         if setting.is_for_old {
           monitor.set(i32(setting.charge / milliamp_hour), i32(setting.capacity / milliamp_hour))

@@ -117,6 +117,16 @@ test "a set between a sunrise and a sunset at the same moment counts for both ni
   expect watches.map(watch => watch.at_sunset.new_estimator.charge) == [400 * amp_hour, 0]
 }
 
+test "in a gap, the old monitor keeps its credit, and the new one earns it while the load is on" {
+  evening = lines(-6000, 12_400, hour)
+  before = night_of(evening, 50)
+  after = night_of("{evening}gap 60\noff Fridge\ngap 60\n", 50)
+  expect before.old_advice.saved > 0 and after.old_advice.saved == before.old_advice.saved
+  expect after.displays.old_monitor == before.displays.old_monitor
+  expect after.new_advice.saved == before.new_advice.saved + 3 * amp_hour
+  expect after.displays.new_estimator.guessed == 9 * amp_hour
+}
+
 // Few values, at the edges of the rules, so that random stretches often reach them.
 table Current | shunt: u16 {
   flat_out    | 0

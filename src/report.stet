@@ -36,18 +36,23 @@ fn display_row(when: Str, displays: Displays, actual: Charge?) -> List<Text> {
     display(displays.new_estimator),
     signed_amp_hours(displays.old_monitor.charge - displays.new_estimator.charge),
     actual.map(charge => amp_hours(charge)) else "-",
+    amp_hours(displays.new_estimator.guessed),
   ]
 }
 
 fn displays_section(passage: Passage, replay: Replay) -> Text {
-  var rows: List<List<Text>> = [["", "old monitor", "new estimator", "drift", "actual"]]
+  var rows: List<List<Text>> = [["", "old monitor", "new estimator", "drift", "actual", "guessed"]]
   for watch in replay.watches {
     rows.push(display_row(day_and_clock(watch.night.sunset), watch.at_sunset, watch.night.actual))
   }
 
   rows.push(display_row(day_and_clock(passage.end()), replay.displays, none))
+  if not passage.has_gap() {
+    for edit row in rows { _ = row.pop() }  // Nothing can have been guessed.
+  }
+
   "CHARGE at each sunset and at the end, in Ah. Drift is old minus new.\n"
-    + unicode.format_table(rows, [:left, :right, :right, :right, :right])
+    + unicode.format_table(rows, [:left, :right, :right, :right, :right, :right])
 }
 
 fn duration(seconds: Int) -> Text {
@@ -90,7 +95,8 @@ fn events_section(events: [Event], notes: [Note]) -> Text {
 // A cause that needs its own kind of line has a row only if the log has one.
 fn has_row(cause: Cause, passage: Passage) -> Bool {
   match cause {
-    :crew_setting => passage.entries.any(entry => entry is :set(_))
+    :crew_setting => passage.has_set()
+    :new_gap => passage.has_gap()
     else => true
   }
 }
