@@ -150,35 +150,65 @@ table Length | readings: Size {
   long       | 720
 }
 
-// The new estimator's count as the README words it, looking back over the whole history each time.
-fn model_used(history: [Reading]) -> Int {
-  var used = 0
-  for at, reading in history {
+// What may follow a stretch of readings.
+table Upset | line: Str {
+  gap       | "gap 3\n"
+  set_old   | "set old 399.9 of 400\n"
+  set_new   | "set new 100 of 300.5\n"
+}
+
+// The new estimator's count, and its guess, as the README words them. It looks back over all the
+// readings since the last gap each time.
+fn model_used_and_guessed(readings: [Reading], upsets: Map<Int, Upset>) -> (Int, Int) {
+  var used = 0, guessed = 0, first_since_gap = 0
+  for at, reading in readings {
     microcoulombs_per_milliamp = if reading.milliamps > 0 { 9500 } else { 10_000 }
     used = max(used - reading.milliamps * microcoulombs_per_milliamp, 0)
-    if at >= 179 and history[at - 179..at + 1].all(earlier => {
+    if at - 179 >= first_since_gap and readings[at - 179..at + 1].all(earlier => {
       earlier.millivolts >= 14_100 and 0 <= earlier.milliamps <= 8000
     }) {
       used = 0
+      guessed = 0
+    }
+
+    match upsets.get(at + 1) {
+      some(:gap) => {
+        used += 900 * milliamp_hour  // 18 A for three minutes
+        guessed += 900 * milliamp_hour
+        first_since_gap = at + 1
+      }
+      some(:set_new) => {
+        used = 200_500 * milliamp_hour
+        guessed = 0
+      }
+      some(:set_old) | none => {}
     }
   }
 
-  used
+  (used, guessed)
 }
 
 test "any passage matches a plain count, and counting explains under 1 mAh a reading" (
-  stretches: [(Current, Voltage, Length); 6],
+  stretches: [(Current, Voltage, Length, Upset?); 6],
 ) {
   set_time_limit(120s)
   var log = "battery 400 18:00\nload essential 9000 Pilot\nload optional 9000 Oven\nsunset 06:00\n"
-  for (current, voltage, length) in stretches {
+  var count = 0, upsets = Map<Int, Upset>()  // by the number of readings before each
+  has_upsets = each(false, true)
+  for (current, voltage, length, maybe_upset) in stretches {
     log.add("{current.shunt} {voltage.counts} 128\n".repeat(length.readings))
+    count += length.readings
+    if has_upsets and maybe_upset is some(upset) {
+      log.add(upset.line)
+      upsets[count] = upset
+    }
   }
 
   passage = Passage.read(log)
   replay = Replay.of(passage, 50)
   estimate = replay.displays.new_estimator
-  expect estimate.capacity - estimate.charge == model_used(calibrated_readings(passage))
+  expect (estimate.capacity - estimate.charge, estimate.guessed)
+    == model_used_and_guessed(calibrated_readings(passage), upsets)
 
   for event in replay.ledger.events.list {
     if event.cause is :fractions | :tiny_drain {
