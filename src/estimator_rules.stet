@@ -105,3 +105,32 @@ pub proof fn no_drain_is_lost(before: [Input], drain: [Reading], rated: RatedAmp
   claim used_after(before + drain.map(reading => Input.reading(reading)), rated)
     == used_after(before, rated) - drain.sum(reading => reading.milliamps) * 10 * 1000
 }
+
+// Whatever came before a gap, a full battery is confirmed just as if the log began after it.
+pub proof fn a_gap_never_helps_to_confirm(
+  before: [Input],
+  milliamps: Size,
+  after: [Input],
+  rated: RatedAmpHours,
+) {
+  claim confirms_full(before + [:gap(milliamps)] + after, rated) == confirms_full(after, rated)
+  claim readings_since_gap(before + [:gap(milliamps)] + after) == readings_since_gap(after)
+}
+
+// Whether this puts a figure in the new estimator's count that its sensors didn't give.
+spec fn is_unmeasured(input: Input) -> Bool {
+  input is :gap(_) or (input is :set(setting) and setting.is_for_new)
+}
+
+// From a gap or a set until the battery is confirmed full, which throws the count away, no reading
+// changes the capacity.
+pub proof fn no_capacity_is_measured_from_a_guess(history: [Input], at: Int, rated: RatedAmpHours) {
+  require 0 <= at < history.size, is_unmeasured(history[at])
+  require every size in at + 1..=history.size { not confirms_full(history[..size], rated) }
+
+  claim not belief_after(history, rated).may_measure
+  claim if history.last() is some(:reading(_)) {
+    belief_after(history, rated).capacity
+      == belief_after(history[..history.size - 1], rated).capacity
+  }
+}

@@ -1,5 +1,6 @@
 // What the monitors have been given so far, in order. Only proofs use this.
 import ./charge { DisplaySetting }
+import ./passage { Entry }
 import ./sensors { Reading }
 
 pub type Input =
@@ -31,4 +32,30 @@ pub spec fn until(history: [Input], steps: Int) -> [Input] {
 
   if history.is_empty() or steps_in(history) <= steps { return history }
   until(history[..history.size - 1], steps)
+}
+
+// An input without what the sensors or the loads put in it.
+pub type Kind = reading | gap | set(DisplaySetting)
+
+pub spec fn kinds_in(history: [Input]) -> [Kind] {
+  history.map(input => match input {
+    :reading(_) => Kind.reading
+    :gap(_) => Kind.gap
+    :set(setting) => Kind.set(setting)
+  })
+}
+
+pub spec fn repeated(kind: Kind, count: Int) -> [Kind] {
+  claim result.size == max(count, 0) and every item in result { item == kind }
+
+  if count <= 0 { [] } else { repeated(kind, count - 1) + [kind] }
+}
+
+// The inputs that a log calls for.
+pub spec fn kinds_of(entries: [Entry]) -> [Kind] {
+  entries.flat_map(entry => match entry {
+    :readings(raw) => repeated(:reading, raw.size)
+    :gap(minutes) => repeated(:gap, 6 * minutes)
+    :set(setting) => [Kind.set(setting)]
+  })
 }

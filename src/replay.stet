@@ -7,10 +7,10 @@ import ./following_crew {
   credit_starts_exact, credit_stays_exact, credit_survives_review, is_credit_exact,
   used_if_followed,
 }
-import ./history { Input, readings_in, steps_in, until }
+import ./history { Input, kinds_in, kinds_of, readings_in, repeated, steps_in, until }
 import ./night_watch { Displays, NightWatch }
 import ./old_monitor { OldMonitor, Tick }
-import ./passage { Entry, GapMinutes, Load, Night, Passage, are_in_order, steps_in_gap }
+import ./passage { Entry, GapMinutes, Load, Night, Passage, are_in_order, steps_in_gap, steps_of }
 import ./sensors { RawReading, Reading, Sensors, seconds_per_reading }
 import ./shedding { Advice, ReservePercent }
 import ./ship_time { Time, TimeOfDay }
@@ -284,28 +284,59 @@ spec fn old_monitor_ticks() -> [Tick] {
   OldMonitor.feed.calls.flat_map(call => call.result else [])
 }
 
+// Takes a run of calibrated readings, and the firmware's answer to each.
+fn Replay.play_batch(edit self, readings: [Reading], ticks: [Tick]) {
+  proved require @awaits_advice() and ticks.size == readings.size
+  claim @awaits_advice() and @now == old @now + 10 * readings.size
+  claim readings_in(@history) == readings_in(old @history) + readings
+    and @ticks == old @ticks + ticks
+  claim kinds_in(@history) == kinds_in(old @history) + repeated(:reading, readings.size)
+
+  for at, reading in readings {
+    invariant @awaits_advice() and @now == old @now + 10 * at
+    invariant readings_in(@history) == readings_in(old @history) + readings[..at]
+    invariant @ticks == old @ticks + ticks[..at]
+    invariant kinds_in(@history) == kinds_in(old @history) + repeated(:reading, at)
+
+    @advise()
+    @record(reading, ticks[at])
+  }
+}
+
 fn Replay.play_readings(edit self, raw: [RawReading], edit monitor: OldMonitor) {
   proved require @awaits_advice()
-  claim @awaits_advice()
-  claim @history == old @history + calibrated().map(reading => Input.reading(reading))
+  claim @awaits_advice() and @now == old @now + 10 * raw.size
+  claim kinds_in(@history) == kinds_in(old @history) + repeated(:reading, raw.size)
   claim sent_to_calibrate() == raw and sent_to_old_monitor() == calibrated()
+  claim readings_in(@history) == readings_in(old @history) + calibrated()
   claim @ticks == old @ticks + old_monitor_ticks()
 
+  spec var done = 0
   for batch in raw.chunks(readings_per_batch) {
+    invariant @awaits_advice() and 0 <= done <= raw.size and @now == old @now + 10 * done
+    invariant kinds_in(@history) == kinds_in(old @history) + repeated(:reading, done)
+    invariant sent_to_calibrate() == raw[..done] and sent_to_old_monitor() == calibrated()
+    invariant _rest.remaining().flat_map(part => part) == raw[done..]
+    invariant readings_in(@history) == readings_in(old @history) + calibrated()
+    invariant @ticks == old @ticks + old_monitor_ticks()
+
     readings = Sensors.calibrate(batch)
-    ticks = monitor.feed(readings)
-    for at, reading in readings {
-      @advise()
-      @record(reading, ticks[at])
-    }
+    @play_batch(readings, monitor.feed(readings))
+    spec done += batch.size
   }
 }
 
 fn Replay.play_gap(edit self, minutes: GapMinutes) {
   proved require @awaits_advice()
-  claim @awaits_advice()
+  claim @awaits_advice() and @now == old @now + 60 * minutes
+  claim readings_in(@history) == readings_in(old @history) and @ticks == old @ticks
+  claim kinds_in(@history) == kinds_in(old @history) + repeated(:gap, 6 * minutes)
 
-  for _ in 0..steps_in_gap(minutes) {
+  for done in 0..steps_in_gap(minutes) {
+    invariant @awaits_advice() and @now == old @now + 10 * done
+    invariant readings_in(@history) == readings_in(old @history)
+    invariant kinds_in(@history) == kinds_in(old @history) + repeated(:gap, done)
+
     @advise()
     @record_gap()
   }
@@ -347,6 +378,9 @@ pub fn Replay.of(passage: Passage, reserve: ReservePercent) -> Replay {
       and watch.new_advice.spares_what_is_running(passage.loads, passage.switchboard)
   }
 
+  // Every reading, gap and set is replayed, in the log's order.
+  claim kinds_in(result.history) == kinds_of(passage.entries)
+
   // Every reading is calibrated once, in order, and both monitors get just what comes back.
   claim sent_to_calibrate() == readings_of(passage.entries)
   claim readings_in(result.history) == calibrated()
@@ -358,7 +392,14 @@ pub fn Replay.of(passage: Passage, reserve: ReservePercent) -> Replay {
   claim result.ticks == old_monitor_ticks()
 
   var monitor = OldMonitor.start(passage.rated), replay = Replay(passage, reserve)
-  for entry in passage.entries {
+  for at, entry in passage.entries {
+    invariant replay.awaits_advice()
+    invariant replay.now == passage.start + 10 * steps_of(passage.entries[..at])
+    invariant kinds_in(replay.history) == kinds_of(passage.entries[..at])
+    invariant sent_to_calibrate() == readings_of(passage.entries[..at])
+    invariant readings_in(replay.history) == calibrated() and sent_to_old_monitor() == calibrated()
+    invariant replay.ticks == old_monitor_ticks()
+
     match entry {
       :readings(raw) => replay.play_readings(raw, edit monitor)
       :gap(minutes) => replay.play_gap(minutes)
