@@ -39,3 +39,24 @@ awk 'BEGIN {
 test "$(grep -c ' 18:00 keep off Fridge$' switched)" = 730
 test "$(grep -c ' 23:04 charge the battery' switched)" = 365
 test "$(grep -c ' 22:40 charge the battery' switched)" = 365
+
+# A year of the longest gaps, at 3 A, takes off 26,280 Ah. Every night ends within one.
+awk 'BEGIN {
+  print "battery 400 18:00"
+  print "load essential 2000 Autopilot"
+  print "load optional 1000 Fridge"
+  for (day = 0; day < 365; day++) print "sunset 06:00\ngap 1440"
+}' | "$PROGRAM" replay - > lost
+grep -q '^day 366 18:00  400.0 of 400.0 100%  -25880.0 of 400.0 .* 26280.0$' lost
+grep -q '^new allowed for a gap  *+26280.0$' lost
+if grep -q Autopilot lost; then exit 1; fi
+
+# A month in which every reading is followed by a set, and a minute's gap.
+awk 'BEGIN {
+  print "battery 400 18:00"
+  print "load essential 6000 Autopilot"
+  for (i = 0; i < 36000; i++) print "32785 2540 128\nset both 200 of 300\ngap 1"
+}' | "$PROGRAM" replay - > broken
+grep -q '^day 30 22:00  200.0 of 300.0  66%  199.9 of 300.0  66%   +0.1       -      0.1$' broken
+grep -q '^the crew set a display  *-3599.9$' broken
+grep -q '^new allowed for a gap  *+3600.0$' broken

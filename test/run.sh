@@ -19,6 +19,21 @@ grep -q '^day 13 05:30    10 s  -215.2  old changed its capacity     Electric ke
 grep -q '^  new  18:10 switch off Satellite link, Cabin fans, Freezer$' report
 grep -q '^       22:00 keep off Cabin fans, Freezer, Cabin lights, Fridge$' report
 
+# A log that's cut at noon on day 9 carries on from the report's final row, as README.md shows.
+# That row's 187.7 is rounded up, so the new estimate is then a shade higher than in the whole log.
+awk '/^[0-9]/ { count++ } { print > (count <= 194 * 360 ? "before.log" : "after.log") }' first.log
+"$PROGRAM" replay before.log > before
+grep -q '^day 9 12:00  325.9 of 400.0  81%  187.7 of 323.4  58%' before
+{
+  printf 'battery 400 12:00\nset old 325.9 of 400.0\nset new 187.7 of 323.4\n'
+  grep '^load ' first.log
+  cat after.log
+} | "$PROGRAM" replay - > after
+grep -q '^day 9 18:10   363.4 of 400.0  90%  225.8 of 323.4  69%' report
+grep -q '^day 1 18:10   363.4 of 400.0  90%  225.9 of 323.4  69%' after
+grep -A 2 '^day 1 18:10 to' after |
+  grep -q '^  new  18:10 switch off Satellite link, Cabin fans, Freezer$'
+
 # Even with every optional load off on every night, it names no essential one.
 "$PROGRAM" replay --reserve 100 > dire
 test "$(grep -c 'switch off Satellite link, Cabin fans, Freezer, Cabin lights, Fridge$' dire)" = 36
