@@ -44,20 +44,53 @@ skipped. `replay -` reads it from standard input.
 
 | Line | Meaning |
 |-|-|
-| `battery 400 10:00` | The rated Ah, and the time of the first reading. It comes first. |
-| `load essential 2200 Autopilot` | Equipment, with its average mA at night. Loads come before the readings, and a name has no comma. |
+| `battery 400 10:00` | The rated Ah, and the time at which the log begins. It comes first. |
+| `load essential 2200 Autopilot` | Equipment, with its average mA at night. Loads come before any reading or gap, and a name has no comma. |
 | `load optional 1300 Fridge` | Optional loads are given up in this order, but those that are already off go first. |
 | `32785 2500 128` | Ten seconds' raw counts: shunt (to 65535), voltage (to 4095) and temperature (to 255). |
-| `off Fridge`, `on Fridge` | The crew really switched this load, from the next reading on. |
+| `off Fridge`, `on Fridge` | The crew really switched this load, from now on. |
 | `sunset 06:20 306072` | The sun sets now, and rises at 06:20. The actual charge in mAh is optional. |
 | `note 4 Kettle on` | The crew's note on the next 4 minutes. |
+| `set new 187.7 of 323.4` | Gives `old`, `new` or `both` a charge and a capacity, in Ah with one decimal place or none. The capacity is from a tenth of the rating to all of it, and the charge from 0 to the capacity. |
+| `gap 240` | The sensors gave nothing for 240 minutes (1 to 1440). Gaps may follow each other. |
 
 Every load begins on, and stays as logged, also through sunrise. `off` and `on` name a load from an
 earlier line, in any case and with any spacing, and it's no mistake if the load is already that way.
-Lines between the same two readings take effect in order, and all before the advice at that moment.
-They never change the displays or the drift.
+Switches never change a display, except by what a gap is taken to draw. Only readings and gaps move
+the clock. Other lines at one moment take effect in order, and all before that moment's advice and
+its sunset row.
+
+### Carrying on from the last report
+Say that the last report's CHARGE table ended with this row:
+
+    day 9 12:00  325.9 of 400.0  81%  187.7 of 323.4  58%  +138.3       -
+
+Begin the next log at that time, with the same rating and loads, and give each monitor its figures:
+
+    battery 400 12:00
+    set old 325.9 of 400.0
+    set new 187.7 of 323.4
+    load essential 2200 Autopilot
+
+Write 0 for a charge below zero. Add an `off` line for each load that's still off, and a `sunset`
+line if it's night. Only the rounded figures carry over: the days, the lists, the credit and
+`guessed` start again. A monitor that's set learns no capacity until it next finds the battery full.
+
+### When the logger stops
+Write a `gap` for the lost time. If the sun set or a load was switched within it, split it in two:
+
+    gap 100
+    sunset 06:20
+    gap 140
+
+The old monitor stays as it was. The new estimator assumes that nothing charged, and that every load
+logged on drew its average. The CHARGE table's `guessed` column shows the Ah that gaps have taken
+off the new estimate since it was last set or confirmed full.
 
 ## Limits
+- **A gap's guess misses charging, and draws above the averages.** So the new estimate is too low
+  after a sunny gap, and too high after a rough one, when its advice can fall short. The old monitor
+  misses all of a gap's drain, and its advice does too.
 - **A switch that wasn't logged is still credited twice.** If a listed load was really off and the
   log doesn't say so, the advice may fail to say to charge.
 - **The old monitor's advice can fall short after a sag.** A crew that followed it would have taught
@@ -71,15 +104,20 @@ These hold for every log that's accepted, whatever the C returns.
 
 **The displays**
 - Every reading is calibrated once, in order, and both monitors get exactly those results.
-- At each sunset and at the end, the old display is the firmware's latest answer, and the new one is
-  what src/estimator_rules.stet gives for the readings so far. No night is skipped.
+- Every reading, gap and set is replayed in the log's order. Each minute of a gap is six steps, and
+  a set takes no time.
+- At each sunset and at the end, the old display is the firmware's latest answer, or the figures
+  that it has been set to since. The new one, and `guessed`, are what src/estimator_rules.stet gives
+  for the log so far, with that moment's sets. No night is skipped.
 - The new estimator counts every calibrated drain exactly, down to 1 mA, even past empty. It counts
-  exactly 95% of a charge, until the battery is full.
-- It resets to full exactly when the last half hour of readings all looked full. Otherwise, what it
-  counts as used moves by the current alone.
-- Its capacity changes only after two hours in which no reading drew more than 0.5%, and the voltage
-  moved by no more than 40 mV. When it changes, and to what, is as NOTES.md says.
-- The drift events add up to exactly the gap between the two estimates.
+  exactly 95% of a charge, until the battery is full. In a gap, it counts exactly the averages of
+  the loads that are logged on, so a gap never raises it.
+- It resets to full exactly when the last half hour of readings all looked full, with no gap among
+  them. Otherwise, unless it's set, what it counts as used moves by the current alone.
+- Unless it's set, its capacity changes only after two hours in which no reading drew more than
+  0.5%, and the voltage moved by no more than 40 mV. After a gap, or being set, it measures nothing
+  until it has confirmed a full battery. When it changes, and to what, is as NOTES.md says.
+- The drift events add up to exactly the difference between the two estimates.
 
 **The advice**
 - Neither monitor's list ever holds a load that's marked essential, or the same load twice. A load
@@ -87,24 +125,26 @@ These hold for every log that's accepted, whatever the C returns.
 - Each load on a list was the first unlisted optional one that was off at the time, or if none was
   off, the first that was on. It's marked to keep off exactly if it was off. So nothing is listed to
   switch off while an unlisted optional load is off.
-- After every reading of a night, each monitor has either said to charge, or its estimate and its
-  credit would leave the reserve at sunrise, with every unlisted load running. A listed load earns
-  credit only while the log has it on.
+- Every ten seconds of a night, in a gap too, and after that moment's sets, each monitor has either
+  said to charge, or its estimate and its credit would leave the reserve at sunrise, with every
+  unlisted load running. A listed load earns credit only while the log has it on.
 - Judged the same way, a review adds a load only if the list so far is too short. It says to charge
   only if every optional load is listed and that isn't enough, or if it's short at sunrise.
 - If the new estimator doesn't say to charge, a crew that has each listed load off from its time,
   and otherwise does as the log says, has the reserve at sunrise, by the new estimator's count. That
-  takes every switch to have been logged, and the crew's battery to be found full, and measured, as
-  the log's was.
+  takes every switch to have been logged, and the crew's battery to be found full, measured and set
+  as the log's was.
 
 **Where the proofs stop.** They begin at the log as it has been read, and end at the figures and
 lists that the report is printed from. They say nothing of how near an estimate is to the actual
 charge. The old monitor's credit is proved to follow the rule in NOTES.md, but not to match what its
 display would have shown. That's only tested, against the real firmware, on nights with no sag.
 
-Only tested: all of the C, the stages that the old monitor reports within a reading, which cause and
-event each drift is booked to, the rest of reading the log (including which load an `off` or `on`
-line switches, and when), printing the report, and the made-up passage.
+Only tested: all of the C, passing a `set` on to it, the stages that the old monitor reports within
+a reading, which cause and event each drift is booked to, the rest of reading the log (including the
+figures in `set` and `gap` lines, and which load an `off` or `on` line switches, and when), printing
+the report, and the made-up passage.
 
 Checked on every call: the C runs in a sandbox, and has to return one result for each reading,
-within range. Arithmetic that overflowed would stop the program.
+within range. A capacity that the new estimator is set to has to fit the rating. Arithmetic that
+overflowed would stop the program, as a count past 2.5 billion Ah would.

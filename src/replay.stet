@@ -96,7 +96,7 @@ pub type Replay {
     were_displays_at(watch.at_sunset, watch.night.sunset - @start, @history, @ticks, @rated)
   }
 
-  // It has followed them at every reading until sunrise.
+  // It has followed them at every step until sunrise.
   claim every watch in @watches {
     watch.now == min(@now, watch.night.sunrise)
       and were_displays_at(watch.displays, watch.now - @start, @history, @ticks, @rated)
@@ -111,7 +111,7 @@ pub type Replay {
     is_credit_exact(watch.new_advice, @switchboard, @start, history, @rated)
   }
 
-  // The events add up to exactly the gap between the two displays.
+  // The events add up to exactly the difference between the two displays.
   claim @ledger.events.list.sum(event => event.drift)
     == @displays.old_monitor.charge - @displays.new_estimator.charge
 

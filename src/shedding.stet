@@ -193,7 +193,7 @@ fn Advice.list_until_affordable(
   }
 }
 
-// Reviews the advice between two readings. At sunrise it's too late to switch anything off.
+// Reviews the advice between two steps. At sunrise it's too late to switch anything off.
 pub fn Advice.review(
   edit self,
   loads: [Load],
