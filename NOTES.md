@@ -1,11 +1,17 @@
 # Notes
 
 ## Open questions about the spec
-None.
+- **How far apart must slow readings be, to show that a voltage rise wasn't brief?** A reading
+  stands for its whole interval, so at `every 30 min` or more, one that caught a surge would make
+  the whole half hour of looking full. That breaks rule 2, which is kept. The new estimator also
+  waits until it has two readings that were taken at least 15 minutes apart, and that looked full,
+  as did all between them. That's the longest wait that delays no steady interval under 30 minutes.
+  So in a slow log, a rise of 15 to 30 minutes can reset it, though it can't in a ten-second log.
+  Asking for the whole half hour would stop that, but would delay every slow log's resets.
 
 ## Rules that must always hold
 1. A tiny steady drain is never lost: every fraction of charge is carried forward exactly.
-2. A brief voltage rise never resets the new estimate to full.
+2. A brief voltage rise never resets the new estimate to full, however long its reading stands for.
 3. Equipment marked essential is never listed, to switch off or to keep off.
 4. If I keep off and switch off what's listed, and otherwise do as the log says, the estimate has
    the reserve at sunrise, or I'm told to charge. No saving is counted twice. That holds through
@@ -18,6 +24,8 @@ None.
    list so far is enough without it.
 9. A gap never raises the new estimate, and never helps to confirm a full battery.
 10. The new estimator never measures capacity from a count that includes a gap or a set figure.
+11. Each reading's current is counted for exactly its interval, and the clock neither gains nor
+    loses time.
 
 ## Other rules
 - Both monitors begin by assuming a full battery of the rated capacity, unless they're set.
@@ -74,4 +82,7 @@ None.
   Charging doesn't bring it down, even to 100%.
 - The report has the `guessed` column, and each of those two causes, only if the log has that kind
   of line, even one that changed nothing.
-- The numbers in `set` and `gap` lines take no sign. Leading zeros are allowed.
+- The numbers in `set`, `gap` and `every` lines take no sign. Leading zeros are allowed.
+- An `every` line changes only the readings after it. It doesn't interrupt the half hour of looking
+  full, or a rest.
+- The two hours of rest go by the clock, so two readings at `every 60 min` can make them.
