@@ -1,7 +1,7 @@
 // Learns a worn battery's capacity. After a rest, the voltage tells what share of the charge is
 // gone, and the count tells how much that share was.
 import ./charge { Charge, RatedAmpHours, amp_hour, is_possible_capacity }
-import ./sensors { Millivolts, Reading, seconds_per_reading }
+import ./sensors { Millivolts, Reading, seconds_per_step }
 
 // A lead-acid battery's voltage at rest is close to a straight line between these.
 const rested_full_millivolts = 12_750
@@ -12,7 +12,7 @@ const span_millivolts = rested_full_millivolts - rested_empty_millivolts
 const least_drop_millivolts = span_millivolts * 30 / 100
 
 const steady_millivolts = 20
-const readings_to_rest = 2 * 3600 / seconds_per_reading
+const readings_to_rest = 2 * 3600 / seconds_per_step
 
 // Allows a drain of 0.5% of the rated capacity. Even a small charging current lifts the voltage, so
 // in that direction it allows only enough for the sensor's noise.

@@ -1,5 +1,5 @@
 // Amounts of charge, and the form in which both monitors report their work.
-import ./sensors { seconds_per_reading }
+import ./sensors { seconds_per_step }
 
 // Charge is in microcoulombs. Whole milliamps for whole seconds, at an efficiency in whole percent,
 // always make a whole number of them, so counting never has to round.
@@ -15,13 +15,13 @@ pub type RatedAmpHours = Int where 1 <= it <= 65_535
 // The share of a charging current that the battery keeps. The old monitor assumes the same.
 const efficiency_percent = 95
 
-// What the battery gains in one reading, if it has room.
+// What the battery gains in one step, if it has room.
 pub fn gain(milliamps: Int) -> Charge {
   // Nothing is rounded off, in either direction.
   claim if milliamps <= 0 { result == milliamps * 10 * 1000 }
   claim if milliamps > 0 { result * 100 == milliamps * 10 * 1000 * 95 }
 
-  flow = milliamps * seconds_per_reading * milliamp_second
+  flow = milliamps * seconds_per_step * milliamp_second
   if flow > 0 { flow * efficiency_percent / 100 } else { flow }
 }
 

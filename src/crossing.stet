@@ -3,7 +3,7 @@
 import math { pi }
 import random { Rng }
 import ./passage { Draw, Load }
-import ./sensors { seconds_per_reading }
+import ./sensors { seconds_per_step }
 import ./ship_time { Time, day, hour, minute }
 import ./simulated_battery { SimulatedBattery, Terminals, actual_amp_hours }
 
@@ -116,7 +116,7 @@ fn calm_switches(keyword: Str) -> Text {
 
 pub fn make_log(seed: Int) -> Text {
   var log = heading(seed), battery = SimulatedBattery(), rng = random.new(seed), sky = 1.0
-  for time in departure..landfall by seconds_per_reading {
+  for time in departure..landfall by seconds_per_step {
     for next in story {
       if next.from == time { log.add("note {next.minutes} {next.note}\n") }
       if next.happening is not :calm { continue }

@@ -1,7 +1,7 @@
 // Explains the drift, which is the old monitor's charge minus the new estimator's. Every change in
 // it is booked to a cause, and a run of bookings to one cause makes an event.
 import ./charge { Charge, Step }
-import ./sensors { seconds_per_reading }
+import ./sensors { seconds_per_step }
 import ./ship_time { Time, minute }
 
 // After this long with nothing to book, a cause's next booking begins a new event.
@@ -33,7 +33,7 @@ fn Events.book(edit self, cause: Cause, now: Time, drift: Charge) {
   claim @list.sum(event => event.drift) == (old @list).sum(event => event.drift) + drift
 
   if drift == 0 { return }
-  to = now + seconds_per_reading
+  to = now + seconds_per_step
   if @latest.get(cause) is some(index) and now - @list[index].to < quiet_time {
     @list[index].to = to
     @list[index].drift += drift

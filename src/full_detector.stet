@@ -1,11 +1,11 @@
 // Decides when the battery is full: the charger has held it at a high voltage for half an hour, and
 // all that time it has taken only a trickle.
 import ./charge { RatedAmpHours }
-import ./sensors { Reading, seconds_per_reading }
+import ./sensors { Reading, seconds_per_step }
 
 const full_millivolts = 14_100
 const trickle_milliamps_per_amp_hour = 20  // 2% of the rated capacity
-const readings_to_confirm = 30 * 60 / seconds_per_reading
+const readings_to_confirm = 30 * 60 / seconds_per_step
 
 pub fn looks_full(reading: Reading, rated: RatedAmpHours) -> Bool {
   claim result == (reading.millivolts >= 14_100 and 0 <= reading.milliamps <= 20 * rated)

@@ -2,7 +2,7 @@
 import ./charge { DisplaySetting, Estimate, Step, gain }
 import ./old_monitor { whole_milliamp_hours }
 import ./passage { Load, Night }
-import ./sensors { Reading, seconds_per_reading }
+import ./sensors { Reading, seconds_per_step }
 import ./shedding { Advice, ReservePercent, keeps_reserve }
 import ./ship_time { Time }
 import ./switchboard { Switchboard }
@@ -136,7 +136,7 @@ pub fn NightWatch.record(
   @old_advice.credit(@displays.old_monitor, old_step, old_count)
   @new_advice.credit(@displays.new_estimator, new_step, new_count)
   @displays = Displays { old_monitor: old_step.estimate, new_estimator: new_step.estimate }
-  @now += seconds_per_reading
+  @now += seconds_per_step
 }
 
 // Takes ten seconds of a gap, and what the new estimator did with this draw.
@@ -155,7 +155,7 @@ pub fn NightWatch.record_gap(edit self, milliamps: Size, new_step: Step, switchb
   new_count = gain(@new_advice.milliamps_saved(switchboard, @now) - milliamps)
   @new_advice.credit(@displays.new_estimator, new_step, new_count)
   @displays.new_estimator = new_step.estimate
-  @now += seconds_per_reading
+  @now += seconds_per_step
 }
 
 // Takes a `set` line, and the displays that it left.

@@ -3,7 +3,7 @@ import unicode
 import ./charge {
   Charge, DisplaySetting, RatedAmpHours, amp_hour, is_possible_capacity, milliamp_hour,
 }
-import ./sensors { RawReading, VoltageCounts, seconds_per_reading }
+import ./sensors { RawReading, VoltageCounts, seconds_per_step }
 import ./ship_time { Time, TimeOfDay }
 import ./switchboard { Switchboard }
 
@@ -20,9 +20,7 @@ pub data Night { sunset: Time, sunrise: Time, actual: Charge? }
 
 pub type GapMinutes = Int where 1 <= it <= 1440
 
-pub fn steps_in_gap(minutes: GapMinutes) -> Size {
-  minutes * ship_time.minute / seconds_per_reading
-}
+pub fn steps_in_gap(minutes: GapMinutes) -> Size { minutes * ship_time.minute / seconds_per_step }
 
 // What the monitors are given: an unbroken run of readings, a `gap` line or a `set` line.
 pub type Entry = readings(List<RawReading>) | gap(GapMinutes) | set(DisplaySetting)
@@ -38,7 +36,7 @@ pub data Passage {
   switchboard: Switchboard = Switchboard(),
 }
 
-pub fn Passage.end(self) -> Time { @start + @steps * seconds_per_reading }
+pub fn Passage.end(self) -> Time { @start + @steps * seconds_per_step }
 
 pub fn Passage.has_gap(self) -> Bool { @entries.any(entry => entry is :gap(_)) }
 

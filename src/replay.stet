@@ -11,7 +11,7 @@ import ./history { Input, kinds_in, kinds_of, readings_in, repeated, steps_in, u
 import ./night_watch { Displays, NightWatch }
 import ./old_monitor { OldMonitor, Tick }
 import ./passage { Entry, GapMinutes, Load, Night, Passage, are_in_order, steps_in_gap, steps_of }
-import ./sensors { RawReading, Reading, Sensors, seconds_per_reading }
+import ./sensors { RawReading, Reading, Sensors, seconds_per_step }
 import ./shedding { Advice, ReservePercent }
 import ./ship_time { Time, TimeOfDay }
 import ./switchboard { Switchboard }
@@ -173,7 +173,7 @@ fn Replay.record(edit self, reading: Reading, tick: Tick) {
 
   @ledger.record(@now, old_step, new_step)
   @displays = Displays { old_monitor: old_step.estimate, new_estimator: new_step.estimate }
-  @now += seconds_per_reading
+  @now += seconds_per_step
   @history = proof_only(@history + [:reading(reading)])
   @ticks = proof_only(@ticks + [tick])
 }
@@ -214,7 +214,7 @@ fn Replay.record_gap(edit self) {
 
   @displays.new_estimator = new_step.estimate
   @ledger.record_move(:new_gap, @now, @displays.old_monitor.charge, new_step.estimate.charge)
-  @now += seconds_per_reading
+  @now += seconds_per_step
   @history = proof_only(@history + [:gap(milliamps)])
 }
 

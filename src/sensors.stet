@@ -1,8 +1,8 @@
 // The boat's sensors, and the old monitor's calibration of them, which stays in use. sensors.c
 // answers the port by calling firmware/calibration.c.
 
-// The monitor reads its sensors at this fixed interval.
-pub const seconds_per_reading = 10
+// Both monitors work in steps of this fixed length.
+pub const seconds_per_step = 10
 
 pub type VoltageCounts = Int where 0 <= it <= 4095  // The converter has 12 bits.
 

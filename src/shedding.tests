@@ -1,6 +1,6 @@
 import ./charge { amp_hour, gain, milliamp_hour }
 import ./passage { Draw }
-import ./sensors { seconds_per_reading }
+import ./sensors { seconds_per_step }
 import ./ship_time { hour }
 
 const boat: List<Load> = [
@@ -53,9 +53,9 @@ fn counting(before: Estimate, counted: Charge) -> Step {
 // Runs a ten-hour night in which the 100 Ah battery supplies a steady current, and keeps 20 Ah.
 fn advice_for(loads: [Load], at_sunset: Charge, milliamps: Int) -> Advice {
   var advice = Advice(), estimate = Estimate { charge: at_sunset, capacity: 100 * amp_hour }
-  for now in 0..10 * hour by seconds_per_reading {
+  for now in 0..10 * hour by seconds_per_step {
     advice.review(loads, Switchboard(), estimate, 20, now, 10 * hour)
-    step = counting(estimate, -milliamps * seconds_per_reading * milliamp_second)
+    step = counting(estimate, -milliamps * seconds_per_step * milliamp_second)
     advice.credit(estimate, step, gain(advice.milliamps_saved(Switchboard(), now) - milliamps))
     estimate = step.estimate
   }

@@ -1,7 +1,7 @@
 // The actual battery in the made-up passage, and the sensors on it. It shares no constants with
 // either monitor, since they can only approximate it.
 import random { Rng }
-import ./sensors { RawReading, VoltageCounts, seconds_per_reading }
+import ./sensors { RawReading, VoltageCounts, seconds_per_step }
 
 pub const actual_amp_hours = 310.0
 const efficiency = 0.94
@@ -28,7 +28,7 @@ fn SimulatedBattery.rested_volts(self) -> F64 {
 
 // Runs for one reading, with this much more current on offer than the loads take.
 pub fn SimulatedBattery.run(edit self, surplus_amps: F64) -> Terminals {
-  hours = F64(seconds_per_reading) / 3600.0
+  hours = F64(seconds_per_step) / 3600.0
   rested = @rested_volts()
   if surplus_amps <= 0.0 {
     @amp_hours += surplus_amps * hours
