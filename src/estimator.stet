@@ -44,14 +44,15 @@ pub fn Estimator.estimate(self) -> Estimate {
   Estimate { charge: @learner.capacity - @used, capacity: @learner.capacity, guessed: @guessed }
 }
 
-pub fn Estimator.update(edit self, reading: Reading) -> Step {
+// Takes ten seconds of a reading that has already stood for `age` steps.
+pub fn Estimator.update(edit self, reading: Reading, age: Size) -> Step {
   // No drain is lost, however tiny it is and whatever the voltage does.
   claim if reading.milliamps < 0 { @used == old @used - reading.milliamps * 10 * 1000 }
 
   // Until the battery has looked full for half an hour, the count moves by the current alone.
-  claim @history == old @history + [:reading(reading)]
+  claim @history == old @history + [:reading(reading, age)]
   claim @detector.rated == old @detector.rated
-  claim if has_stayed_full(@detector.history, @detector.rated) {
+  claim if has_stayed_full(@detector.history, age, @detector.rated) {
     @used == 0
   } else {
     @used == max(old @used - flow(reading.milliamps), 0)
@@ -66,13 +67,13 @@ pub fn Estimator.update(edit self, reading: Reading) -> Step {
   claim result.estimate == @estimate()
 
   // The step tells truly how it got there, since the advice and the drift go by that.
-  claim is_step_for(result, old @history, :reading(reading), @detector.rated)
+  claim is_step_for(result, old @history, :reading(reading, age), @detector.rated)
 
   counted = gain(reading.milliamps)
   @used = max(@used - counted, 0)  // A full battery stores no more.
   after_counting = @learner.capacity - @used
 
-  is_full = @detector.confirms(reading)
+  is_full = @detector.confirms(reading, age)
   if is_full {
     @used = 0
     @guessed = 0
@@ -81,7 +82,7 @@ pub fn Estimator.update(edit self, reading: Reading) -> Step {
 
   after_full_check = @learner.capacity - @used
   @learner.update(reading, @used)
-  @history = proof_only(@history + [:reading(reading)])
+  @history = proof_only(@history + [:reading(reading, age)])
 
   Step {
     counted,

@@ -3,7 +3,7 @@ import ./helpers { hour, minute }
 import ./sensors { Milliamps, Millivolts }
 
 fn Estimator.hold(edit self, milliamps: Milliamps, millivolts: Millivolts, readings: Int = 1) {
-  for _ in 0..readings { _ = @update(Reading { milliamps, millivolts }) }
+  for _ in 0..readings { _ = @update(Reading { milliamps, millivolts }, age: 0) }
 }
 
 test "one milliamp for a month is counted exactly" {
@@ -53,6 +53,47 @@ test "brief voltage rises don't add up to a reset" {
   }
 
   expect estimator.used > 199 * amp_hour
+}
+
+// One reading from a slower logger, with no current.
+fn Estimator.read_slowly(edit self, millivolts: Millivolts, steps: Int) {
+  for age in 0..steps { _ = @update(Reading { milliamps: 0, millivolts }, age) }
+}
+
+test "one high reading is never a reset, however long it stands for" {
+  steps = each(30 * minute, hour)
+  var estimator = half_empty()
+  for _ in 0..3 {
+    estimator.read_slowly(14_700, steps)
+    estimator.read_slowly(12_300, steps)
+  }
+
+  expect estimator.used == 200 * amp_hour
+}
+
+test "a rise that's over in under 15 minutes is no reset, though its last reading lasts an hour" {
+  var estimator = half_empty()
+  estimator.hold(0, 14_700, each(1, 15 * minute - 1))
+  estimator.read_slowly(14_700, hour)
+  expect estimator.used == 200 * amp_hour
+}
+
+test "at any steady interval under half an hour, full still takes just the half hour" {
+  steps = each(1..30 * minute)
+  var estimator = half_empty()
+  for at in 0..30 * minute {
+    expect estimator.used == 200 * amp_hour
+    _ = estimator.update(Reading { milliamps: 0, millivolts: 14_400 }, age: at % steps)
+  }
+
+  expect estimator.used == 0
+}
+
+test "at a longer interval, the second high reading confirms a full battery at once" {
+  var estimator = half_empty()
+  estimator.read_slowly(14_400, each(30 * minute, hour))
+  estimator.read_slowly(14_400, 1)
+  expect estimator.used == 0
 }
 
 test "a battery that still takes a heavy charge isn't full" {

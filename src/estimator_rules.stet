@@ -4,16 +4,16 @@ import ./capacity_learner { rest_length }
 import ./charge { Estimate, RatedAmpHours, Step }
 import ./full_detector { has_stayed_full }
 import ./history { Input, readings_since_gap }
-import ./sensors { Reading }
 
 // The microcoulombs that ten seconds of this current add: all of a drain, and 95% of a charge.
 pub spec fn flow(milliamps: Int) -> Int {
   milliamps * if milliamps > 0 { 9500 } else { 10_000 }
 }
 
-// Whether the latest reading ends half an hour of looking full.
+// Whether the latest step ends half an hour of looking full.
 pub spec fn confirms_full(history: [Input], rated: RatedAmpHours) -> Bool {
-  history.last() is some(:reading(_)) and has_stayed_full(readings_since_gap(history), rated)
+  history.last() is some(:reading(_, age))
+    and has_stayed_full(readings_since_gap(history), age, rated)
 }
 
 // What has been used since the battery was full.
@@ -23,7 +23,7 @@ pub spec fn used_after(history: [Input], rated: RatedAmpHours) -> Int {
   latest = history.last() else return 0
   before = used_after(history[..history.size - 1], rated)
   match latest {
-    :reading(reading) => if confirms_full(history, rated) {
+    :reading(reading, _) => if confirms_full(history, rated) {
       0
     } else {
       max(before - flow(reading.milliamps), 0)
@@ -38,7 +38,7 @@ pub spec fn guessed_after(history: [Input], rated: RatedAmpHours) -> Int {
   latest = history.last() else return 0
   before = guessed_after(history[..history.size - 1], rated)
   match latest {
-    :reading(_) => if confirms_full(history, rated) { 0 } else { before }
+    :reading(_, _) => if confirms_full(history, rated) { 0 } else { before }
     :gap(milliamps) => before + milliamps * 10_000
     :set(setting) => if setting.is_for_new { 0 } else { before }
   }
@@ -52,7 +52,7 @@ pub spec fn belief_after(history: [Input], rated: RatedAmpHours) -> Belief {
   latest = history.last() else return Belief { capacity: as_new, may_measure: false }
   before = belief_after(history[..history.size - 1], rated)
   reading = match latest {
-    :reading(reading) => reading
+    :reading(reading, _) => reading
     :gap(_) => return Belief { capacity: before.capacity, may_measure: false }
     :set(setting) if setting.is_for_new => return Belief {
       capacity: setting.capacity,
@@ -83,7 +83,7 @@ pub spec fn is_estimate_after(estimate: Estimate, history: [Input], rated: Rated
 // The current that ten seconds are counted at.
 pub spec fn milliamps_in(input: Input) -> Int {
   match input {
-    :reading(reading) => reading.milliamps
+    :reading(reading, _) => reading.milliamps
     :gap(milliamps) => -milliamps
     :set(_) => 0
   }
@@ -99,11 +99,11 @@ pub spec fn is_step_for(step: Step, earlier: [Input], input: Input, rated: Rated
 }
 
 // However long a drain goes on, and whatever came before, all of it is counted.
-pub proof fn no_drain_is_lost(before: [Input], drain: [Reading], rated: RatedAmpHours) {
-  require every reading in drain { reading.milliamps < 0 }
+pub proof fn no_drain_is_lost(before: [Input], drain: [Input], rated: RatedAmpHours) {
+  require every input in drain { input is :reading(reading, _) and reading.milliamps < 0 }
 
-  claim used_after(before + drain.map(reading => Input.reading(reading)), rated)
-    == used_after(before, rated) - drain.sum(reading => reading.milliamps) * 10 * 1000
+  claim used_after(before + drain, rated)
+    == used_after(before, rated) - drain.sum(input => milliamps_in(input)) * 10 * 1000
 }
 
 // Whatever came before a gap, a full battery is confirmed just as if the log began after it.
@@ -129,7 +129,7 @@ pub proof fn no_capacity_is_measured_from_a_guess(history: [Input], at: Int, rat
   require every size in at + 1..=history.size { not confirms_full(history[..size], rated) }
 
   claim not belief_after(history, rated).may_measure
-  claim if history.last() is some(:reading(_)) {
+  claim if history.last() is some(:reading(_, _)) {
     belief_after(history, rated).capacity
       == belief_after(history[..history.size - 1], rated).capacity
   }

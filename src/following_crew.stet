@@ -33,8 +33,8 @@ pub spec fn used_if_followed(
   before = used_if_followed(off, switchboard, start, earlier, rated)
   spared = milliamps_off_at(off, switchboard, start + 10 * steps_in(earlier))
   match latest {
-    :reading(_) if confirms_full(history, rated) => 0
-    :reading(_) | :gap(_) => max(before - flow(milliamps_in(latest) + spared), 0)
+    :reading(_, _) if confirms_full(history, rated) => 0
+    :reading(_, _) | :gap(_) => max(before - flow(milliamps_in(latest) + spared), 0)
     :set(setting) => if setting.is_for_new { setting.capacity - setting.charge } else { before }
   }
 }

@@ -5,7 +5,11 @@ import ./sensors { Reading, seconds_per_step }
 
 const full_millivolts = 14_100
 const trickle_milliamps_per_amp_hour = 20  // 2% of the rated capacity
-const readings_to_confirm = 30 * 60 / seconds_per_step
+const steps_to_confirm = 30 * 60 / seconds_per_step
+
+// One reading from a slow logger can stand for the whole half hour, and may have caught just a
+// surge. So the rise also has to show in readings that were taken this far apart.
+const least_steps_apart = 15 * 60 / seconds_per_step
 
 pub fn looks_full(reading: Reading, rated: RatedAmpHours) -> Bool {
   claim result == (reading.millivolts >= 14_100 and 0 <= reading.milliamps <= 20 * rated)
@@ -14,20 +18,22 @@ pub fn looks_full(reading: Reading, rated: RatedAmpHours) -> Bool {
     and 0 <= reading.milliamps <= trickle_milliamps_per_amp_hour * rated
 }
 
-// Whether there has been half an hour of readings, at ten seconds each, and all of it looked full.
-pub spec fn has_stayed_full(history: [Reading], rated: RatedAmpHours) -> Bool {
-  history.size >= 180
-    and every i in history.size - 180..history.size { looks_full(history[i], rated) }
+// Whether every step has looked full for half an hour, and since 15 minutes before the latest
+// reading was taken, which was `age` steps before the last one.
+pub spec fn has_stayed_full(history: [Reading], age: Int, rated: RatedAmpHours) -> Bool {
+  taken_at = history.size - 1 - age
+  from = min(history.size - 180, taken_at - 90)
+  from >= 0 and every i in from..history.size { looks_full(history[i], rated) }
 }
 
 pub type FullDetector {
   pub readonly rated: RatedAmpHours,
-  streak: Size = 0,  // This is how many of the latest readings looked full, until there are enough.
+  streak: Size = 0,  // This is how many of the latest steps looked full.
   pub readonly history: ProofOnly<List<Reading>> = proof_only([]),
 }
-  claim @streak <= min(@history.size, readings_to_confirm)
+  claim @streak <= @history.size
   claim every i in @history.size - @streak..@history.size { looks_full(@history[i], @rated) }
-  claim if @streak < min(@history.size, readings_to_confirm) {
+  claim if @streak < @history.size {
     not looks_full(@history[@history.size - @streak - 1], @rated)
   }
 
@@ -37,12 +43,12 @@ pub fn FullDetector.new(rated: RatedAmpHours) -> FullDetector {
   FullDetector { rated }
 }
 
-// Takes the next reading, and returns whether the battery is full.
-pub fn FullDetector.confirms(edit self, reading: Reading) -> Bool {
+// Takes the next step, whose reading is `age` steps old, and returns whether the battery is full.
+pub fn FullDetector.confirms(edit self, reading: Reading, age: Size) -> Bool {
   claim @history == old @history + [reading] and @rated == old @rated
-  claim result == has_stayed_full(@history, @rated)
+  claim result == has_stayed_full(@history, age, @rated)
 
-  @streak = if looks_full(reading, @rated) { min(@streak + 1, readings_to_confirm) } else { 0 }
+  @streak = if looks_full(reading, @rated) { @streak + 1 } else { 0 }
   @history = proof_only(@history + [reading])
-  @streak == readings_to_confirm
+  @streak >= steps_to_confirm and @streak > age + least_steps_apart
 }

@@ -4,19 +4,19 @@ import ./passage { Entry }
 import ./sensors { Reading }
 
 pub type Input =
-  | reading(Reading)
-  | gap(milliamps: Size)  // ten seconds of a gap, and what the loads that were on would draw
+  | reading(Reading, age: Size)  // ten seconds of a reading, after it has stood for `age` steps
+  | gap(milliamps: Size)         // ten seconds of a gap, and what the loads that were on would draw
   | set(DisplaySetting)
 
 pub spec fn readings_in(history: [Input]) -> [Reading] {
-  history.filter_map(input => if input is :reading(reading) { some(reading) } else { none })
+  history.filter_map(input => if input is :reading(reading, _) { some(reading) } else { none })
 }
 
 pub spec fn readings_since_gap(history: [Input]) -> [Reading] {
   latest = history.last() else return []
   earlier = readings_since_gap(history[..history.size - 1])
   match latest {
-    :reading(reading) => earlier + [reading]
+    :reading(reading, _) => earlier + [reading]
     :gap(_) => []
     :set(_) => earlier
   }
@@ -39,7 +39,7 @@ pub type Kind = reading | gap | set(DisplaySetting)
 
 pub spec fn kinds_in(history: [Input]) -> [Kind] {
   history.map(input => match input {
-    :reading(_) => Kind.reading
+    :reading(_, _) => Kind.reading
     :gap(_) => Kind.gap
     :set(setting) => Kind.set(setting)
   })

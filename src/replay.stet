@@ -37,7 +37,9 @@ spec fn is_old_display_after(
   rated: RatedAmpHours,
 ) -> Bool {
   count = readings_in(history).size
-  match history.last_where(input => input is :reading(_) or (input is :set(it) and it.is_for_old)) {
+  match history.last_where(
+    input => input is :reading(_, _) or (input is :set(it) and it.is_for_old)
+  ) {
     some(:set(setting)) => estimate == setting.estimate()
     else => count <= ticks.size and is_last_tick(estimate, ticks[..count], rated)
   }
@@ -144,16 +146,16 @@ fn Replay.new(passage: Passage, reserve: ReservePercent) -> Replay {
   }
 }
 
-// Takes the next reading, and what the old monitor did with it.
-fn Replay.record(edit self, reading: Reading, tick: Tick) {
+// Takes ten seconds of a reading that has stood for `age` steps, and what the old monitor did.
+fn Replay.record(edit self, reading: Reading, age: Size, tick: Tick) {
   proved require @has_advised()
   claim @awaits_advice()
-  claim @history == old @history + [:reading(reading)] and @ticks == old @ticks + [tick]
+  claim @history == old @history + [:reading(reading, age)] and @ticks == old @ticks + [tick]
   claim @watches.size == old @watches.size
   claim every i, watch in @watches { watch.advises_as((old @watches)[i]) }
 
   old_step = tick.step()
-  new_step = @estimator.update(reading)
+  new_step = @estimator.update(reading, age)
   if edit @watches.last() is some(watch) and @now < watch.night.sunrise {
     spec advice = watch.new_advice
     spec before = watch.displays.new_estimator
@@ -166,7 +168,7 @@ fn Replay.record(edit self, reading: Reading, tick: Tick) {
       @switchboard,
       @start,
       @history,
-      :reading(reading),
+      :reading(reading, age),
       @rated,
     )
   }
@@ -174,7 +176,7 @@ fn Replay.record(edit self, reading: Reading, tick: Tick) {
   @ledger.record(@now, old_step, new_step)
   @displays = Displays { old_monitor: old_step.estimate, new_estimator: new_step.estimate }
   @now += seconds_per_step
-  @history = proof_only(@history + [:reading(reading)])
+  @history = proof_only(@history + [:reading(reading, age)])
   @ticks = proof_only(@ticks + [tick])
 }
 
@@ -299,7 +301,7 @@ fn Replay.play_batch(edit self, readings: [Reading], ticks: [Tick]) {
     invariant kinds_in(@history) == kinds_in(old @history) + repeated(:reading, at)
 
     @advise()
-    @record(reading, ticks[at])
+    @record(reading, age: 0, ticks[at])
   }
 }
 
