@@ -21,7 +21,7 @@ pub fn lines(milliamps: Int, millivolts: Int, count: Size = 1) -> Text {
 }
 
 pub fn calibrated_readings(passage: Passage) -> List<Reading> {
-  passage.entries.flat_map(entry => if entry is :readings(run) {
+  passage.entries.flat_map(entry => if entry is :readings(run, _) {
     Sensors.calibrate(run)
   } else {
     []

@@ -54,7 +54,7 @@ pub spec fn repeated(kind: Kind, count: Int) -> [Kind] {
 // The inputs that a log calls for.
 pub spec fn kinds_of(entries: [Entry]) -> [Kind] {
   entries.flat_map(entry => match entry {
-    :readings(raw) => repeated(:reading, raw.size)
+    :readings(raw, interval) => repeated(:reading, raw.size * interval)
     :gap(minutes) => repeated(:gap, 6 * minutes)
     :set(setting) => [Kind.set(setting)]
   })

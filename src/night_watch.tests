@@ -223,7 +223,7 @@ test "without a sag, the old display and its credit are just what a following cr
   stretches = with_and_without_sets(generated)
   var passage = passage_of(stretches, boat)
   for edit entry in passage.entries {
-    if edit entry is :readings(run) {
+    if edit entry is :readings(run, _) {
       for edit reading in run { reading.voltage = max(reading.voltage, 2400) }  // 12 V
     }
   }

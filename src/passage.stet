@@ -22,15 +22,20 @@ pub type GapMinutes = Int where 1 <= it <= 1440
 
 pub fn steps_in_gap(minutes: GapMinutes) -> Size { minutes * ship_time.minute / seconds_per_step }
 
-// What the monitors are given: an unbroken run of readings, a `gap` line or a `set` line.
-pub type Entry = readings(List<RawReading>) | gap(GapMinutes) | set(DisplaySetting)
+// How many steps a reading stands for, from ten seconds to an hour.
+pub type Interval = Int where 1 <= it <= ship_time.hour / seconds_per_step
+
+// What the monitors are given: an unbroken run of readings at one interval, a `gap` line or a `set`
+// line.
+pub type Entry = readings(List<RawReading>, Interval) | gap(GapMinutes) | set(DisplaySetting)
 
 pub data Passage {
   rated: RatedAmpHours,
   start: TimeOfDay,
   loads: List<Load> = [],  // The optional ones are given up in this order.
   entries: List<Entry> = [],
-  steps: Size = 0,  // how long the entries last, in steps of ten seconds
+  steps: Size = 0,         // how long the entries last, in steps of ten seconds
+  interval: Interval = 1,  // as the latest `every` line gave it
   notes: List<Note> = [],
   nights: List<Night> = [],
   switchboard: Switchboard = Switchboard(),
@@ -44,7 +49,7 @@ pub fn Passage.has_set(self) -> Bool { @entries.any(entry => entry is :set(_)) }
 
 pub spec fn steps_of(entries: [Entry]) -> Int {
   entries.sum(entry => match entry {
-    :readings(raw) => raw.size
+    :readings(raw, interval) => raw.size * interval
     :gap(minutes) => 6 * minutes
     :set(_) => 0
   })
@@ -82,7 +87,9 @@ pub table Problem | message: Str {
   bad_capacity    | "the capacity has to be from a tenth of the rating to all of it"
   bad_charge      | "the charge can't be more than the capacity"
   bad_gap         | "expected `gap MINUTES`, with a whole number from 1 to 1440"
-  bad_reading     | "expected load, off, on, note, sunset, set, gap, or three counts up to 65535, 4095 and 255"
+  bad_every       | "expected `every NUMBER s|min`, with a whole number in digits"
+  bad_interval    | "the interval has to be a multiple of ten seconds, from ten seconds to an hour"
+  bad_reading     | "expected load, off, on, note, sunset, set, gap, every, or three counts up to 65535, 4095 and 255"
   unprintable     | "the line has a control character"
 }
 
@@ -155,6 +162,19 @@ fn read_set(text: Str, rated: RatedAmpHours) -> DisplaySetting {
 
 fn read_gap(text: Str) -> GapMinutes? { GapMinutes.of(try text.parse_digits(10)) }
 
+fn read_every(text: Str) -> Interval {
+  [digits, unit] = text.words().list() else fail Problem.bad_every
+  number = digits.parse_digits(10) else fail Problem.bad_every
+  seconds = match unit {
+    "s" => number
+    "min" => number.checked_mul(ship_time.minute) else fail Problem.bad_interval
+    else => fail Problem.bad_every
+  }
+
+  if seconds % seconds_per_step != 0 { fail Problem.bad_interval }
+  Interval.of(seconds / seconds_per_step) else fail Problem.bad_interval
+}
+
 fn read_counts(line: Str) -> RawReading? {
   [shunt, voltage, temperature] = line.words().list() else return none
   RawReading {
@@ -174,11 +194,11 @@ spec fn have_clear_names(loads: [Load]) -> Bool {
 spec fn load_on(line: Str) -> Load? { read_load(first_word(line).1) }
 
 fn Passage.add_reading(edit self, reading: RawReading) {
-  @steps += 1
-  if edit @entries.last() is some(:readings(run)) {
+  @steps += @interval
+  if edit @entries.last() is some(:readings(run, interval)) and interval == @interval {
     run.push(reading)
   } else {
-    @entries.push(:readings([reading]))
+    @entries.push(:readings([reading], @interval))
   }
 }
 
@@ -222,6 +242,7 @@ fn Passage.add_line(edit self, line: Str, edit load_names: Map<Text, Text>) {
       @entries.push(:gap(minutes))
       @steps += steps_in_gap(minutes)
     }
+    "every" => @interval = read_every(rest)
     else => @add_reading(read_counts(line) else fail Problem.bad_reading)
   }
 }

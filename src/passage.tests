@@ -13,6 +13,8 @@ const sample = """
   0 4095 255
   set  new 187.7  of 323
   1 2 3
+  every  1 min
+  4 5 6
   gap 2
   """
 
@@ -28,20 +30,25 @@ test "each kind of line is read, at the time that the readings have reached" {
       Load { name: "Cabin fans", milliamps: 1300, is_essential: false },
     ],
     entries: [
-      :readings([
-        RawReading { shunt: 32_785, voltage: 2500, temperature: 128 },
-        RawReading { shunt: 0, voltage: 4095, temperature: 255 },
-      ]),
+      :readings(
+        [
+          RawReading { shunt: 32_785, voltage: 2500, temperature: 128 },
+          RawReading { shunt: 0, voltage: 4095, temperature: 255 },
+        ],
+        1,
+      ),
       :set(DisplaySetting {
         is_for_old: false,
         is_for_new: true,
         charge: 187_700 * milliamp_hour,
         capacity: 323 * amp_hour,
       }),
-      :readings([RawReading { shunt: 1, voltage: 2, temperature: 3 }]),
+      :readings([RawReading { shunt: 1, voltage: 2, temperature: 3 }], 1),
+      :readings([RawReading { shunt: 4, voltage: 5, temperature: 6 }], 6),
       :gap(2),
     ],
-    steps: 15,
+    steps: 21,
+    interval: 6,
     notes: [Note { from: now, to: now + 120, text: "Kettle on" }],
     nights: [Night { sunset: now, sunrise: day + 6 * hour, actual: 250_000 * milliamp_hour }],
     switchboard,
@@ -49,7 +56,7 @@ test "each kind of line is read, at the time that the readings have reached" {
 }
 
 test "a log has to begin with its battery" {
-  log = each("", "1 2 3", "battery 400", "battery 0 18:00", "battery 65536 18:00")
+  log = each("", "1 2 3", "battery 400", "battery 0 18:00", "battery 65536 18:00", "every 30 s")
   expect Passage.read(log) fails BadLog { line_number: 1, problem: :bad_battery }
 }
 
@@ -95,6 +102,24 @@ const mistakes: List<(Text, Problem)> = [
   ("gap 5 minutes", :bad_gap),
   ("gap 1\nload optional 100 Radar", :late_load),
   ("sunset 06:00\ngap 719\nsunset 06:00", :early_sunset),
+  ("every", :bad_every),
+  ("every 60", :bad_every),
+  ("every 30s", :bad_every),
+  ("every 1 h", :bad_every),
+  ("every 5 Min", :bad_every),
+  ("every 1 min 30 s", :bad_every),
+  ("every +30 s", :bad_every),
+  ("every -30 s", :bad_every),
+  ("every 0.5 min", :bad_every),
+  ("every 0 s", :bad_interval),
+  ("every 0 min", :bad_interval),
+  ("every 5 s", :bad_interval),
+  ("every 25 s", :bad_interval),
+  ("every 3600 s\nevery 3610 s", :bad_interval),
+  ("every 60 min\nevery 61 min", :bad_interval),
+  ("every 9000000000000000000 min", :bad_interval),
+  ("every 1 min\n1 2 3\nload optional 100 Radar", :late_load),
+  ("sunset 06:00\nevery 60 min\n1 2 3\nsunset 06:00", :early_sunset),
   ("65536 0 0", :bad_reading),
   ("0 4096 0", :bad_reading),
   ("0 0 256", :bad_reading),
@@ -115,6 +140,23 @@ test "a mistake is reported with its line" {
 
     expect found == BadLog { line_number: log.lines().size, problem }
   }
+}
+
+test "a reading moves the clock by just its interval, in either unit" {
+  log = "battery 400 00:00\nevery"
+  for seconds in 10..=3600 by 10 {
+    expect Passage.read("{log} {seconds} s\n1 2 3\n1 2 3").end() == 2 * seconds
+  }
+
+  for minutes in 1..=60 {
+    expect Passage.read("{log} 0{minutes} min\n1 2 3").end() == 60 * minutes
+  }
+}
+
+test "an interval holds through gaps and sets, and its own line takes no time" {
+  log = "battery 400 00:00\nevery 5 min\nload optional 100 Radar\n"
+    + "gap 1\n1 2 3\nset old 1 of 400\n1 2 3\nevery 60 min"
+  expect Passage.read(log).end() == 11 * 60
 }
 
 test "an essential load can't come back as optional in any spelling that reads the same" {

@@ -10,14 +10,16 @@ import ./following_crew {
 import ./history { Input, kinds_in, kinds_of, readings_in, repeated, steps_in, until }
 import ./night_watch { Displays, NightWatch }
 import ./old_monitor { OldMonitor, Tick }
-import ./passage { Entry, GapMinutes, Load, Night, Passage, are_in_order, steps_in_gap, steps_of }
+import ./passage {
+  Entry, GapMinutes, Interval, Load, Night, Passage, are_in_order, steps_in_gap, steps_of,
+}
 import ./sensors { RawReading, Reading, Sensors, seconds_per_step }
 import ./shedding { Advice, ReservePercent }
 import ./ship_time { Time, TimeOfDay }
 import ./switchboard { Switchboard }
 
 // Readings go to C in batches, since each call is a trip to another process.
-const readings_per_batch = 4096
+const steps_per_batch = 4096
 
 // Whether the old monitor's display is what the firmware last reported.
 spec fn is_last_tick(estimate: Estimate, ticks: [Tick], rated: RatedAmpHours) -> Bool {
@@ -286,8 +288,15 @@ spec fn old_monitor_ticks() -> [Tick] {
   OldMonitor.feed.calls.flat_map(call => call.result else [])
 }
 
-// Takes a run of calibrated readings, and the firmware's answer to each.
-fn Replay.play_batch(edit self, readings: [Reading], ticks: [Tick]) {
+// The reading to go by at each step.
+fn at_each_step(readings: [Reading], interval: Interval) -> List<Reading> {
+  var steps = List<Reading>()
+  for reading in readings { steps.grow_by(interval, reading) }
+  steps
+}
+
+// Takes a reading for each step of some whole intervals, and the firmware's answer to each.
+fn Replay.play_batch(edit self, readings: [Reading], interval: Interval, ticks: [Tick]) {
   proved require @awaits_advice() and ticks.size == readings.size
   claim @awaits_advice() and @now == old @now + 10 * readings.size
   claim readings_in(@history) == readings_in(old @history) + readings
@@ -301,11 +310,16 @@ fn Replay.play_batch(edit self, readings: [Reading], ticks: [Tick]) {
     invariant kinds_in(@history) == kinds_in(old @history) + repeated(:reading, at)
 
     @advise()
-    @record(reading, age: 0, ticks[at])
+    @record(reading, age: at % interval, ticks[at])
   }
 }
 
-fn Replay.play_readings(edit self, raw: [RawReading], edit monitor: OldMonitor) {
+fn Replay.play_readings(
+  edit self,
+  raw: [RawReading],
+  interval: Interval,
+  edit monitor: OldMonitor,
+) {
   proved require @awaits_advice()
   claim @awaits_advice() and @now == old @now + 10 * raw.size
   claim kinds_in(@history) == kinds_in(old @history) + repeated(:reading, raw.size)
@@ -314,7 +328,7 @@ fn Replay.play_readings(edit self, raw: [RawReading], edit monitor: OldMonitor) 
   claim @ticks == old @ticks + old_monitor_ticks()
 
   spec var done = 0
-  for batch in raw.chunks(readings_per_batch) {
+  for batch in raw.chunks(steps_per_batch / interval) {
     invariant @awaits_advice() and 0 <= done <= raw.size and @now == old @now + 10 * done
     invariant kinds_in(@history) == kinds_in(old @history) + repeated(:reading, done)
     invariant sent_to_calibrate() == raw[..done] and sent_to_old_monitor() == calibrated()
@@ -322,8 +336,8 @@ fn Replay.play_readings(edit self, raw: [RawReading], edit monitor: OldMonitor) 
     invariant readings_in(@history) == readings_in(old @history) + calibrated()
     invariant @ticks == old @ticks + old_monitor_ticks()
 
-    readings = Sensors.calibrate(batch)
-    @play_batch(readings, monitor.feed(readings))
+    readings = at_each_step(Sensors.calibrate(batch), interval)
+    @play_batch(readings, interval, monitor.feed(readings))
     spec done += batch.size
   }
 }
@@ -345,7 +359,7 @@ fn Replay.play_gap(edit self, minutes: GapMinutes) {
 }
 
 spec fn readings_of(entries: [Entry]) -> [RawReading] {
-  entries.flat_map(entry => if entry is :readings(raw) { raw } else { [] })
+  entries.flat_map(entry => if entry is :readings(raw, _) { raw } else { [] })
 }
 
 pub fn Replay.of(passage: Passage, reserve: ReservePercent) -> Replay {
@@ -403,7 +417,7 @@ pub fn Replay.of(passage: Passage, reserve: ReservePercent) -> Replay {
     invariant replay.ticks == old_monitor_ticks()
 
     match entry {
-      :readings(raw) => replay.play_readings(raw, edit monitor)
+      :readings(raw, interval) => replay.play_readings(raw, interval, edit monitor)
       :gap(minutes) => replay.play_gap(minutes)
       :set(setting) => {
         if setting.is_for_old {
