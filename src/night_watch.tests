@@ -42,8 +42,18 @@ fn SetLine.text(self) -> Text {
   "set {@target.word} {@tenths() / 10}.{@tenths() % 10} of {@capacity}\n"
 }
 
+type Pace = every_step | every_minute | just_once
+
 // The crew may switch up to two loads as a stretch begins, and may set a display as it ends.
-data Stretch { weather: Weather, length: Length, flips: [Flip?; 2], set: SetLine? }
+data Stretch { weather: Weather, length: Length, pace: Pace, flips: [Flip?; 2], set: SetLine? }
+
+fn steps_per_reading(length: Length, pace: Pace) -> Size {
+  match pace {
+    :every_step => 1
+    :every_minute => minute
+    :just_once => length.minutes * minute
+  }
+}
 
 type Stretches = [Stretch; 6]
 
@@ -71,7 +81,8 @@ fn passage_of(stretches: Stretches, boat: Boat = Boat {}) -> Passage {
 
     """
 
-  for Stretch { weather, length, flips, set } in stretches {
+  for Stretch { weather, length, pace, flips, set } in stretches {
+    steps = steps_per_reading(length, pace)
     for flip in flips.filter_map(flip => flip) {
       log.add("{if flip.is_off { "off" } else { "on" }} {flip.gear.name}\n")
     }
@@ -79,7 +90,8 @@ fn passage_of(stretches: Stretches, boat: Boat = Boat {}) -> Passage {
     if weather is :unrecorded {
       log.add("gap {length.minutes}\n")
     } else {
-      log.add(lines(weather.milliamps, weather.millivolts, length.minutes * minute))
+      log.add("every {10 * steps} s\n")
+      log.add(lines(weather.milliamps, weather.millivolts, length.minutes * minute / steps))
     }
 
     if set is some(line) { log.add(line.text()) }
@@ -89,19 +101,20 @@ fn passage_of(stretches: Stretches, boat: Boat = Boat {}) -> Passage {
 }
 
 // Ten seconds of the night. It has no reading in a gap, and a set comes at its end.
-data Period { are_off: [Bool; 3], reading: Reading?, set: SetLine? = none }
+data Period { are_off: [Bool; 3], reading: Reading?, is_just_taken: Bool, set: SetLine? = none }
 
 fn periods_of(stretches: Stretches, passage: Passage) -> List<Period> {
   var are_off = [false; 3]
   var periods = List<Period>()
   var unread = calibrated_readings(passage).reversed()
-  for Stretch { weather, length, flips, set } in stretches {
+  for Stretch { weather, length, pace, flips, set } in stretches {
+    steps = steps_per_reading(length, pace)
     for flip in flips.filter_map(flip => flip) { are_off[Int(flip.gear)] = flip.is_off }
-    for _ in 0..length.minutes * minute {
-      periods.push(Period {
-        are_off,
-        reading: if weather is :unrecorded { none } else { unread.pop() },
-      })
+    for _ in 0..length.minutes * minute / steps {
+      reading = if weather is :unrecorded { none } else { unread.pop() }
+      for step in 0..steps {
+        periods.push(Period { are_off, reading, is_just_taken: step == 0 })
+      }
     }
 
     periods[periods.size - 1].set = set
@@ -115,7 +128,7 @@ data Listing { name: Text, at: Int, was_off: Bool }
 // Keeps its own count with its loads really off, and so needs no credit. Returns the loads that it
 // gave up, and when it first had to charge.
 fn careful_crew(periods: [Period], reserve: Int) -> (List<Listing>, Int?) {
-  var charge = 100 * amp_hour, capacity = charge, full_readings = 0
+  var charge = 100 * amp_hour, capacity = charge, full_steps = 0, seen_full_for = 0
   var listed = List<Gear>(), switched = List<Listing>(), charge_from: Int? = none
   for at in 0..=periods.size {
     spare = charge - capacity * reserve / 100
@@ -140,12 +153,14 @@ fn careful_crew(periods: [Period], reserve: Int) -> (List<Listing>, Int?) {
       milliamps = reading.milliamps + 7200 * listed.count(gear => not period.are_off[Int(gear)])
       charge += milliamps * if milliamps > 0 { 9500 } else { 10_000 }
       looks_full = reading.millivolts >= 14_100 and 0 <= reading.milliamps <= 2000
-      full_readings = if looks_full { full_readings + 1 } else { 0 }
-      if full_readings >= 30 * minute or charge > capacity { charge = capacity }
+      if period.is_just_taken { seen_full_for = full_steps }
+      full_steps = if looks_full { full_steps + 1 } else { 0 }
+      is_full = full_steps >= 30 * minute and seen_full_for >= 15 * minute
+      if is_full or charge > capacity { charge = capacity }
     } else {
       running = Gear.all.count(gear => not period.are_off[Int(gear)] and not listed.has(gear))
       charge -= 7200 * running * 10_000
-      full_readings = 0
+      full_steps = 0
     }
 
     if period.set is some(line) and line.target.is_new {

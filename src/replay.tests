@@ -1,8 +1,8 @@
 import ./charge { amp_hour, milliamp_hour }
 import ./drift { Cause }
-import ./helpers { calibrated_readings, hour, lines }
+import ./helpers { hour, lines }
 import ./report
-import ./sensors { Reading }
+import ./sensors { Reading, VoltageCounts }
 import ./shedding { Advice }
 
 fn replayed(log: Str) -> Replay { Replay.of(Passage.read("battery 400 18:00\n{log}"), 40) }
@@ -127,6 +127,29 @@ test "in a gap, the old monitor keeps its credit, and the new one earns it while
   expect after.displays.new_estimator.guessed == 9 * amp_hour
 }
 
+test "a surge that a slow logger catches resets only the old monitor" {
+  drained = lines(-36_000, 12_300, 5 * hour)
+  surge = lines(6000, 14_700)
+  caught = each(
+    "every 30 min\n{surge}",
+    "every 60 min\n{surge}",
+    "{surge}every 60 min\n{surge}",
+    "every 60 min\n{surge}gap 1\n{surge}",
+  )
+
+  displays = replayed(drained + caught).displays
+  expect displays.old_monitor.charge == 400 * amp_hour
+  expect displays.new_estimator.charge < 235 * amp_hour
+}
+
+test "two readings of rest, an hour apart, show the capacity unless a sag was wearing off" {
+  (first, amp_hours) = each((12_077, 300), (11_900, 400))
+  log = "every 60 min\n{lines(0, 14_400, 2)}{lines(-30_000, 11_600, 5)}"
+    + "{lines(0, first)}{lines(0, 12_077)}"
+  capacity = replayed(log).displays.new_estimator.capacity
+  expect (capacity + amp_hour / 2) / amp_hour == amp_hours
+}
+
 // Few values, at the edges of the rules, so that random stretches often reach them.
 table Current | shunt: u16 {
   flat_out    | 0
@@ -150,6 +173,17 @@ table Length | readings: Size {
   long       | 720
 }
 
+table Pace        | steps: Size {
+  fastest         | 1
+  minutely        | 6
+  under_a_quarter | 89
+  quarter_hourly  | 90
+  hourly          | 360
+}
+
+// Ten seconds, and the step at which their reading was taken.
+data Period { reading: Reading, taken_at: Int }
+
 // What may follow a stretch of readings.
 table Upset | line: Str {
   gap       | "gap 3\n"
@@ -158,15 +192,18 @@ table Upset | line: Str {
 }
 
 // The new estimator's count, and its guess, as the README words them. It looks back over all the
-// readings since the last gap each time.
-fn model_used_and_guessed(readings: [Reading], upsets: Map<Int, Upset>) -> (Int, Int) {
+// steps since the last gap each time.
+fn model_used_and_guessed(periods: [Period], upsets: Map<Int, Upset>) -> (Int, Int) {
   var used = 0, guessed = 0, first_since_gap = 0
-  for at, reading in readings {
+  for at, Period { reading, taken_at } in periods {
     microcoulombs_per_milliamp = if reading.milliamps > 0 { 9500 } else { 10_000 }
     used = max(used - reading.milliamps * microcoulombs_per_milliamp, 0)
-    if at - 179 >= first_since_gap and readings[at - 179..at + 1].all(earlier => {
-      earlier.millivolts >= 14_100 and 0 <= earlier.milliamps <= 8000
-    }) {
+    latest_dull = periods[first_since_gap..at + 1].find_last_where(earlier => {
+      earlier.reading.millivolts < 14_100 or not (0 <= earlier.reading.milliamps <= 8000)
+    })
+
+    rise = periods[first_since_gap + (latest_dull else -1) + 1..at + 1]
+    if rise.size >= 180 and taken_at - rise[0].taken_at >= 90 {
       used = 0
       guessed = 0
     }
@@ -189,18 +226,33 @@ fn model_used_and_guessed(readings: [Reading], upsets: Map<Int, Upset>) -> (Int,
 }
 
 test "any passage matches a plain count, and counting explains under 1 mAh a reading" (
-  stretches: [(Current, Voltage, Length, Upset?); 6],
+  stretches: [(Current, Voltage, Length, Pace, Upset?); 6],
 ) {
   set_time_limit(120s)
   var log = "battery 400 18:00\nload essential 9000 Pilot\nload optional 9000 Oven\nsunset 06:00\n"
-  var count = 0, upsets = Map<Int, Upset>()  // by the number of readings before each
+  var periods = List<Period>(), upsets = Map<Int, Upset>()  // by the number of steps before each
   has_upsets = each(false, true)
-  for (current, voltage, length, maybe_upset) in stretches {
-    log.add("{current.shunt} {voltage.counts} 128\n".repeat(length.readings))
-    count += length.readings
+  is_slow = each(false, true)
+  for (current, voltage, length, pace, maybe_upset) in stretches {
+    steps = if is_slow { pace.steps } else { 1 }
+    count = length.readings.ceil_div(steps)
+    if is_slow { log.add("every {10 * steps} s\n") }
+    log.add("{current.shunt} {voltage.counts} 128\n".repeat(count))
+
+    raw = RawReading {
+      shunt: current.shunt,
+      voltage: VoltageCounts(voltage.counts),
+      temperature: 128,
+    }
+
+    reading = Sensors.calibrate([raw])[0]
+    for _ in 0..count {
+      periods.grow_by(steps, Period { reading, taken_at: periods.size })
+    }
+
     if has_upsets and maybe_upset is some(upset) {
       log.add(upset.line)
-      upsets[count] = upset
+      upsets[periods.size] = upset
     }
   }
 
@@ -208,7 +260,7 @@ test "any passage matches a plain count, and counting explains under 1 mAh a rea
   replay = Replay.of(passage, 50)
   estimate = replay.displays.new_estimator
   expect (estimate.capacity - estimate.charge, estimate.guessed)
-    == model_used_and_guessed(calibrated_readings(passage), upsets)
+    == model_used_and_guessed(periods, upsets)
 
   for event in replay.ledger.events.list {
     if event.cause is :fractions | :tiny_drain {
@@ -217,4 +269,38 @@ test "any passage matches a plain count, and counting explains under 1 mAh a rea
   }
 
   expect not report.write(passage, replay, 50).contains("Pilot")
+}
+
+fn report_on(log: Str) -> Text {
+  passage = Passage.read(log)
+  report.write(passage, Replay.of(passage, 90), 90)
+}
+
+type Aside = off | on | note | upset(Upset)
+type UnderHalfAnHour = Int where 1 <= it < 180  // in steps
+type Repeats = Int where 1 <= it <= 30
+
+test "under half an hour, a slow log gets the report that copies of its readings would" (
+  stretches: [(Current, Voltage, Repeats, Aside?); 6],
+  steps: UnderHalfAnHour,
+) {
+  set_time_limit(120s)
+  var copied =
+    "battery 400 18:00\nload essential 9000 Pilot\nload optional 9000 Oven\nsunset 19:07\n"
+  var slow = "{copied}every {10 * steps} s\n"
+  for (current, voltage, count, aside) in stretches {
+    reading = "{current.shunt} {voltage.counts} 128\n"
+    line = match aside {
+      some(:off) => "off Oven\n"
+      some(:on) => "on Oven\n"
+      some(:note) => "note 45 Squall\n"
+      some(:upset(upset)) => upset.line
+      none => ""
+    }
+
+    copied.add(reading.repeat(count * steps) + line)
+    slow.add(reading.repeat(count) + line)
+  }
+
+  expect report_on(slow) == report_on(copied)
 }
