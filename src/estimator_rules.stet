@@ -2,8 +2,8 @@
 // use this. It shares no arithmetic with the estimator, so that one slip can't change both.
 import ./capacity_learner { rest_length }
 import ./charge { Estimate, RatedAmpHours, Step }
-import ./full_detector { has_stayed_full }
-import ./history { Input, readings_since_gap }
+import ./full_detector { has_stayed_full, looks_full }
+import ./history { Input, readings_since_gap, steps_in }
 
 // The microcoulombs that ten seconds of this current add: all of a drain, and 95% of a charge.
 pub spec fn flow(milliamps: Int) -> Int {
@@ -104,6 +104,27 @@ pub proof fn no_drain_is_lost(before: [Input], drain: [Input], rated: RatedAmpHo
 
   claim used_after(before + drain, rated)
     == used_after(before, rated) - drain.sum(input => milliamps_in(input)) * 10 * 1000
+}
+
+// If the battery didn't look full before a rise, and the rise's latest reading was taken within 15
+// minutes of its start, that reading confirms nothing, however long it goes on standing.
+pub proof fn a_brief_rise_never_confirms(before: [Input], rise: [Input], rated: RatedAmpHours) {
+  require if readings_since_gap(before).last() is some(reading) { not looks_full(reading, rated) }
+  require rise.last() is some(:reading(_, age)) and (steps_in(rise) - 1 - age) * 10 < 15 * 60
+
+  claim not confirms_full(before + rise, rated)
+
+  run_begins_with_or_after(before, rise)
+}
+
+// The readings since the last gap are just the later ones, or those on top of all the earlier ones.
+proof fn run_begins_with_or_after(before: [Input], after: [Input]) {
+  spec run = readings_since_gap(before + after)
+  claim run.size <= steps_in(after)
+    or (readings_since_gap(before).is_prefix_of(run)
+      and run.size == readings_since_gap(before).size + steps_in(after))
+
+  if after.size > 0 { run_begins_with_or_after(before, after[..after.size - 1]) }
 }
 
 // Whatever came before a gap, a full battery is confirmed just as if the log began after it.

@@ -8,8 +8,23 @@ pub type Input =
   | gap(milliamps: Size)         // ten seconds of a gap, and what the loads that were on would draw
   | set(DisplaySetting)
 
+// The reading at each step.
 pub spec fn readings_in(history: [Input]) -> [Reading] {
   history.filter_map(input => if input is :reading(reading, _) { some(reading) } else { none })
+}
+
+// Each reading just once, at the step when it was taken.
+pub spec fn taken_in(history: [Input]) -> [Reading] {
+  history.filter_map(input => if input is :reading(reading, 0) { some(reading) } else { none })
+}
+
+// Whether every later step of a reading goes by the same values as the step just before it.
+pub spec fn holds_each_reading(history: [Input]) -> Bool {
+  every i, input in history {
+    if input is :reading(reading, age) and age > 0 {
+      i > 0 and history[i - 1] is :reading(earlier, _) and earlier == reading
+    }
+  }
 }
 
 pub spec fn readings_since_gap(history: [Input]) -> [Reading] {
@@ -35,27 +50,53 @@ pub spec fn until(history: [Input], steps: Int) -> [Input] {
 }
 
 // An input without what the sensors or the loads put in it.
-pub type Kind = reading | gap | set(DisplaySetting)
+pub spec type Kind = reading(age: Int) | gap | set(DisplaySetting)
 
 pub spec fn kinds_in(history: [Input]) -> [Kind] {
   history.map(input => match input {
-    :reading(_, _) => Kind.reading
+    :reading(_, age) => Kind.reading(age)
     :gap(_) => Kind.gap
     :set(setting) => Kind.set(setting)
   })
 }
 
-pub spec fn repeated(kind: Kind, count: Int) -> [Kind] {
-  claim result.size == max(count, 0) and every item in result { item == kind }
+pub spec fn repeated<T: Exact>(value: T, count: Int) -> [T] {
+  claim result.size == max(count, 0) and every item in result { item == value }
 
-  if count <= 0 { [] } else { repeated(kind, count - 1) + [kind] }
+  if count <= 0 { [] } else { repeated(value, count - 1) + [value] }
+}
+
+// The steps that one reading stands for.
+pub spec fn kinds_of_reading(interval: Int) -> [Kind] {
+  if interval <= 0 {
+    []
+  } else {
+    kinds_of_reading(interval - 1) + [Kind.reading(interval - 1)]
+  }
+}
+
+pub spec fn kinds_of_readings(count: Int, interval: Int) -> [Kind] {
+  if count <= 0 {
+    []
+  } else {
+    kinds_of_readings(count - 1, interval) + kinds_of_reading(interval)
+  }
+}
+
+pub proof fn runs_join_up(first: Int, second: Int, interval: Int) {
+  require first >= 0, second >= 0
+
+  claim kinds_of_readings(first, interval) + kinds_of_readings(second, interval)
+    == kinds_of_readings(first + second, interval)
+
+  if second > 0 { runs_join_up(first, second - 1, interval) }
 }
 
 // The inputs that a log calls for.
 pub spec fn kinds_of(entries: [Entry]) -> [Kind] {
   entries.flat_map(entry => match entry {
-    :readings(raw, interval) => repeated(:reading, raw.size * interval)
-    :gap(minutes) => repeated(:gap, 6 * minutes)
+    :readings(raw, interval) => kinds_of_readings(raw.size, interval)
+    :gap(minutes) => repeated(Kind.gap, 6 * minutes)
     :set(setting) => [Kind.set(setting)]
   })
 }

@@ -7,7 +7,10 @@ import ./following_crew {
   credit_starts_exact, credit_stays_exact, credit_survives_review, is_credit_exact,
   used_if_followed,
 }
-import ./history { Input, kinds_in, kinds_of, readings_in, repeated, steps_in, until }
+import ./history {
+  Input, Kind, holds_each_reading, kinds_in, kinds_of, kinds_of_reading, kinds_of_readings,
+  readings_in, repeated, runs_join_up, steps_in, taken_in, until,
+}
 import ./night_watch { Displays, NightWatch }
 import ./old_monitor { OldMonitor, Tick }
 import ./passage {
@@ -31,7 +34,8 @@ spec fn is_last_tick(estimate: Estimate, ticks: [Tick], rated: RatedAmpHours) ->
   }
 }
 
-// The same, unless it has been set since. There's a tick for each reading, and may be later ones.
+// The same, unless it has been set since. There's a tick for each step of a reading, and may be
+// later ones.
 spec fn is_old_display_after(
   estimate: Estimate,
   history: [Input],
@@ -82,12 +86,12 @@ pub type Replay {
   pub readonly watches: List<NightWatch> = [],
   estimator: Estimator,
 
-  // What has happened so far, and the firmware's answer to each reading.
+  // What has happened so far, and the firmware's answer at each step of a reading.
   history: ProofOnly<List<Input>> = proof_only([]),
   ticks: ProofOnly<List<Tick>> = proof_only([]),
 }
   claim @now == @start + 10 * steps_in(@history) and @ticks.size == readings_in(@history).size
-  claim @estimator.has_seen(@history, @rated)
+  claim @estimator.has_seen(@history, @rated) and holds_each_reading(@history)
 
   // The displays are the two monitors' own.
   claim are_displays_after(@displays, @history, @ticks, @rated)
@@ -151,6 +155,7 @@ fn Replay.new(passage: Passage, reserve: ReservePercent) -> Replay {
 // Takes ten seconds of a reading that has stood for `age` steps, and what the old monitor did.
 fn Replay.record(edit self, reading: Reading, age: Size, tick: Tick) {
   proved require @has_advised()
+  proved require age == 0 or (@history.last() is some(:reading(latest, _)) and latest == reading)
   claim @awaits_advice()
   claim @history == old @history + [:reading(reading, age)] and @ticks == old @ticks + [tick]
   claim @watches.size == old @watches.size
@@ -288,29 +293,62 @@ spec fn old_monitor_ticks() -> [Tick] {
   OldMonitor.feed.calls.flat_map(call => call.result else [])
 }
 
+// Takes a calibrated reading, and the firmware's answer at each step that it stands for.
+fn Replay.play_reading(edit self, reading: Reading, ticks: [Tick]) {
+  proved require @awaits_advice() and ticks.size > 0
+  claim @awaits_advice() and @now == old @now + 10 * ticks.size and @ticks == old @ticks + ticks
+  claim readings_in(@history) == readings_in(old @history) + repeated(reading, ticks.size)
+  claim taken_in(@history) == taken_in(old @history) + [reading]
+  claim kinds_in(@history) == kinds_in(old @history) + kinds_of_reading(ticks.size)
+
+  for age, tick in ticks {
+    invariant @awaits_advice() and @now == old @now + 10 * age
+    invariant @ticks == old @ticks + ticks[..age]
+    invariant readings_in(@history) == readings_in(old @history) + repeated(reading, age)
+    invariant taken_in(@history) == taken_in(old @history) + if age > 0 { [reading] } else { [] }
+    invariant kinds_in(@history) == kinds_in(old @history) + kinds_of_reading(age)
+    invariant age == 0 or (@history.last() is some(:reading(latest, _)) and latest == reading)
+
+    @advise()
+    @record(reading, age, tick)
+  }
+}
+
+spec fn each_repeated(readings: [Reading], count: Int) -> [Reading] {
+  readings.flat_map(reading => repeated(reading, count))
+}
+
 // The reading to go by at each step.
 fn at_each_step(readings: [Reading], interval: Interval) -> List<Reading> {
+  claim result == each_repeated(readings, interval) and result.size == readings.size * interval
+
   var steps = List<Reading>()
-  for reading in readings { steps.grow_by(interval, reading) }
+  for at, reading in readings {
+    invariant steps == each_repeated(readings[..at], interval) and steps.size == at * interval
+
+    steps.grow_by(interval, reading)
+  }
+
   steps
 }
 
-// Takes a reading for each step of some whole intervals, and the firmware's answer to each.
+// Takes a run of calibrated readings, and the firmware's answer at each of their steps.
 fn Replay.play_batch(edit self, readings: [Reading], interval: Interval, ticks: [Tick]) {
-  proved require @awaits_advice() and ticks.size == readings.size
-  claim @awaits_advice() and @now == old @now + 10 * readings.size
-  claim readings_in(@history) == readings_in(old @history) + readings
-    and @ticks == old @ticks + ticks
-  claim kinds_in(@history) == kinds_in(old @history) + repeated(:reading, readings.size)
+  proved require @awaits_advice() and ticks.size == readings.size * interval
+  claim @awaits_advice() and @now == old @now + 10 * ticks.size and @ticks == old @ticks + ticks
+  claim readings_in(@history) == readings_in(old @history) + each_repeated(readings, interval)
+  claim taken_in(@history) == taken_in(old @history) + readings
+  claim kinds_in(@history) == kinds_in(old @history) + kinds_of_readings(readings.size, interval)
 
   for at, reading in readings {
-    invariant @awaits_advice() and @now == old @now + 10 * at
-    invariant readings_in(@history) == readings_in(old @history) + readings[..at]
-    invariant @ticks == old @ticks + ticks[..at]
-    invariant kinds_in(@history) == kinds_in(old @history) + repeated(:reading, at)
+    invariant @awaits_advice() and @now == old @now + 10 * at * interval
+    invariant @ticks == old @ticks + ticks[..at * interval]
+    invariant readings_in(@history)
+      == readings_in(old @history) + each_repeated(readings[..at], interval)
+    invariant taken_in(@history) == taken_in(old @history) + readings[..at]
+    invariant kinds_in(@history) == kinds_in(old @history) + kinds_of_readings(at, interval)
 
-    @advise()
-    @record(reading, age: at % interval, ticks[at])
+    @play_reading(reading, ticks[at * interval..(at + 1) * interval])
   }
 }
 
@@ -321,23 +359,25 @@ fn Replay.play_readings(
   edit monitor: OldMonitor,
 ) {
   proved require @awaits_advice()
-  claim @awaits_advice() and @now == old @now + 10 * raw.size
-  claim kinds_in(@history) == kinds_in(old @history) + repeated(:reading, raw.size)
-  claim sent_to_calibrate() == raw and sent_to_old_monitor() == calibrated()
-  claim readings_in(@history) == readings_in(old @history) + calibrated()
+  claim @awaits_advice() and @now == old @now + 10 * raw.size * interval
+  claim kinds_in(@history) == kinds_in(old @history) + kinds_of_readings(raw.size, interval)
+  claim sent_to_calibrate() == raw and taken_in(@history) == taken_in(old @history) + calibrated()
+  claim readings_in(@history) == readings_in(old @history) + sent_to_old_monitor()
   claim @ticks == old @ticks + old_monitor_ticks()
 
   spec var done = 0
   for batch in raw.chunks(steps_per_batch / interval) {
-    invariant @awaits_advice() and 0 <= done <= raw.size and @now == old @now + 10 * done
-    invariant kinds_in(@history) == kinds_in(old @history) + repeated(:reading, done)
-    invariant sent_to_calibrate() == raw[..done] and sent_to_old_monitor() == calibrated()
+    invariant @awaits_advice() and 0 <= done <= raw.size and @now == old @now + 10 * done * interval
+    invariant kinds_in(@history) == kinds_in(old @history) + kinds_of_readings(done, interval)
+    invariant sent_to_calibrate() == raw[..done]
     invariant _rest.remaining().flat_map(part => part) == raw[done..]
-    invariant readings_in(@history) == readings_in(old @history) + calibrated()
+    invariant taken_in(@history) == taken_in(old @history) + calibrated()
+    invariant readings_in(@history) == readings_in(old @history) + sent_to_old_monitor()
     invariant @ticks == old @ticks + old_monitor_ticks()
 
-    readings = at_each_step(Sensors.calibrate(batch), interval)
-    @play_batch(readings, interval, monitor.feed(readings))
+    readings = Sensors.calibrate(batch)
+    @play_batch(readings, interval, monitor.feed(at_each_step(readings, interval)))
+    proof runs_join_up(done, batch.size, interval)
     spec done += batch.size
   }
 }
@@ -346,12 +386,14 @@ fn Replay.play_gap(edit self, minutes: GapMinutes) {
   proved require @awaits_advice()
   claim @awaits_advice() and @now == old @now + 60 * minutes
   claim readings_in(@history) == readings_in(old @history) and @ticks == old @ticks
-  claim kinds_in(@history) == kinds_in(old @history) + repeated(:gap, 6 * minutes)
+  claim taken_in(@history) == taken_in(old @history)
+  claim kinds_in(@history) == kinds_in(old @history) + repeated(Kind.gap, 6 * minutes)
 
   for done in 0..steps_in_gap(minutes) {
     invariant @awaits_advice() and @now == old @now + 10 * done
     invariant readings_in(@history) == readings_in(old @history)
-    invariant kinds_in(@history) == kinds_in(old @history) + repeated(:gap, done)
+    invariant taken_in(@history) == taken_in(old @history)
+    invariant kinds_in(@history) == kinds_in(old @history) + repeated(Kind.gap, done)
 
     @advise()
     @record_gap()
@@ -394,13 +436,14 @@ pub fn Replay.of(passage: Passage, reserve: ReservePercent) -> Replay {
       and watch.new_advice.spares_what_is_running(passage.loads, passage.switchboard)
   }
 
-  // Every reading, gap and set is replayed, in the log's order.
+  // Every reading, gap and set is replayed, in the log's order, and for just as long as it lasts.
   claim kinds_in(result.history) == kinds_of(passage.entries)
 
-  // Every reading is calibrated once, in order, and both monitors get just what comes back.
+  // Every reading is calibrated once, in order, and both monitors go by just what comes back, at
+  // each step of its interval.
   claim sent_to_calibrate() == readings_of(passage.entries)
-  claim readings_in(result.history) == calibrated()
-    and readings_in(result.history) == sent_to_old_monitor()
+  claim taken_in(result.history) == calibrated() and holds_each_reading(result.history)
+  claim readings_in(result.history) == sent_to_old_monitor()
 
   // There's one old monitor, for this battery, and none of its answers is lost.
   claim OldMonitor.start.calls.size == 1
@@ -413,7 +456,8 @@ pub fn Replay.of(passage: Passage, reserve: ReservePercent) -> Replay {
     invariant replay.now == passage.start + 10 * steps_of(passage.entries[..at])
     invariant kinds_in(replay.history) == kinds_of(passage.entries[..at])
     invariant sent_to_calibrate() == readings_of(passage.entries[..at])
-    invariant readings_in(replay.history) == calibrated() and sent_to_old_monitor() == calibrated()
+    invariant taken_in(replay.history) == calibrated()
+    invariant readings_in(replay.history) == sent_to_old_monitor()
     invariant replay.ticks == old_monitor_ticks()
 
     match entry {
