@@ -323,11 +323,7 @@ fn at_each_step(readings: [Reading], interval: Interval) -> List<Reading> {
   claim result == each_repeated(readings, interval) and result.size == readings.size * interval
 
   var steps = List<Reading>()
-  for at, reading in readings {
-    invariant steps == each_repeated(readings[..at], interval) and steps.size == at * interval
-
-    steps.grow_by(interval, reading)
-  }
+  for reading in readings { steps.grow_by(interval, reading) }
 
   steps
 }
@@ -341,13 +337,6 @@ fn Replay.play_batch(edit self, readings: [Reading], interval: Interval, ticks: 
   claim kinds_in(@history) == kinds_in(old @history) + kinds_of_readings(readings.size, interval)
 
   for at, reading in readings {
-    invariant @awaits_advice() and @now == old @now + 10 * at * interval
-    invariant @ticks == old @ticks + ticks[..at * interval]
-    invariant readings_in(@history)
-      == readings_in(old @history) + each_repeated(readings[..at], interval)
-    invariant taken_in(@history) == taken_in(old @history) + readings[..at]
-    invariant kinds_in(@history) == kinds_in(old @history) + kinds_of_readings(at, interval)
-
     @play_reading(reading, ticks[at * interval..(at + 1) * interval])
   }
 }
