@@ -19,6 +19,11 @@ year_at '32784 2540 128' | "$PROGRAM" replay - > tiny
 grep -q '^day 366 18:00  400.0 of 400.0 100%  347.4 of 400.0  86%  +52.6' tiny
 grep -q '^old lost a tiny drain  *+52.6$' tiny
 
+# Read once an hour, it's the same year.
+year_at '32784 2540 128' |
+  awk '/^[0-9]/ && count++ % 360 { next } { print } /^battery/ { print "every 60 min" }' |
+  "$PROGRAM" replay - | cmp - tiny
+
 # The heaviest drain is 199.53 A, and is still counted long after empty.
 year_at '0 2000 128' | "$PROGRAM" replay - > heavy
 grep -q '^day 366 18:00 .* -1747482.8 of 400.0' heavy

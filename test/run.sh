@@ -34,6 +34,25 @@ grep -q '^day 1 18:10   363.4 of 400.0  90%  225.9 of 323.4  69%' after
 grep -A 2 '^day 1 18:10 to' after |
   grep -q '^  new  18:10 switch off Satellite link, Cabin fans, Freezer$'
 
+# Keeps one reading in every $1, and writes it $2 times, with an interval that fills the time.
+thinned() {
+  awk -v keep="$1" -v copies="$2" '
+    /^[0-9]/ { if (count++ % keep == 0) for (i = 0; i < copies; i++) print; next }
+    { print }
+    /^battery/ && keep != copies { print "every", 10 * keep / copies, "s" }
+  ' first.log
+}
+
+# Read once a minute, the crossing gets the report that six copies of each reading get.
+thinned 6 6 | "$PROGRAM" replay - > copied
+thinned 6 1 | "$PROGRAM" replay - | cmp - copied
+
+# Read every 40 minutes, one reading catches the squall. It still fools only the old monitor.
+thinned 240 1 | grep -v '^sunset' | "$PROGRAM" replay - > slow
+grep -q '^day 8 16:40 .* old reset on a high voltage' slow
+if grep '^day 8 .* new confirmed a full battery' slow; then exit 1; fi
+grep -q '^day 11 15:20 .* new confirmed a full battery' slow
+
 # Even with every optional load off on every night, it names no essential one.
 "$PROGRAM" replay --reserve 100 > dire
 test "$(grep -c 'switch off Satellite link, Cabin fans, Freezer, Cabin lights, Fridge$' dire)" = 36
