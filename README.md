@@ -35,7 +35,7 @@ given in percent are shares of the rated capacity, so 2% is 8 A for 400 Ah.
 | | Old (firmware/monitor.c) | New (src/estimator.stet) |
 |-|-|-|
 | Counting | Whole mAh every ten seconds, so under 360 mA is nothing | Exact |
-| Full | One reading of 14.2 V or more | Half an hour at 14.1 V or more, taking 0 to 2% |
+| Full | One reading of 14.2 V or more | Half an hour at 14.1 V or more, taking 0 to 2%, and readings at least 15 minutes apart |
 | Capacity | One reading of 11.7 V or less means a fifth is left | Measured after two hours at a steady voltage, drawing at most 0.5% |
 
 ## The log
@@ -47,7 +47,8 @@ skipped. `replay -` reads it from standard input.
 | `battery 400 10:00` | The rated Ah, and the time at which the log begins. It comes first. |
 | `load essential 2200 Autopilot` | Equipment, with its average mA at night. Loads come before any reading or gap, and a name has no comma. |
 | `load optional 1300 Fridge` | Optional loads are given up in this order, but those that are already off go first. |
-| `32785 2500 128` | Ten seconds' raw counts: shunt (to 65535), voltage (to 4095) and temperature (to 255). |
+| `32785 2500 128` | A reading's raw counts: shunt (to 65535), voltage (to 4095) and temperature (to 255). |
+| `every 30 s`, `every 5 min` | Each reading from here on stands for this long: a multiple of ten seconds, up to an hour. A log begins at ten seconds. |
 | `off Fridge`, `on Fridge` | The crew really switched this load, from now on. |
 | `sunset 06:20 306072` | The sun sets now, and rises at 06:20. The actual charge in mAh is optional. |
 | `note 4 Kettle on` | The crew's note on the next 4 minutes. |
@@ -59,6 +60,23 @@ earlier line, in any case and with any spacing, and it's no mistake if the load 
 Switches never change a display, except by what a gap is taken to draw. Only readings and gaps move
 the clock. Other lines at one moment take effect in order, and all before that moment's advice and
 its sunset row.
+
+### A slower logger
+Give the logger's interval anywhere after the `battery` line. It holds until the next `every` line,
+also through gaps and sets. These two readings cover 10:00 to 10:10:
+
+    battery 400 10:00
+    every 5 min
+    32785 2500 128
+    32690 2498 128
+
+The clock still moves in ten-second steps, and both monitors go by the reading at each one. So advice
+is reviewed every ten seconds, and a night can end within a reading. Other lines, even `sunset`, take
+effect between readings, and `gap` and `note` still count in minutes.
+
+One reading may have caught a surge, so it never confirms a full battery for the new estimator,
+however long it stands for. That takes readings at least 15 minutes apart. At `every 30 min` or more,
+it waits for the second one that looks full.
 
 ### Carrying on from the last report
 Say that the last report's CHARGE table ended with this row:
@@ -88,6 +106,11 @@ logged on drew its average. The CHARGE table's `guessed` column shows the Ah tha
 off the new estimate since it was last set or confirmed full.
 
 ## Limits
+- **The count gets rougher as the readings get further apart.** A kettle that runs between two
+  readings is missed, and one that a reading catches is counted for the whole interval. On the
+  made-up crossing, the new estimate at sunset moves by up to 0.3 Ah at `every 1 min`, 2.6 Ah at
+  `every 5 min` and 6.7 Ah at `every 10 min`. A full battery and a rest are judged on fewer readings
+  too, so a rise of 15 minutes, or surges that catch successive readings, can pass for full.
 - **A gap's guess misses charging, and draws above the averages.** So the new estimate is too low
   after a sunny gap, and too high after a rough one, when its advice can fall short. The old monitor
   misses all of a gap's drain, and its advice does too.
@@ -103,17 +126,20 @@ off the new estimate since it was last set or confirmed full.
 These hold for every log that's accepted, whatever the C returns.
 
 **The displays**
-- Every reading is calibrated once, in order, and both monitors get exactly those results.
-- Every reading, gap and set is replayed in the log's order. Each minute of a gap is six steps, and
-  a set takes no time.
+- Every reading is calibrated once, in order, and both monitors go by exactly that result at each
+  step of its interval.
+- Every reading, gap and set is replayed in the log's order. A reading lasts exactly its interval,
+  each minute of a gap is six steps, and a set takes no time.
 - At each sunset and at the end, the old display is the firmware's latest answer, or the figures
   that it has been set to since. The new one, and `guessed`, are what src/estimator_rules.stet gives
   for the log so far, with that moment's sets. No night is skipped.
 - The new estimator counts every calibrated drain exactly, down to 1 mA, even past empty. It counts
   exactly 95% of a charge, until the battery is full. In a gap, it counts exactly the averages of
   the loads that are logged on, so a gap never raises it.
-- It resets to full exactly when the last half hour of readings all looked full, with no gap among
-  them. Otherwise, unless it's set, what it counts as used moves by the current alone.
+- It resets to full exactly when the readings have looked full, with no gap, for the last half hour
+  and since 15 minutes before the latest one was taken. So a shorter rise than 15 minutes never
+  resets it, at any interval. Otherwise, unless it's set, what it counts as used moves by the
+  current alone.
 - Unless it's set, its capacity changes only after two hours in which no reading drew more than
   0.5%, and the voltage moved by no more than 40 mV. After a gap, or being set, it measures nothing
   until it has confirmed a full battery. When it changes, and to what, is as NOTES.md says.
@@ -142,9 +168,9 @@ display would have shown. That's only tested, against the real firmware, on nigh
 
 Only tested: all of the C, passing a `set` on to it, the stages that the old monitor reports within
 a reading, which cause and event each drift is booked to, the rest of reading the log (including the
-figures in `set` and `gap` lines, and which load an `off` or `on` line switches, and when), printing
-the report, and the made-up passage.
+figures in `set`, `gap` and `every` lines, which readings an `every` line covers, and which load an
+`off` or `on` line switches, and when), printing the report, and the made-up passage.
 
-Checked on every call: the C runs in a sandbox, and has to return one result for each reading,
-within range. A capacity that the new estimator is set to has to fit the rating. Arithmetic that
-overflowed would stop the program, as a count past 2.5 billion Ah would.
+Checked on every call: the C runs in a sandbox, and has to return one result for each reading or
+step that it's given, within range. A capacity that the new estimator is set to has to fit the
+rating. Arithmetic that overflowed would stop the program, as a count past 2.5 billion Ah would.

@@ -44,7 +44,8 @@ pub fn is_possible_capacity(capacity: Charge, rated: RatedAmpHours) -> Bool {
   rated * amp_hour / 10 <= capacity <= rated * amp_hour
 }
 
-// What a monitor did with one reading. It counts, checks for a full battery, and then learns.
+// What a monitor did with one step of a reading. It counts, checks for a full battery, and then
+// learns.
 pub data Step {
   counted: Charge,  // This is all that it counted, even if its estimate had no room to move.
   after_counting: Charge,

@@ -108,7 +108,7 @@ pub spec fn NightWatch.advises_as(self, earlier: NightWatch) -> Bool {
     and @new_advice.charge_from == earlier.new_advice.charge_from
 }
 
-// Takes the next reading, and what the two monitors did with it.
+// Takes ten seconds of a reading, and what the two monitors did with it.
 pub fn NightWatch.record(
   edit self,
   reading: Reading,

@@ -5,7 +5,7 @@ import ./sensors { Reading }
 
 pub foreign type OldMonitor
 
-// The firmware's figures for one reading, in whole milliamp-hours.
+// The firmware's figures for one step, in whole milliamp-hours.
 pub data Tick {
   counted: i32,
   after_counting: i32,
@@ -24,7 +24,7 @@ pub port Firmware {
     guarded claim result.size == readings.size
 }
 
-// What the firmware would count for one reading of this current.
+// What the firmware would count for one step of this current.
 pub fn count(milliamps: Int) -> Charge {
   claim result == whole_milliamp_hours(flow(milliamps))
 
