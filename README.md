@@ -137,9 +137,9 @@ These hold for every log that's accepted, whatever the C returns.
   exactly 95% of a charge, until the battery is full. In a gap, it counts exactly the averages of
   the loads that are logged on, so a gap never raises it.
 - It resets to full exactly when the readings have looked full, with no gap, for the last half hour
-  and since 15 minutes before the latest one was taken. So a shorter rise than 15 minutes never
-  resets it, at any interval. Otherwise, unless it's set, what it counts as used moves by the
-  current alone.
+  and since 15 minutes before the latest one was taken. So no one rise of under 15 minutes resets
+  it, at any interval. Otherwise, unless it's set, what it counts as used moves by the current
+  alone.
 - Unless it's set, its capacity changes only after two hours in which no reading drew more than
   0.5%, and the voltage moved by no more than 40 mV. After a gap, or being set, it measures nothing
   until it has confirmed a full battery. When it changes, and to what, is as NOTES.md says.
