@@ -90,9 +90,10 @@ Begin the next log at that time, with the same rating and loads, and give each m
     set new 187.7 of 323.4
     load essential 2200 Autopilot
 
-Write 0 for a charge below zero. Add an `off` line for each load that's still off, and a `sunset`
-line if it's night. Only the rounded figures carry over: the days, the lists, the credit and
-`guessed` start again. A monitor that's set learns no capacity until it next finds the battery full.
+Write 0 for a charge below zero. Add the `every` line again for a slower logger, an `off` line for
+each load that's still off, and a `sunset` line if it's night. Only the rounded figures carry over:
+the days, the lists, the credit and `guessed` start again. A monitor that's set learns no capacity
+until it next finds the battery full.
 
 ### When the logger stops
 Write a `gap` for the lost time. If the sun set or a load was switched within it, split it in two:
@@ -108,9 +109,10 @@ off the new estimate since it was last set or confirmed full.
 ## Limits
 - **The count gets rougher as the readings get further apart.** A kettle that runs between two
   readings is missed, and one that a reading catches is counted for the whole interval. On the
-  made-up crossing, the new estimate at sunset moves by up to 0.3 Ah at `every 1 min`, 2.6 Ah at
-  `every 5 min` and 6.7 Ah at `every 10 min`. A full battery and a rest are judged on fewer readings
-  too, so a rise of 15 minutes, or surges that catch successive readings, can pass for full.
+  made-up crossing, it depends on which readings are kept. In the worst trials, the new estimate at
+  sunset moved by 3.5 Ah at `every 1 min`, 11 Ah at `every 5 min`, 13 Ah at `every 10 min` and over
+  130 Ah at `every 60 min`. A full battery and a rest are judged on fewer readings too, so a rise of
+  15 minutes, or surges that catch successive readings, can pass for full.
 - **A gap's guess misses charging, and draws above the averages.** So the new estimate is too low
   after a sunny gap, and too high after a rough one, when its advice can fall short. The old monitor
   misses all of a gap's drain, and its advice does too.
