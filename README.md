@@ -128,51 +128,60 @@ off the new estimate since it was last set or confirmed full.
 These hold for every log that's accepted, whatever the C returns.
 
 **The displays**
-- Every reading is calibrated once, in order, and both monitors go by exactly that result at each
-  step of its interval.
-- Every reading, gap and set is replayed in the log's order. A reading lasts exactly its interval,
-  each minute of a gap is six steps, and a set takes no time.
-- At each sunset and at the end, the old display is the firmware's latest answer, or the figures
-  that it has been set to since. The new one, and `guessed`, are what src/estimator_rules.stet gives
-  for the log so far, with that moment's sets. No night is skipped.
-- The new estimator counts every calibrated drain exactly, down to 1 mA, even past empty. It counts
-  exactly 95% of a charge, until the battery is full. In a gap, it counts exactly the averages of
-  the loads that are logged on, so a gap never raises it.
-- It resets to full exactly when the readings have looked full, with no gap, for the last half hour
-  and since 15 minutes before the latest one was taken. So no one rise of under 15 minutes resets
-  it, at any interval. Otherwise, unless it's set, what it counts as used moves by the current
-  alone.
-- Unless it's set, its capacity changes only after two hours in which no reading drew more than
-  0.5%, and the voltage moved by no more than 40 mV. After a gap, or being set, it measures nothing
-  until it has confirmed a full battery. When it changes, and to what, is as NOTES.md says.
-- The drift events add up to exactly the difference between the two estimates.
+- Every reading is calibrated once, and both monitors go by that result for its whole interval.
+- Every reading, gap and set is replayed in the log's order. A reading or a gap lasts exactly as
+  long as the log says, and a set takes no time.
+- No sunset is skipped. Each one, and the end, has both monitors' figures for that moment, after
+  any `set` lines. The old monitor's are the firmware's latest answer, unless it has been set since.
+- The new estimator counts every drain exactly, down to 1 mA, even past empty. It counts exactly 95%
+  of a charge, until the battery is full. Only a reset to full, a change of capacity, a gap or a
+  `set` moves it in any other way.
+- In a gap, it takes off exactly the averages of the loads that are logged on, so a gap never raises
+  it. `guessed` is the total of that since it was last set or reset to full.
+- It resets to full exactly when a run of readings, with no gap, has looked full for at least half
+  an hour, and its first and latest were taken at least 15 minutes apart. So a single rise of under
+  15 minutes never resets it. In a ten-second log, nor does one of under half an hour.
+- It measures the capacity only after two hours in which no reading drew more than 0.5%, and the
+  readings stayed within 40 mV of each other. After a gap, or being set, it measures nothing until
+  it has been reset to full. NOTES.md has the rest of this rule, which is proved too.
+- The drift events add up to exactly the difference between the two estimates, before rounding.
 
 **The advice**
+
+A monitor's *credit* is the charge that its list would have saved so far that night. Each listed
+load earns it at the average on its `load` line, and only while the log has it on.
 - Neither monitor's list ever holds a load that's marked essential, or the same load twice. A load
-  is only optional if its line says so. No two loads have the same name, and no name has a comma.
-- Each load on a list was the first unlisted optional one that was off at the time, or if none was
-  off, the first that was on. It's marked to keep off exactly if it was off. So nothing is listed to
-  switch off while an unlisted optional load is off.
-- Every ten seconds of a night, in a gap too, and after that moment's sets, each monitor has either
-  said to charge, or its estimate and its credit would leave the reserve at sunrise, with every
-  unlisted load running. A listed load earns credit only while the log has it on.
-- Judged the same way, a review adds a load only if the list so far is too short. It says to charge
-  only if every optional load is listed and that isn't enough, or if it's short at sunrise.
-- If the new estimator doesn't say to charge, a crew that has each listed load off from its time,
-  and otherwise does as the log says, has the reserve at sunrise, by the new estimator's count. That
-  takes every switch to have been logged, and the crew's battery to be found full, measured and set
-  as the log's was.
+  is only optional if its line says so. No two names are spelled exactly alike, and none has a comma.
+- A list takes the optional loads that are off first, and then those that are on, each in the log's
+  order. A load is marked to keep off exactly if it was off. So nothing is listed to switch off
+  while an unlisted optional load is off.
+- Every ten seconds of a night, even in a gap, each monitor has either said to charge, or expects to
+  have the reserve at sunrise. It goes by its estimate and its credit, with every unlisted load
+  drawing its average.
+- By that same forecast, it adds a load only if the list so far isn't enough. It says to charge only
+  if listing every optional load isn't enough, or if it's short at sunrise.
+- If the log reaches sunrise and the new estimator hasn't said to charge, a crew that followed its
+  list would have had the reserve then, by its count. That crew has each listed load off from the
+  time given, and otherwise does as the log says.
 
-**Where the proofs stop.** They begin at the log as it has been read, and end at the figures and
-lists that the report is printed from. They say nothing of how near an estimate is to the actual
-charge. The old monitor's credit is proved to follow the rule in NOTES.md, but not to match what its
-display would have shown. That's only tested, against the real firmware, on nights with no sag.
+**What the proofs take on trust.** They say nothing of how near an estimate is to the actual charge.
+- They know only the readings. In a slow log, two surges can pass for a full battery, and two quiet
+  readings an hour apart for a rest, whatever happened in between.
+- They take it that every switch was logged, and that each listed load really drew its average. If
+  one drew less, the credit is too high, and the advice may fail to say to charge.
+- They take it that a crew that followed the list would have had its battery found full, measured
+  and set just as the log's was.
 
-Only tested: all of the C, passing a `set` on to it, the stages that the old monitor reports within
-a reading, which cause and event each drift is booked to, the rest of reading the log (including the
-figures in `set`, `gap` and `every` lines, which readings an `every` line covers, and which load an
-`off` or `on` line switches, and when), printing the report, and the made-up passage.
+**Only tested.** The proofs begin at the log as it has been read, and end at the figures and lists
+that the report is printed from. These are only tested:
+- The rest of reading the log. That includes its figures, that no line is dropped, which readings an
+  `every` line covers, and which load an `off` or `on` line switches, and when.
+- That two names which differ only in case, spacing or invisible marks are refused.
+- All of the C, passing a `set` on to it, and what it reports of the stages within a step.
+- That the old monitor's credit matches what its display would have shown. It's proved to follow the
+  rule in NOTES.md, and tested against the real firmware only on nights with no sag.
+- Which cause and event each drift is booked to, printing the report, and the made-up passage.
 
-Checked on every call: the C runs in a sandbox, and has to return one result for each reading or
+**Checked on every call.** The C runs in a sandbox, and has to return one result for each reading or
 step that it's given, within range. A capacity that the new estimator is set to has to fit the
 rating. Arithmetic that overflowed would stop the program, as a count past 2.5 billion Ah would.
