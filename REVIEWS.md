@@ -61,3 +61,51 @@ which is 14.2 V at 0.7 A.
 10. **An optional load can look like an essential one.** Beside an essential `Autopilot`, an optional
     `Auto pilot`, or `Autopilot` with a Cyrillic A, is accepted and listed to switch off. Each is a
     load of its own, so the essential one is never listed.
+
+## 2027-01-07, a second look
+**No bug found.** This review looked where the one above didn't, and has six more limits for the
+owner.
+
+### What was tried
+- 3,000 random logs against a separate model of the drift, in Python. Every event's time, length,
+  rounded Ah, cause and note matched, and so did each cause's total. All ten causes came up.
+- 203 seeds of the made-up crossing. Each books the calm, the squall and the kettle to the right
+  note, learns 318 to 329 Ah for the actual 310, and lists nothing essential.
+- Carrying on from the report at noon on days 2, 3 and 4, against the whole log.
+- Pairs of logs, in which the second crew follows the first one's advice.
+- A year with an `every`, `gap`, `set` or switch at every reading, and ten years of hourly events
+  with notes (each under 3 s). A month with 1,000 loads (5 s).
+- Suspending the program for 70 s, and four runs at once, which all gave the same report. Killing
+  either C process, losing main.foreign and closing standard input or output each gave an error, and
+  no report.
+
+### For the owner to decide
+Worst first, with the logs written as above.
+
+11. **Following the new estimator's list can leave it short, though rule 4 of NOTES.md says that it
+    can't.** README.md names this as taken on trust by the proofs, but not under Limits.
+    `battery 100 10:00 / load essential 300 Light / load optional 3000 Fridge / every 60 min /
+    HIGH ×2 / 31964 2485 128 ×6 / sunset 06:00 / 32243 2400 128 ×12` says only to switch off the
+    fridge. A crew that does (`off Fridge`, and `32736` for `32243`) lets the battery rest, so the
+    estimator measures 53.3 Ah and ends at 37%, for a reserve of 50%. Only that crew's own log says
+    to charge, at 20:00. A reset to full at night can do the same, if the crew's saving lifts the
+    charging current past 2%: 42% in one trial. Should rule 4 name these exceptions?
+12. **Carrying on from a report can lose the only chance to learn the capacity.** Cut the made-up
+    crossing at noon on day 2, and carry on as README.md says. The calm then measures nothing, and
+    the new estimator believes in 400 Ah until landfall. At day 9's sunset it shows 302.4 Ah for an
+    actual 210.0, and says to leave everything on, which would leave about 36% at sunrise. The whole
+    log says to switch off three loads. README.md gives the rule, but not this cost. A crew that
+    starts a log each day would seldom learn any capacity.
+13. **A rough gap hides the word to charge from the new estimator too.** `battery 100 18:00`, the
+    loads of 3 and `sunset 06:00 / gap 720` says only to switch off the fridge. If the pilot really
+    drew 6 A, a crew that does ends at 28%. README.md names this.
+14. **A dead sensor is believed.** `battery 400 10:00 / every 5 min / 0 0 0 ×12` is an hour at 0 V,
+    and takes 199.4 Ah off both displays. It isn't refused, marked as guessed or shown as drift.
+    Should a reading that no battery could give be a mistake in the log?
+15. **A night with no `sunset` line gets no advice, and no warning.**
+    `battery 100 18:00 / every 60 min / 31800 2485 128 ×12` ends at 28%, with no word to charge. Only
+    the count of nights and the missing CHARGE row show it.
+16. **Joining events can hide what happened.** `battery 400 10:00 / set both 100 of 400 /
+    note 1 Squall / 32900 2900 128 / 31000 2500 128 ×120` books +300.0 Ah to the squall. Add one more
+    `32900 2900 128`, and it's a 20-minute event with no note. Two sets that cancel, of 100 Ah and 20
+    minutes apart, print as `1 smaller event`. NOTES.md gives these rules.
