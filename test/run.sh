@@ -13,6 +13,9 @@ test "$(grep -v '^#' first.log | cksum)" != "$(grep -v '^#' second.log | cksum)"
 "$PROGRAM" replay first.log | cmp - report
 "$PROGRAM" passage | "$PROGRAM" replay - | cmp - report
 
+# The whole report stays as it is.
+cmp report "$(dirname "$0")/crossing.report"
+
 # The report has the lines that README.md quotes.
 grep -q '^day 8 16:40     10 s   +57.6  old reset on a high voltage  A squall' report
 grep -q '^day 13 05:30    10 s  -215.2  old changed its capacity     Electric kettle' report
