@@ -804,4 +804,19 @@ test "a wrong `every` line is refused, with the reason" with scenarios {
   })
 }
 
+test "a dead sensor is refused, with its line and the advice to write a gap" with scenarios {
+  reason = "a voltage count outside 1000 to 4000 means a faulty sensor, "
+    + "so write a `gap` line for that time"
+  with_tool(() => {
+    for (log, line_number) in [
+      ("every 5 min\n" + "0 0 0\n".repeat(12), 3),
+      ("0 1000 128\n65535 4000 128\n32785 4001 128\n", 4),
+      ("32785 1000 0\n32785 999 128\n", 3),
+    ] {
+      expect run_command("replay -", input: "battery 400 10:00\n{log}")
+        == CommandResult { exit_code: 1, stderr: "battery-count: line {line_number}: {reason}\n" }
+    }
+  })
+}
+
 const surge_report: Str = embed "../test/surge.report"
