@@ -72,6 +72,14 @@ pub spec fn Passage.has_orderly_nights(self) -> Bool {
     and @steps == steps_of(@entries)
 }
 
+pub spec fn Passage.has_believable_voltages(self) -> Bool {
+  every entry in @entries {
+    if entry is :readings(run, _) {
+      every reading in run { 1000 <= reading.voltage <= 4000 }
+    }
+  }
+}
+
 pub table Problem | message: Str {
   bad_battery     | "expected `battery AH HH:MM` first, with 1 to 65535 Ah"
   bad_load        | "expected `load essential|optional MA NAME`, with 1 to 200000 mA"
@@ -209,6 +217,7 @@ fn Passage.add_line(edit self, line: Str, edit load_names: Map<Text, Text>) {
   claim if have_clear_names(old @loads) { have_clear_names(@loads) }
   claim every load in @loads { (old @loads).has(load) or load_on(line) == load }
   claim if (old self).has_orderly_nights() { @has_orderly_nights() }
+  claim if (old self).has_believable_voltages() { @has_believable_voltages() }
 
   if line.chars.any(c => c.is_unsafe_to_print()) { fail Problem.unprintable }
 
@@ -249,7 +258,9 @@ fn Passage.add_line(edit self, line: Str, edit load_names: Map<Text, Text>) {
 
 pub fn Passage.read(log: Str) -> Passage {
   claim if succeeds {
-    result.has_orderly_nights() and have_clear_names(result.loads)
+    result.has_orderly_nights()
+      and result.has_believable_voltages()
+      and have_clear_names(result.loads)
   }
 
   // Each load is just as one of the lines gives it, so none loses its mark on the way.

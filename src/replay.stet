@@ -396,6 +396,9 @@ spec fn readings_of(entries: [Entry]) -> [RawReading] {
 pub fn Replay.of(passage: Passage, reserve: ReservePercent) -> Replay {
   proved require passage.has_orderly_nights()
 
+  // Every report needs a replay, so none is made from a faulty sensor's voltage.
+  proved require passage.has_believable_voltages()
+
   claim result.rated == passage.rated and result.start == passage.start
   claim result.loads == passage.loads and result.nights == passage.nights
   claim identical(result.switchboard, passage.switchboard)
