@@ -26,6 +26,7 @@
 10. The new estimator never measures capacity from a count that includes a gap or a set figure.
 11. Each reading's current is counted for exactly its interval, and the clock neither gains nor
     loses time.
+12. No report is made from a voltage count outside 1000 to 4000.
 
 ## Other rules
 - Both monitors begin by assuming a full battery of the rated capacity, unless they're set.
@@ -86,3 +87,5 @@
 - An `every` line changes only the readings after it. It doesn't interrupt the half hour of looking
   full, or a rest.
 - The two hours of rest go by the clock, so two readings at `every 60 min` can make them.
+- A voltage count below zero is blamed on the sensor too. A reading with any other mistake, such as
+  a count that's too large for its converter, is refused for that first.

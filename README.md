@@ -47,7 +47,7 @@ skipped. `replay -` reads it from standard input.
 | `battery 400 10:00` | The rated Ah, and the time at which the log begins. It comes first. |
 | `load essential 2200 Autopilot` | Equipment, with its average mA at night. Loads come before any reading or gap, and a name has no comma. |
 | `load optional 1300 Fridge` | Optional loads are given up in this order, but those that are already off go first. |
-| `32785 2500 128` | A reading's raw counts: shunt (to 65535), voltage (to 4095) and temperature (to 255). |
+| `32785 2500 128` | A reading's raw counts: shunt (to 65535), voltage (1000 to 4000) and temperature (to 255). |
 | `every 30 s`, `every 5 min` | Each reading from here on stands for this long: a multiple of ten seconds, up to an hour. A log begins at ten seconds. |
 | `off Fridge`, `on Fridge` | The crew really switched this load, from now on. |
 | `sunset 06:20 306072` | The sun sets now, and rises at 06:20. The actual charge in mAh is optional. |
@@ -106,6 +106,9 @@ The old monitor stays as it was. The new estimator assumes that nothing charged,
 logged on drew its average. The CHARGE table's `guessed` column shows the Ah that gaps have taken
 off the new estimate since it was last set or confirmed full.
 
+A voltage count under 1000 or over 4000, about 5 V and 20 V, means a faulty sensor. That's a mistake
+in the log, so there's no report. Write a `gap` in place of those readings.
+
 ## Limits
 - **The count gets rougher as the readings get further apart.** A kettle that runs between two
   readings is missed, and one that a reading catches is counted for the whole interval. On the
@@ -128,6 +131,7 @@ off the new estimate since it was last set or confirmed full.
 These hold for every log that's accepted, whatever the C returns.
 
 **The displays**
+- No reading has a voltage count outside 1000 to 4000.
 - Every reading is calibrated once, and both monitors go by that result for its whole interval.
 - Every reading, gap and set is replayed in the log's order. A reading or a gap lasts exactly as
   long as the log says, and a set takes no time.

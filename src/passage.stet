@@ -3,7 +3,7 @@ import unicode
 import ./charge {
   Charge, DisplaySetting, RatedAmpHours, amp_hour, is_possible_capacity, milliamp_hour,
 }
-import ./sensors { RawReading, VoltageCounts, seconds_per_step }
+import ./sensors { RawReading, max_voltage_counts, seconds_per_step }
 import ./ship_time { Time, TimeOfDay }
 import ./switchboard { Switchboard }
 
@@ -98,6 +98,7 @@ pub table Problem | message: Str {
   bad_every       | "expected `every NUMBER s|min`, with a whole number in digits"
   bad_interval    | "the interval has to be a multiple of ten seconds, from ten seconds to an hour"
   bad_reading     | "expected load, off, on, note, sunset, set, gap, every, or three counts up to 65535, 4095 and 255"
+  faulty_sensor   | "a voltage count outside 1000 to 4000 means a faulty sensor, so write a `gap` line for that time"
   unprintable     | "the line has a control character"
 }
 
@@ -183,13 +184,14 @@ fn read_every(text: Str) -> Interval {
   Interval.of(seconds / seconds_per_step) else fail Problem.bad_interval
 }
 
-fn read_counts(line: Str) -> RawReading? {
-  [shunt, voltage, temperature] = line.words().list() else return none
-  RawReading {
-    shunt: try u16.of(try shunt.to_int()),
-    voltage: try VoltageCounts.of(try voltage.to_int()),
-    temperature: try u8.of(try temperature.to_int()),
-  }
+fn read_counts(line: Str) -> RawReading {
+  [some(shunt_counts), some(voltage), some(temperature_counts)] =
+    line.words().map(word => word.to_int()) else fail Problem.bad_reading
+  shunt = u16.of(shunt_counts) else fail Problem.bad_reading
+  temperature = u8.of(temperature_counts) else fail Problem.bad_reading
+  if voltage > max_voltage_counts { fail Problem.bad_reading }
+  if not (1000 <= voltage <= 4000) { fail Problem.faulty_sensor }  // about 5 V to 20 V
+  RawReading { shunt, voltage, temperature }
 }
 
 // The switchboard and the advice know a load by its name, and lists are printed with commas.
@@ -252,7 +254,7 @@ fn Passage.add_line(edit self, line: Str, edit load_names: Map<Text, Text>) {
       @steps += steps_in_gap(minutes)
     }
     "every" => @interval = read_every(rest)
-    else => @add_reading(read_counts(line) else fail Problem.bad_reading)
+    else => @add_reading(read_counts(line))
   }
 }
 

@@ -10,11 +10,11 @@ const sample = """
   sunset 06:00 250000
   note 2 Kettle on
   off Cabin fans
-  0 4095 255
+  0 4000 255
   set  new 187.7  of 323
-  1 2 3
+  1 2000 3
   every  1 min
-  4 5 6
+  4 1000 6
   gap 2
   """
 
@@ -33,7 +33,7 @@ test "each kind of line is read, at the time that the readings have reached" {
       :readings(
         [
           RawReading { shunt: 32_785, voltage: 2500, temperature: 128 },
-          RawReading { shunt: 0, voltage: 4095, temperature: 255 },
+          RawReading { shunt: 0, voltage: 4000, temperature: 255 },
         ],
         1,
       ),
@@ -43,8 +43,8 @@ test "each kind of line is read, at the time that the readings have reached" {
         charge: 187_700 * milliamp_hour,
         capacity: 323 * amp_hour,
       }),
-      :readings([RawReading { shunt: 1, voltage: 2, temperature: 3 }], 1),
-      :readings([RawReading { shunt: 4, voltage: 5, temperature: 6 }], 6),
+      :readings([RawReading { shunt: 1, voltage: 2000, temperature: 3 }], 1),
+      :readings([RawReading { shunt: 4, voltage: 1000, temperature: 6 }], 6),
       :gap(2),
     ],
     steps: 21,
@@ -56,7 +56,7 @@ test "each kind of line is read, at the time that the readings have reached" {
 }
 
 test "a log has to begin with its battery" {
-  log = each("", "1 2 3", "battery 400", "battery 0 18:00", "battery 65536 18:00", "every 30 s")
+  log = each("", "1 2000 3", "battery 400", "battery 0 18:00", "battery 65536 18:00", "every 30 s")
   expect Passage.read(log) fails BadLog { line_number: 1, problem: :bad_battery }
 }
 
@@ -67,18 +67,18 @@ const mistakes: List<(Text, Problem)> = [
   ("load optional 100", :bad_load),
   ("load essential 100 Lights, cabin", :comma_in_name),
   ("load optional 100 Radar,", :comma_in_name),
-  ("1 2 3\nload optional 100 Radar", :late_load),
+  ("1 2000 3\nload optional 100 Radar", :late_load),
   ("load essential 100 Radar\nload optional 100 RADAR", :repeated_load),
   ("load essential 180 Masthead light\nload optional 180 Masthead  light", :repeated_load),
   ("load optional 100 Radar\noff", :bad_switch),
   ("load optional 100 \u{200b}\non ", :bad_switch),
-  ("load optional 100 Fridge\n1 2 3\noff Frige", :unknown_load),
+  ("load optional 100 Fridge\n1 2000 3\noff Frige", :unknown_load),
   ("on Radar", :unknown_load),
   ("note 5", :bad_note),
   ("note -5 Calm", :bad_note),
   ("sunset", :bad_sunset),
   ("sunset 06:00 -1", :bad_sunset),
-  ("sunset 06:00\n1 2 3\nsunset 06:00", :early_sunset),
+  ("sunset 06:00\n1 2000 3\nsunset 06:00", :early_sunset),
   ("set", :bad_set),
   ("set 100 of 400", :bad_set),
   ("set New 100 of 400", :bad_set),
@@ -118,13 +118,17 @@ const mistakes: List<(Text, Problem)> = [
   ("every 3600 s\nevery 3610 s", :bad_interval),
   ("every 60 min\nevery 61 min", :bad_interval),
   ("every 9000000000000000000 min", :bad_interval),
-  ("every 1 min\n1 2 3\nload optional 100 Radar", :late_load),
-  ("sunset 06:00\nevery 60 min\n1 2 3\nsunset 06:00", :early_sunset),
+  ("every 1 min\n1 2000 3\nload optional 100 Radar", :late_load),
+  ("sunset 06:00\nevery 60 min\n1 2000 3\nsunset 06:00", :early_sunset),
   ("65536 0 0", :bad_reading),
   ("0 4096 0", :bad_reading),
   ("0 0 256", :bad_reading),
   ("1 2", :bad_reading),
+  ("1 2000 3 4", :bad_reading),
+  ("1 x 3", :bad_reading),
   ("battery 400 18:00", :bad_reading),
+  ("0 0 0", :faulty_sensor),
+  ("32785 -1 128", :faulty_sensor),
   ("note 5 \u{1b}[2J", :unprintable),
 ]
 
@@ -142,20 +146,35 @@ test "a mistake is reported with its line" {
   }
 }
 
+test "a reading is taken just if its voltage count is from 1000 to 4000" {
+  (shunt, temperature): (u16, u8) = (each(0, 65_535), each(0, 255))
+  for voltage in 0..=4100 {
+    log = "battery 400 18:00\n{shunt} {voltage} {temperature}\n"
+    match voltage {
+      1000..=4000 => {
+        reading = RawReading { shunt, voltage, temperature }
+        expect Passage.read(log).entries == [:readings([reading], 1)]
+      }
+      0..=999 | 4001..=4095 => expect Passage.read(log) fails BadLog { problem: :faulty_sensor, .. }
+      else => expect Passage.read(log) fails BadLog { problem: :bad_reading, .. }
+    }
+  }
+}
+
 test "a reading moves the clock by just its interval, in either unit" {
   log = "battery 400 00:00\nevery"
   for seconds in 10..=3600 by 10 {
-    expect Passage.read("{log} {seconds} s\n1 2 3\n1 2 3").end() == 2 * seconds
+    expect Passage.read("{log} {seconds} s\n1 2000 3\n1 2000 3").end() == 2 * seconds
   }
 
   for minutes in 1..=60 {
-    expect Passage.read("{log} 0{minutes} min\n1 2 3").end() == 60 * minutes
+    expect Passage.read("{log} 0{minutes} min\n1 2000 3").end() == 60 * minutes
   }
 }
 
 test "an interval holds through gaps and sets, and its own line takes no time" {
   log = "battery 400 00:00\nevery 5 min\nload optional 100 Radar\n"
-    + "gap 1\n1 2 3\nset old 1 of 400\n1 2 3\nevery 60 min"
+    + "gap 1\n1 2000 3\nset old 1 of 400\n1 2000 3\nevery 60 min"
   expect Passage.read(log).end() == 11 * 60
 }
 
@@ -198,7 +217,7 @@ test "each load is as the last line before the next reading left it" (lines: Lis
   for line in lines {
     match line {
       :reading => {
-        log.add("1 2 3\n")
+        log.add("1 2000 3\n")
         moments.push(are_off)
       }
       :off(gear) | :on(gear) => {

@@ -161,7 +161,7 @@ table Current | shunt: u16 {
 }
 
 table Voltage | counts: Int {
-  dead        | 0
+  lowest      | 1000
   sagging     | 2300
   half        | 2420
   high        | 2890

@@ -4,7 +4,8 @@
 // Both monitors work in steps of this fixed length.
 pub const seconds_per_step = 10
 
-pub type VoltageCounts = Int where 0 <= it <= 4095  // The converter has 12 bits.
+pub const max_voltage_counts = 4095  // The converter has 12 bits.
+pub type VoltageCounts = Int where 0 <= it <= max_voltage_counts
 
 // What the analog-to-digital converters give, before calibration.
 pub data RawReading { shunt: u16, voltage: VoltageCounts, temperature: u8 }
