@@ -819,4 +819,59 @@ test "a dead sensor is refused, with its line and the advice to write a gap" wit
   })
 }
 
+test "a night with no sunset is named, and isn't counted" with scenarios {
+  expect_report(
+    "battery 100 18:00\nevery 60 min\n{readings(31_800, 12)}",
+    """
+      CHARGE at each sunset and at the end, in Ah. Drift is old minus new.
+                          old monitor       new estimator  drift  actual
+      day 2 06:00  30.9 of 100.0  30%  28.1 of 100.0  28%   +2.8       -
+
+      DRIFT by event
+                    for    Ah  cause                  crew's note
+      day 1 18:00  12 h  +2.8  old dropped fractions
+      in all             +2.8
+
+      DRIFT by cause, in Ah
+      old lost a tiny drain          0.0
+      old dropped fractions         +2.8
+      old sat at full or empty       0.0
+      new sat at full                0.0
+      old reset on a high voltage    0.0
+      new confirmed a full battery   0.0
+      old changed its capacity       0.0
+      new measured the capacity      0.0
+
+      ADVICE to have 50% left at sunrise
+      day 2 00:00 has no advice, as no sunset was logged
+      Both would leave everything on for 0 of 0 nights.
+      """,
+  )
+}
+
+test "a midnight in a gap is named, but not one at a sunrise or the log's ends" with scenarios {
+  log = """
+    battery 100 00:00
+    load essential 3000 Pilot
+    load optional 3000 Fridge
+    every 60 min
+    {readings(32_785, 42, voltage: 2500)}
+    sunset 06:00
+    {readings(32_785, 24, voltage: 2500)}
+    sunset 00:00
+    {readings(32_785, 29, voltage: 2500)}
+    gap 120
+    {readings(32_785, 23, voltage: 2500)}
+    """
+
+  expect_advice(log, """
+    day 2 00:00 has no advice, as no sunset was logged
+    day 2 18:00 to 06:00
+      old  18:00 switch off Fridge
+      new  18:00 switch off Fridge
+    day 5 00:00 has no advice, as no sunset was logged
+    Both would leave everything on for 1 of 2 nights.
+    """)
+}
+
 const surge_report: Str = embed "../test/surge.report"
