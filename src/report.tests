@@ -54,3 +54,62 @@ test "a printed list reads back as just the loads that are on it" (
   list = line.cut_text(" off ").1 else panic("both loads are listed")
   expect list.split(',').map(name => copy name.trim()) == names
 }
+
+// Few times, so that a log's ends, its sunsets and its sunrises often fall on midnight or beside
+// it.
+table Mark    | minutes: Size {
+  midnight    | 0
+  just_after  | 1
+  morning     | 6 * 60
+  evening     | 18 * 60
+  just_before | 24 * 60 - 1
+}
+
+// From 1 to 1440.
+fn Mark.minutes_from(self, now: Int) -> Int { (@minutes - now - 1).floor_mod(1440) + 1 }
+
+type Stretch = readings_until(Mark) | gap_until(Mark) | night_until(Mark)
+
+test "every midnight within a log is in a logged night or is named, never both, in time order" (
+  start: Mark,
+  stretches: [Stretch?; 8],
+) {
+  set_time_limit(120s)
+
+  // Times are in minutes. The pilot makes every night short of the reserve, so each is printed.
+  var log = "battery 1 {clock(60 * start.minutes)}\nload essential 9000 Pilot\nevery 1 min\n"
+  var now: Int = start.minutes, nights = List<(Int, Int)>()
+  for stretch in stretches {
+    match stretch {
+      some(:readings_until(mark)) => {
+        log.add("32785 2500 128\n".repeat(mark.minutes_from(now)))
+        now += mark.minutes_from(now)
+      }
+      some(:gap_until(mark)) => {
+        log.add("gap {mark.minutes_from(now)}\n")
+        now += mark.minutes_from(now)
+      }
+      some(:night_until(mark)) if nights.all(((_, sunrise)) => sunrise <= now) => {
+        log.add("sunset {clock(60 * mark.minutes)}\n")
+        nights.push((now, now + mark.minutes_from(now)))
+      }
+      else => {}
+    }
+  }
+
+  var expected = List<Text>()
+  for time in start.minutes..=now {
+    is_in_a_night = nights.any(((sunset, sunrise)) => sunset <= time <= sunrise)
+    if time % 1440 == 0 and start.minutes < time < now and not is_in_a_night {
+      expected.push("day {time / 1440 + 1} 00:00 has no advice, as no sunset was logged")
+    }
+
+    if nights.any(((sunset, _)) => sunset == time) { expected.push(day_and_clock(60 * time)) }
+  }
+
+  passage = Passage.read(log)
+  report = write(passage, Replay.of(passage, 100), 100)
+  advice = report.cut_text("ADVICE").1 else panic("every report has advice")
+  headings = advice.lines().filter(line => line.starts_with("day "))
+  expect headings.map(line => copy line.cut_text(" to ").0) == expected
+}
