@@ -27,6 +27,7 @@
 11. Each reading's current is counted for exactly its interval, and the clock neither gains nor
     loses time.
 12. No report is made from a voltage count outside 1000 to 4000.
+13. Every midnight within the log is in a logged night or is named, never both.
 
 ## Other rules
 - Both monitors begin by assuming a full battery of the rated capacity, unless they're set.

@@ -61,6 +61,15 @@ Switches never change a display, except by what a gap is taken to draw. Only rea
 the clock. Other lines at one moment take effect in order, and all before that moment's advice and
 its sunset row.
 
+### A forgotten sunset
+A night gets advice only if the log has its `sunset` line. So for each midnight that's in no logged
+night, ADVICE has a line like this, in time order among the nights:
+
+    day 10 00:00 has no advice, as no sunset was logged
+
+Only midnights after the log's start and before its end count, in a gap too. A night includes the
+moments of its sunset and sunrise. The line doesn't count as a night, or change the exit code.
+
 ### A slower logger
 Give the logger's interval anywhere after the `battery` line. It holds until the next `every` line,
 also through gaps and sets. These two readings cover 10:00 to 10:10:
@@ -119,6 +128,9 @@ in the log, so there's no report. Write a `gap` in place of those readings.
 - **A gap's guess misses charging, and draws above the averages.** So the new estimate is too low
   after a sunny gap, and too high after a rough one, when its advice can fall short. The old monitor
   misses all of a gap's drain, and its advice does too.
+- **A forgotten sunset is found by the log's clock.** So its line also appears where midnight isn't
+  dark, as in a polar summer or with a clock that's far from local time. A forgotten night isn't
+  named unless the log runs through a midnight of it.
 - **A switch that wasn't logged is still credited twice.** If a listed load was really off and the
   log doesn't say so, the advice may fail to say to charge.
 - **The old monitor's advice can fall short after a sag.** A crew that followed it would have taught
@@ -167,6 +179,8 @@ load earns it at the average on its `load` line, and only while the log has it o
 - If the log reaches sunrise and the new estimator hasn't said to charge, a crew that followed its
   list would have had the reserve then, by its count. That crew has each listed load off from the
   time given, and otherwise does as the log says.
+- The midnights to name are exactly those after the log's start and before its end that are in no
+  logged night. Printing them, once each and in time order, is only tested.
 
 **What the proofs take on trust.** They say nothing of how near an estimate is to the actual charge.
 - They know only the readings. In a slow log, two surges can pass for a full battery, and two quiet

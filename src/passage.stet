@@ -47,6 +47,30 @@ pub fn Passage.has_gap(self) -> Bool { @entries.any(entry => entry is :gap(_)) }
 
 pub fn Passage.has_set(self) -> Bool { @entries.any(entry => entry is :set(_)) }
 
+spec fn Passage.is_midnight_without_a_night(self, time: Int) -> Bool {
+  time % 86_400 == 0
+    and @start < time < @start + 10 * @steps
+    and every night in @nights { time < night.sunset or night.sunrise < time }
+}
+
+pub fn Passage.midnights_without_a_night(self) -> List<Time> {
+  // Every midnight within the log is in a logged night or in this list, and never in both.
+  claim every time: Time { result.has(time) == @is_midnight_without_a_night(time) }
+
+  var midnights = List<Time>()
+  for midnight in ship_time.day..@end() by ship_time.day {
+    invariant every time: Time {
+      midnights.has(time) == (time < midnight and @is_midnight_without_a_night(time))
+    }
+
+    if not @nights.any(night => night.sunset <= midnight <= night.sunrise) {
+      midnights.push(midnight)
+    }
+  }
+
+  midnights
+}
+
 pub spec fn steps_of(entries: [Entry]) -> Int {
   entries.sum(entry => match entry {
     :readings(raw, interval) => raw.size * interval

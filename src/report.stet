@@ -138,8 +138,9 @@ fn advice_lines(monitor: Str, advice: Advice, sunrise: Time) -> Text {
   "  {monitor}  {lines.join("\n       ")}\n"
 }
 
-fn advice_section(replay: Replay, reserve: ReservePercent, end: Time) -> Text {
-  var text = "ADVICE to have {reserve}% left at sunrise\n", quiet_nights = 0
+fn advice_section(passage: Passage, replay: Replay, reserve: ReservePercent) -> Text {
+  end = passage.end()
+  var blocks = List<(Time, Text)>(), quiet_nights = 0
   for watch in replay.watches {
     is_cut_short = end < watch.night.sunrise
     if is_quiet(watch.old_advice) and is_quiet(watch.new_advice) and not is_cut_short {
@@ -147,14 +148,22 @@ fn advice_section(replay: Replay, reserve: ReservePercent, end: Time) -> Text {
       continue
     }
 
-    text.add("{day_and_clock(watch.night.sunset)} to {clock(watch.night.sunrise)}")
+    var text = "{day_and_clock(watch.night.sunset)} to {clock(watch.night.sunrise)}"
     text.add(if is_cut_short { ", but the log ends at {clock(end)}\n" } else { "\n" })
     text.add(advice_lines("old", watch.old_advice, watch.night.sunrise))
     text.add(advice_lines("new", watch.new_advice, watch.night.sunrise))
+    blocks.push((watch.night.sunset, text))
   }
 
+  for midnight in passage.midnights_without_a_night() {
+    blocks.push((midnight, "{day_and_clock(midnight)} has no advice, as no sunset was logged\n"))
+  }
+
+  blocks.sort_by(((time, _)) => time)
   nights = replay.watches.size.with_noun("night", "nights")
-  text + "Both would leave everything on for {quiet_nights} of {nights}.\n"
+  "ADVICE to have {reserve}% left at sunrise\n"
+    + blocks.map(((_, text)) => text).join("")
+    + "Both would leave everything on for {quiet_nights} of {nights}.\n"
 }
 
 pub fn write(passage: Passage, replay: Replay, reserve: ReservePercent) -> Text {
@@ -163,6 +172,6 @@ pub fn write(passage: Passage, replay: Replay, reserve: ReservePercent) -> Text 
     displays_section(passage, replay),
     events_section(events, passage.notes),
     causes_section(events, passage),
-    advice_section(replay, reserve, passage.end()),
+    advice_section(passage, replay, reserve),
   ].join("\n")
 }

@@ -37,6 +37,12 @@ grep -q '^day 1 18:10   363.4 of 400.0  90%  225.9 of 323.4  69%' after
 grep -A 2 '^day 1 18:10 to' after |
   grep -q '^  new  18:10 switch off Satellite link, Cabin fans, Freezer$'
 
+# Without day 9's sunset, that night is named between its neighbors.
+awk '!/^sunset/ || ++count != 9' first.log | "$PROGRAM" replay - > forgotten
+test "$(grep -c 'no advice' forgotten)" = 1
+grep -A 3 '^day 8 18:10 to' forgotten |
+  grep -q '^day 10 00:00 has no advice, as no sunset was logged$'
+
 # Keeps one reading in every $1, and writes it $2 times, with an interval that fills the time.
 thinned() {
   awk -v keep="$1" -v copies="$2" '
