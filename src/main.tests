@@ -874,4 +874,118 @@ test "a midnight in a gap is named, but not one at a sunrise or the log's ends" 
     """)
 }
 
+test "a second gust doesn't hide the squall" with scenarios {
+  log = """
+    battery 400 10:00
+    set both 100 of 400
+    note 1 Squall
+    32900 2900 128
+    every 20 min
+    31000 2500 128
+    every 10 s
+    32900 2900 128
+    """
+
+  expect_report(log, """
+    CHARGE at each sunset and at the end, in Ah. Drift is old minus new.
+                         old monitor       new estimator   drift  actual
+    day 1 10:20  400.0 of 400.0 100%  96.4 of 400.0  24%  +303.6       -
+
+    DRIFT by event
+                  for      Ah  cause                        crew's note
+    day 1 10:00  10 s  +300.0  old reset on a high voltage  Squall
+    day 1 10:20  10 s    +3.6  old reset on a high voltage
+                          0.0  1 smaller event
+    in all             +303.6
+
+    DRIFT by cause, in Ah
+    old lost a tiny drain            0.0
+    old dropped fractions            0.0
+    old sat at full or empty         0.0
+    new sat at full                  0.0
+    old reset on a high voltage   +303.6
+    new confirmed a full battery     0.0
+    old changed its capacity         0.0
+    new measured the capacity        0.0
+    the crew set a display           0.0
+
+    ADVICE to have 50% left at sunrise
+    Both would leave everything on for 0 of 0 nights.
+    """)
+}
+
+test "two sets that cancel, 20 minutes apart, are both shown" with scenarios {
+  log = """
+    battery 400 10:00
+    set old 250 of 400
+    set new 350 of 400
+    every 20 min
+    32785 2500 128
+    set old 350 of 400
+    """
+
+  expect_report(log, """
+    CHARGE at each sunset and at the end, in Ah. Drift is old minus new.
+                         old monitor        new estimator  drift  actual
+    day 1 10:20  350.0 of 400.0  87%  350.0 of 400.0  87%    0.0       -
+
+    DRIFT by event
+                  for      Ah  cause                   crew's note
+    day 1 10:00  10 s  -100.0  the crew set a display
+    day 1 10:20  10 s  +100.0  the crew set a display
+    in all                0.0
+
+    DRIFT by cause, in Ah
+    old lost a tiny drain         0.0
+    old dropped fractions         0.0
+    old sat at full or empty      0.0
+    new sat at full               0.0
+    old reset on a high voltage   0.0
+    new confirmed a full battery  0.0
+    old changed its capacity      0.0
+    new measured the capacity     0.0
+    the crew set a display        0.0
+
+    ADVICE to have 50% left at sunrise
+    Both would leave everything on for 0 of 0 nights.
+    """)
+}
+
+test "a reset that's repeated at each step is one event, until a step has none" with scenarios {
+  log = """
+    battery 400 10:00
+    set both 100 of 400
+    note 1 Squall
+    {readings(26_870, 6, voltage: 2900)}
+    26870 2500 128
+    26870 2900 128
+    """
+
+  expect_report(log, """
+    CHARGE at each sunset and at the end, in Ah. Drift is old minus new.
+                         old monitor       new estimator   drift  actual
+    day 1 10:01  400.0 of 400.0 100%  99.2 of 400.0  24%  +300.8       -
+
+    DRIFT by event
+                   for      Ah  cause                        crew's note
+    day 1 10:00  1 min  +300.6  old reset on a high voltage  Squall
+                          +0.2  2 smaller events
+    in all              +300.8
+
+    DRIFT by cause, in Ah
+    old lost a tiny drain            0.0
+    old dropped fractions            0.0
+    old sat at full or empty         0.0
+    new sat at full                  0.0
+    old reset on a high voltage   +300.8
+    new confirmed a full battery     0.0
+    old changed its capacity         0.0
+    new measured the capacity        0.0
+    the crew set a display           0.0
+
+    ADVICE to have 50% left at sunrise
+    Both would leave everything on for 0 of 0 nights.
+    """)
+}
+
 const surge_report: Str = embed "../test/surge.report"
