@@ -14,6 +14,52 @@ test "bookings to one cause are one event, until it has been quiet for half an h
   ]
 }
 
+// The time since the last booking, at the edges of both rules.
+table Wait             | seconds: Size {
+  same_moment          | 0
+  next_step            | 10
+  one_quiet_step       | 20
+  under_half_an_hour   | 1800
+  a_quiet_half_an_hour | 1810
+}
+
+type SmallDrift = Int where -2 <= it <= 2
+
+test "an event is just a run of one cause's bookings, with no pause that's long enough to end it" (
+  bookings: List<(Wait, Bool, SmallDrift)>,
+  other_cause: Cause,
+) {
+  cause = each(Cause.all)
+  is_sudden = cause is :old_reset | :new_reset | :old_learning | :new_learning | :crew_setting
+  var events = Events {}, now = 0, drift_at = Map<Int, Int>()
+  for (wait, is_for_other, drift) in bookings {
+    now += wait.seconds
+    booked_to = if is_for_other { other_cause } else { cause }
+    events.book(booked_to, now, drift)
+    if booked_to == cause and drift != 0 { drift_at.get_or_insert(now, 0) += drift }
+  }
+
+  // The model visits every step, and counts those with nothing to book.
+  var expected = List<Event>(), quiet_steps = 0
+  for time in 0..=now by 10 {
+    drift = drift_at.get(time) else {
+      quiet_steps += 1
+      continue
+    }
+
+    if expected.is_empty() or quiet_steps >= (if is_sudden { 1 } else { 180 }) {
+      expected.push(Event { cause, from: time, to: time, drift: 0 })
+    }
+
+    edit event = expected[expected.size - 1]
+    event.to = time + 10
+    event.drift += drift
+    quiet_steps = 0
+  }
+
+  expect events.list.filter(event => event.cause == cause) == expected
+}
+
 fn step(counted: Int, after_counting: Int, after_full_check: Int, charge: Int) -> Step {
   Step { counted, after_counting, after_full_check, estimate: Estimate { charge, capacity: 1000 } }
 }
