@@ -40,8 +40,10 @@
 - A drain of up to 0.5% of the rating is rest, and not a load, so a low measurement there is
   believed.
 - Drift is the difference between the two displays. A made-up passage shows the actual charge too.
-- Drift from one cause is one event, until that cause has been quiet for half an hour. Events under
-  2 Ah are added up on one line. An event shows the latest note that covers all of it.
+- Drift from one cause is one event, until that cause has been quiet for half an hour. But for each
+  monitor's reset to full, each one's change of capacity and the crew's setting, an event ends at the
+  first ten-second step with nothing to book to that cause.
+- Events under 2 Ah are added up on one line. An event shows the latest note that covers all of it.
 - Printed figures are rounded to 0.1 Ah, so they may not quite add up. Percentages, times and
   durations are rounded down.
 - The reserve is a share of the capacity that each monitor believes in.

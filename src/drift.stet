@@ -4,20 +4,19 @@ import ./charge { Charge, Step }
 import ./sensors { seconds_per_step }
 import ./ship_time { Time, minute }
 
-// After this long with nothing to book, a cause's next booking begins a new event.
-const quiet_time = 30 * minute
-
-pub table Cause | description: Str {
-  tiny_drain    | "old lost a tiny drain"
-  fractions     | "old dropped fractions"
-  old_limit     | "old sat at full or empty"
-  new_limit     | "new sat at full"
-  old_reset     | "old reset on a high voltage"
-  new_reset     | "new confirmed a full battery"
-  old_learning  | "old changed its capacity"
-  new_learning  | "new measured the capacity"
-  crew_setting  | "the crew set a display"
-  new_gap       | "new allowed for a gap"
+// After `quiet_time` with nothing to book, a cause's next booking begins a new event. For a cause
+// that makes a display jump, that's one step, so that a later jump can't hide an earlier one.
+pub table Cause | description: Str               | quiet_time: Size {
+  tiny_drain    | "old lost a tiny drain"        | 30 * minute
+  fractions     | "old dropped fractions"        | 30 * minute
+  old_limit     | "old sat at full or empty"     | 30 * minute
+  new_limit     | "new sat at full"              | 30 * minute
+  old_reset     | "old reset on a high voltage"  | seconds_per_step
+  new_reset     | "new confirmed a full battery" | seconds_per_step
+  old_learning  | "old changed its capacity"     | seconds_per_step
+  new_learning  | "new measured the capacity"    | seconds_per_step
+  crew_setting  | "the crew set a display"       | seconds_per_step
+  new_gap       | "new allowed for a gap"        | 30 * minute
 }
 
 pub data Event { cause: Cause, from: Time, to: Time, drift: Charge }
@@ -34,7 +33,7 @@ fn Events.book(edit self, cause: Cause, now: Time, drift: Charge) {
 
   if drift == 0 { return }
   to = now + seconds_per_step
-  if @latest.get(cause) is some(index) and now - @list[index].to < quiet_time {
+  if @latest.get(cause) is some(index) and now - @list[index].to < cause.quiet_time {
     @list[index].to = to
     @list[index].drift += drift
     return

@@ -1,6 +1,6 @@
 import ./charge { Estimate }
 
-test "bookings to one cause are one event, until it has been quiet for half an hour" {
+test "bookings to a gradual cause are one event, until it has been quiet for half an hour" {
   var events = Events {}
   events.book(:fractions, 0, 1)
   events.book(:old_limit, 10, 2)

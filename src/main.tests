@@ -403,7 +403,7 @@ test "a set starts the credit again, and comes before the advice at sunrise" wit
 
     DRIFT by event
             for    Ah  cause             crew's note
-                 +0.7  2 smaller events
+                 +0.7  3 smaller events
     in all       +0.7
 
     DRIFT by cause, in Ah
@@ -519,11 +519,12 @@ test "a gap interrupts the half hour of looking full, and a set doesn't" with sc
       day 1 12:57  10.0 of 20.0  50%  10.0 of 10.0 100%    0.0       -      0.0
 
       DRIFT by event
-                     for     Ah  cause                         crew's note
-      day 1 12:55  1 min  -15.6  new confirmed a full battery
-      day 1 12:57   10 s  +15.0  the crew set a display
-                           +0.6  1 smaller event
-      in all                0.0
+                    for     Ah  cause                         crew's note
+      day 1 12:55  10 s  -10.6  new confirmed a full battery
+      day 1 12:57  10 s  +15.0  the crew set a display
+      day 1 12:57  10 s   -5.0  new confirmed a full battery
+                          +0.6  1 smaller event
+      in all               0.0
 
       DRIFT by cause, in Ah
       old lost a tiny drain           0.0
