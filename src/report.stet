@@ -60,15 +60,28 @@ fn duration(seconds: Int) -> Text {
   if seconds < 2 * hour { "{seconds / minute} min" } else { "{seconds / hour} h" }
 }
 
+// Goes through the notes once, so they and the events have to come in the order that they began.
+type NoteFinder { upcoming: [Note], begun: List<Note> = [] }
+
 // The latest note that covers the whole event.
-fn note_on(event: Event, notes: [Note]) -> Str {
-  notes.last_where(note => note.from <= event.from and event.to <= note.to)?.text else ""
+fn NoteFinder.note_on(edit self, event: Event) -> Text {
+  count = @upcoming.partition_point(note => note.from <= event.from)
+  @begun.extend(@upcoming[..count])
+  @upcoming = @upcoming[count..]
+
+  for at in reverse 0..@begun.size {
+    if event.to <= @begun[at].to { return @begun[at].text }
+    if @begun[at].to <= event.from { _ = @begun.remove(at) }  // It can't cover a later event.
+  }
+
+  ""
 }
 
 fn total_drift(events: [Event]) -> Text { signed_amp_hours(events.sum(event => event.drift)) }
 
 fn events_section(events: [Event], notes: [Note]) -> Text {
   var rows: List<List<Text>> = [["", "for", "Ah", "cause", "crew's note"]], small = List<Event>()
+  var finder = NoteFinder { upcoming: notes }
   for event in events {
     if event.drift.abs() < smallest_listed_drift {
       small.push(event)
@@ -80,7 +93,7 @@ fn events_section(events: [Event], notes: [Note]) -> Text {
       duration(event.to - event.from),
       signed_amp_hours(event.drift),
       event.cause.description,
-      note_on(event, notes),
+      finder.note_on(event),
     ])
   }
 

@@ -8,7 +8,30 @@ expect [50, 60, 7190, 7200].map(seconds => duration(seconds)) == ["50 s", "1 min
 test "an event gets the latest note that covers all of it" {
   notes = [Note { from: 0, to: 100, text: "Cloud" }, Note { from: 20, to: 40, text: "Squall" }]
   (from, to, text) = each((20, 40, "Squall"), (10, 30, "Cloud"), (30, 50, "Cloud"), (90, 110, ""))
-  expect note_on(Event { cause: :old_reset, from, to, drift: 1 }, notes) == text
+  var finder = NoteFinder { upcoming: notes }
+  expect finder.note_on(Event { cause: :old_reset, from, to, drift: 1 }) == text
+}
+
+type FewSteps = Int where 0 <= it <= 8
+
+test "each event gets the note that a search of them all would find" (
+  lines: List<(FewSteps, FewSteps, Bool)>,
+) {
+  var notes = List<Note>(), events = List<Event>(), from = 0
+  for (wait, length, is_note) in lines {
+    from += 10 * (wait / 3)
+    if is_note {
+      notes.push(Note { from, to: from + 10 * length, text: "Note {notes.size}" })
+    } else {
+      events.push(Event { cause: :old_reset, from, to: from + 10 * (length + 1), drift: 1 })
+    }
+  }
+
+  var finder = NoteFinder { upcoming: notes }
+  for event in events {
+    latest = notes.last_where(note => note.from <= event.from and event.to <= note.to)
+    expect finder.note_on(event) == (latest?.text else "")
+  }
 }
 
 test "small events are added up on one line, so that the lines still make the total" {

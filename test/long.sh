@@ -65,3 +65,12 @@ awk 'BEGIN {
 grep -q '^day 30 22:00  200.0 of 300.0  66%  199.9 of 300.0  66%   +0.1       -      0.1$' broken
 grep -q '^the crew set a display  *-3599.9$' broken
 grep -q '^new allowed for a gap  *+3600.0$' broken
+
+# A year with a gust every other minute. Each is an event of its own, and half of them have a note.
+awk 'BEGIN {
+  print "battery 400 18:00\nevery 1 min"
+  for (i = 0; i < 262800; i++) print "0 2500 128\n" (i % 2 ? "note 1 Gust\n" : "") "32785 2900 128"
+}' | "$PROGRAM" replay - > gusty
+test "$(grep -c ' 10 s .* old reset on a high voltage' gusty)" = 262800
+test "$(grep -c ' Gust$' gusty)" = 131400
+test "$(grep -c ' has no advice' gusty)" = 365
