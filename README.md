@@ -104,6 +104,12 @@ each load that's still off, and a `sunset` line if it's night. Only the rounded 
 the days, the lists, the credit and `guessed` start again. A monitor that's set learns no capacity
 until it next finds the battery full.
 
+**Keep adding to one log where you can, since carrying on can lose the worn capacity.** Nothing is
+measured from a set figure, so a rest before the next full charge teaches nothing, and may be the
+passage's only one. Cut the made-up crossing at noon on day 2, and at day 9's sunset the new estimate
+is 302.4 Ah for an actual 210.0, with the advice to leave everything on. The whole log gives 225.8 Ah,
+and lists three loads. A gap can cost the same, even if it's only a minute long.
+
 ### When the logger stops
 Write a `gap` for the lost time. If the sun set or a load was switched within it, split it in two:
 

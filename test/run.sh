@@ -37,6 +37,21 @@ grep -q '^day 1 18:10   363.4 of 400.0  90%  225.9 of 323.4  69%' after
 grep -A 2 '^day 1 18:10 to' after |
   grep -q '^  new  18:10 switch off Satellite link, Cabin fans, Freezer$'
 
+# Carrying on from noon on day 2, or a minute's gap then, loses the worn capacity, as README.md warns.
+awk '/^[0-9]/ { count++ } { print > (count <= 26 * 360 ? "before.log" : "after.log") }' first.log
+"$PROGRAM" replay before.log > before
+grep -q '^day 2 12:00  323.6 of 400.0  80%  321.7 of 400.0  80%' before
+{
+  printf 'battery 400 12:00\nset old 323.6 of 400.0\nset new 321.7 of 400.0\n'
+  grep '^load ' first.log
+  cat after.log
+} | "$PROGRAM" replay - > after
+grep -q '^day 8 18:10 .* 302.4 of 400.0  75% .* 210.0$' after
+if grep '^day 8 18:10 to' after; then exit 1; fi
+{ cat before.log; echo 'gap 1'; tail -n +7 after.log; } | "$PROGRAM" replay - > gapped
+grep -q '^day 9 18:10 .* 302.4 of 400.0  75% .* 210.0 ' gapped
+if grep '^day 9 18:10 to' gapped; then exit 1; fi
+
 # Without day 9's sunset, that night is named between its neighbors.
 awk '!/^sunset/ || ++count != 9' first.log | "$PROGRAM" replay - > forgotten
 test "$(grep -c 'no advice' forgotten)" = 1
