@@ -14,8 +14,8 @@
 2. A brief voltage rise never resets the new estimate to full, however long its reading stands for.
 3. Equipment marked essential is never listed, to switch off or to keep off.
 4. If I keep off and switch off what's listed, and otherwise do as the log says, the estimate has
-   the reserve at sunrise, or I'm told to charge. No saving is counted twice. That holds through
-   sets and gaps.
+   the reserve at sunrise, or I'm told to charge. That holds where the battery is found full,
+   measured and set just as in the log, through sets and gaps too. No saving is counted twice.
 5. The events that explain the drift add up to exactly the difference between the two displays,
    through sets and gaps too.
 6. A voltage sag under load never shrinks the capacity that the new estimator believes in.

@@ -139,6 +139,10 @@ in the log, so there's no report. Write a `gap` in place of those readings.
   named unless the log runs through a midnight of it.
 - **A switch that wasn't logged is still credited twice.** If a listed load was really off and the
   log doesn't say so, the advice may fail to say to charge.
+- **The reserve is only promised where the battery is found full, measured and set just as in the
+  log.** Following the advice can change that, and no log can show it beforehand. A crew that switches
+  off the fridge as told can let the battery rest, so that the new estimator measures a lower
+  capacity. In one trial, they ended at 37% for a reserve of 50%.
 - **The old monitor's advice can fall short after a sag.** A crew that followed it would have taught
   it a smaller capacity than the log did. With a reserve of 20% or less, it can then end short with
   no word to charge: 12% for 15%, in one trial.
