@@ -1,17 +1,13 @@
 # Notes
 
 ## Open questions about the spec
-- **How far apart must slow readings be, to show that a voltage rise wasn't brief?** A reading
-  stands for its whole interval, so at `every 30 min` or more, one that caught a surge would make
-  the whole half hour of looking full. That breaks rule 2, which is kept. The new estimator also
-  waits until it has two readings that were taken at least 15 minutes apart, and that looked full,
-  as did all between them. That's the longest wait that delays no steady interval under 30 minutes.
-  So in a slow log, a rise of 15 to 30 minutes can reset it, though it can't in a ten-second log.
-  Asking for the whole half hour would stop that, but would delay every slow log's resets.
+None.
 
 ## Rules that must always hold
 1. A tiny steady drain is never lost: every fraction of charge is carried forward exactly.
 2. A brief voltage rise never resets the new estimate to full, however long its reading stands for.
+   Besides the half hour of looking full, a reset takes two readings at least 15 minutes apart that
+   looked full, as did all between them.
 3. Equipment marked essential is never listed, to switch off or to keep off.
 4. If I keep off and switch off what's listed, and otherwise do as the log says, the estimate has
    the reserve at sunrise, or I'm told to charge. That holds where the battery is found full,
