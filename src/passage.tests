@@ -77,6 +77,7 @@ const mistakes: List<(Text, Problem)> = [
   ("note 5", :bad_note),
   ("note -5 Calm", :bad_note),
   ("sunset", :bad_sunset),
+  ("sunset +6:00", :bad_sunset),
   ("sunset 06:00 -1", :bad_sunset),
   ("sunset 06:00\n1 2000 3\nsunset 06:00", :early_sunset),
   ("set", :bad_set),
@@ -89,6 +90,7 @@ const mistakes: List<(Text, Problem)> = [
   ("set new 100 of 399.95", :bad_set),
   ("set new 1.x of 400", :bad_set),
   ("set new +1 of 400", :bad_set),
+  ("set new 1 of +400", :bad_set),
   ("set new -0.0 of 400", :bad_set),
   ("set new 1 of 9000000000000000000", :bad_set),
   ("set both 40 of 40\nset new 30 of 39.9", :bad_capacity),
@@ -144,6 +146,17 @@ test "a mistake is reported with its line" {
 
     expect found == BadLog { line_number: log.lines().size, problem }
   }
+}
+
+test "the numbers in a battery, load, note or sunset line, or a reading, may have a sign" {
+  signed = "battery +400 18:00\nload optional +100 Radar\nnote +5 Calm\nnote -0 Gust\n"
+    + "sunset 06:00 {each("+250000", "-0")}\n+1 +2000 +3\n-0 2000 -0"
+  expect Passage.read(signed) == Passage.read(signed.replace("+", "").replace("-", ""))
+}
+
+test "the numbers that take no sign may have leading zeros" {
+  expect Passage.read("battery 400 18:00\nset new 01.5 of 0400\ngap 05\nevery 030 s\n1 2000 3")
+    == Passage.read("battery 400 18:00\nset new 1.5 of 400\ngap 5\nevery 30 s\n1 2000 3")
 }
 
 test "a reading is taken just if its voltage count is from 1000 to 4000" {
