@@ -1,8 +1,8 @@
 import ./passage { Passage }
 import ./sensors { RawReading, Reading, Sensors, VoltageCounts }
 
-pub const minute = 6  // in readings
-pub const hour = 60 * minute
+pub const steps_per_minute = 6
+pub const steps_per_hour = 60 * steps_per_minute
 
 // Readings at 24 C that calibrate to within 7 mA and 5 mV of these values.
 pub fn raw(milliamps: Int, millivolts: Int, count: Size = 1) -> List<RawReading> {

@@ -1,6 +1,6 @@
 // These tests run the real main on a simulated machine.
 import server/scenarios { CommandResult, run_command }
-import ./helpers { hour, lines }
+import ./helpers { lines, steps_per_hour }
 
 fn with_tool(scene: fn()) { scenarios.run(main, autostart: false, scene) }
 
@@ -44,11 +44,11 @@ const small_boat = """
 // 30 Ah is used, a surge fools the old monitor, and a ten-hour night takes 6 A.
 fn surge_before_night() -> Text {
   small_boat
-    + lines(-5000, 12_400, 6 * hour - 1)
+    + lines(-5000, 12_400, 6 * steps_per_hour - 1)
     + "note 1 Surge\n"
     + lines(-5000, 14_700)
     + "sunset 04:00 69000\n"
-    + lines(-6000, 12_200, 10 * hour)
+    + lines(-6000, 12_200, 10 * steps_per_hour)
 }
 
 test "a surge hides a shortage from the old monitor, and the report says so" with scenarios {
@@ -83,7 +83,7 @@ test "a shortfall in the night's last reading is reported at sunrise" with scena
   with_tool(() => {
     // The next night may begin at the very same time.
     next_night = each("", "sunset 13:30\n")
-    night = "sunset 13:00\n" + lines(-6000, 12_500, hour - 1) + lines(-190_000, 12_000)
+    night = "sunset 13:00\n" + lines(-6000, 12_500, steps_per_hour - 1) + lines(-190_000, 12_000)
     report = run_command("replay - --reserve 94", input: small_boat + night + next_night).stdout
     expect report.contains("""
       day 1 12:00 to 13:00
@@ -98,8 +98,8 @@ test "a night is quiet only if neither monitor has anything to say" with scenari
   with_tool(() => {
     // With no optional loads, all that a monitor can say is to charge. Only the new one sees 300
     // mA.
-    log = "battery 1 12:00\nsunset 13:00\n{lines(-300, 12_700, hour)}sunset 14:00\n"
-      + lines(-300, 12_700, hour)
+    log = "battery 1 12:00\nsunset 13:00\n{lines(-300, 12_700, steps_per_hour)}sunset 14:00\n"
+      + lines(-300, 12_700, steps_per_hour)
     expect run_command("replay -", input: log).stdout.ends_with("""
       ADVICE to have 50% left at sunrise
       day 1 13:00 to 14:00

@@ -1,6 +1,6 @@
 // These tests replay a night, and then sail it again with a crew that does as it's told.
 import ./charge { amp_hour }
-import ./helpers { calibrated_readings, lines, minute }
+import ./helpers { calibrated_readings, lines, steps_per_minute }
 import ./old_monitor { OldMonitor }
 import ./passage { Passage }
 import ./replay { Replay }
@@ -50,8 +50,8 @@ data Stretch { weather: Weather, length: Length, pace: Pace, flips: [Flip?; 2], 
 fn steps_per_reading(length: Length, pace: Pace) -> Size {
   match pace {
     :every_step => 1
-    :every_minute => minute
-    :just_once => length.minutes * minute
+    :every_minute => steps_per_minute
+    :just_once => length.minutes * steps_per_minute
   }
 }
 
@@ -91,7 +91,9 @@ fn passage_of(stretches: Stretches, boat: Boat = Boat {}) -> Passage {
       log.add("gap {length.minutes}\n")
     } else {
       log.add("every {10 * steps} s\n")
-      log.add(lines(weather.milliamps, weather.millivolts, length.minutes * minute / steps))
+      log.add(
+        lines(weather.milliamps, weather.millivolts, length.minutes * steps_per_minute / steps)
+      )
     }
 
     if set is some(line) { log.add(line.text()) }
@@ -110,7 +112,7 @@ fn periods_of(stretches: Stretches, passage: Passage) -> List<Period> {
   for Stretch { weather, length, pace, flips, set } in stretches {
     steps = steps_per_reading(length, pace)
     for flip in flips.filter_map(flip => flip) { are_off[Int(flip.gear)] = flip.is_off }
-    for _ in 0..length.minutes * minute / steps {
+    for _ in 0..length.minutes * steps_per_minute / steps {
       reading = if weather is :unrecorded { none } else { unread.pop() }
       for step in 0..steps {
         periods.push(Period { are_off, reading, is_just_taken: step == 0 })
@@ -155,7 +157,7 @@ fn careful_crew(periods: [Period], reserve: Int) -> (List<Listing>, Int?) {
       looks_full = reading.millivolts >= 14_100 and 0 <= reading.milliamps <= 2000
       if period.is_just_taken { seen_full_for = full_steps }
       full_steps = if looks_full { full_steps + 1 } else { 0 }
-      is_full = full_steps >= 30 * minute and seen_full_for >= 15 * minute
+      is_full = full_steps >= 30 * steps_per_minute and seen_full_for >= 15 * steps_per_minute
       if is_full or charge > capacity { charge = capacity }
     } else {
       running = Gear.all.count(gear => not period.are_off[Int(gear)] and not listed.has(gear))

@@ -1,6 +1,6 @@
 // These tests call the real C code, and pin down its faults as well as its virtues.
 import ./charge { amp_hour }
-import ./helpers { hour, raw }
+import ./helpers { raw, steps_per_hour }
 import ./sensors { Milliamps, Millivolts, RawReading, Sensors }
 
 // Returns the charge and the capacity that the monitor shows after these readings.
@@ -15,8 +15,9 @@ fn display_after(readings: [RawReading]) -> (Int, Int) {
 }
 
 test "it counts whole milliamp-hours, and 95% of what goes in" {
-  expect display_after(raw(-36_100, 12_300, hour)) == (364_000, 400_000)
-  expect display_after(raw(-36_100, 12_300, hour) + raw(36_100, 13_500, hour)).0 == 398_200
+  expect display_after(raw(-36_100, 12_300, steps_per_hour)) == (364_000, 400_000)
+  expect display_after(raw(-36_100, 12_300, steps_per_hour) + raw(36_100, 13_500, steps_per_hour)).0
+    == 398_200
 }
 
 test "count agrees with the firmware at every current" {
@@ -31,22 +32,22 @@ test "count agrees with the firmware at every current" {
 }
 
 test "it loses a tiny drain" {
-  expect display_after(raw(-350, 12_700, 24 * hour)) == (400_000, 400_000)
+  expect display_after(raw(-350, 12_700, 24 * steps_per_hour)) == (400_000, 400_000)
 }
 
 test "its display stops at empty and at full" {
-  expect display_after(raw(-150_000, 12_000, 3 * hour)).0 == 0
-  expect display_after(raw(10_000, 13_500, hour)).0 == 400_000
+  expect display_after(raw(-150_000, 12_000, 3 * steps_per_hour)).0 == 0
+  expect display_after(raw(10_000, 13_500, steps_per_hour)).0 == 400_000
 }
 
 test "one high reading resets it to full" {
-  drained = raw(-36_100, 12_300, 5 * hour)
+  drained = raw(-36_100, 12_300, 5 * steps_per_hour)
   expect display_after(drained + raw(0, 14_195)).0 == 220_000
   expect display_after(drained + raw(0, 14_205)).0 == 400_000
 }
 
 test "one low reading teaches it a capacity, once after each reset" {
-  drained = raw(-36_100, 12_300, 5 * hour) + raw(0, 11_690)
+  drained = raw(-36_100, 12_300, 5 * steps_per_hour) + raw(0, 11_690)
   expect display_after(drained) == (220_000, 400_000)
   expect display_after(raw(0, 14_400) + drained) == (45_000, 225_000)
   expect display_after(raw(0, 14_400) + drained + drained) == (0, 225_000)
@@ -54,7 +55,7 @@ test "one low reading teaches it a capacity, once after each reset" {
 
 test "it remembers its count between batches, and reports each stage" {
   var monitor = OldMonitor.start(400)
-  _ = monitor.feed(Sensors.calibrate(raw(-36_100, 12_300, hour)))
+  _ = monitor.feed(Sensors.calibrate(raw(-36_100, 12_300, steps_per_hour)))
   expect monitor.feed(Sensors.calibrate(raw(-36_100, 14_400)))[0].step() == Step {
     counted: -100 * milliamp_hour,
     after_counting: 363_900 * milliamp_hour,
@@ -80,12 +81,12 @@ test "at every charge, a step says whether the voltage set it" {
 test "it counts on from the figures that it's set to" {
   var monitor = OldMonitor.start(400)
   monitor.set(187_700, 323_400)
-  expect monitor.shows_after(raw(-36_100, 12_300, hour)) == (151_700, 323_400)
+  expect monitor.shows_after(raw(-36_100, 12_300, steps_per_hour)) == (151_700, 323_400)
   expect monitor.shows_after(raw(0, 14_400)) == (323_400, 323_400)
 }
 
 test "once set, even to full, it learns nothing until it finds the battery full" {
-  drained = raw(-36_100, 12_300, 5 * hour) + raw(0, 11_690)
+  drained = raw(-36_100, 12_300, 5 * steps_per_hour) + raw(0, 11_690)
   var monitor = OldMonitor.start(400)
   _ = monitor.shows_after(raw(0, 14_400))
   monitor.set(400_000, 400_000)

@@ -1,6 +1,6 @@
 import ./charge { amp_hour, milliamp_hour }
 import ./drift { Cause }
-import ./helpers { hour, lines }
+import ./helpers { lines, steps_per_hour }
 import ./report
 import ./sensors { Reading, VoltageCounts }
 import ./shedding { Advice }
@@ -9,14 +9,16 @@ fn replayed(log: Str) -> Replay { Replay.of(Passage.read("battery 400 18:00\n{lo
 
 test "both monitors get the calibrated current, across batches" {
   // This is 5914 counts below the zero, which is 35,993 mA.
-  displays = replayed("26871 2470 128\n".repeat(11 * hour) + lines(0, 12_300, hour)).displays
+  displays = replayed(
+    "26871 2470 128\n".repeat(11 * steps_per_hour) + lines(0, 12_300, steps_per_hour)
+  ).displays
   expect displays.new_estimator.charge == 400 * amp_hour - 11 * 35_993 * milliamp_hour
-  expect displays.old_monitor.charge == 400 * amp_hour - 11 * hour * 99 * milliamp_hour
+  expect displays.old_monitor.charge == 400 * amp_hour - 11 * steps_per_hour * 99 * milliamp_hour
 }
 
 test "a sunset sees just the readings before it, even at either end of the log" {
-  log = "sunset 19:00\n{lines(-36_100, 12_300, hour)}sunset 20:00\n"
-    + "{lines(-36_100, 12_300, hour)}sunset 06:00\n"
+  log = "sunset 19:00\n{lines(-36_100, 12_300, steps_per_hour)}sunset 20:00\n"
+    + "{lines(-36_100, 12_300, steps_per_hour)}sunset 06:00\n"
   charges = replayed(log).watches.map(watch => watch.at_sunset.old_monitor.charge / amp_hour)
   expect charges == [400, 364, 328]
 }
@@ -26,10 +28,10 @@ fn drift_in_amp_hours(log: Str) -> List<(Cause, Int)> {
 }
 
 test "each of the old firmware's faults is named" {
-  expect drift_in_amp_hours(lines(-220, 12_700, 10 * hour)) == [(:tiny_drain, 2)]
-  expect drift_in_amp_hours(lines(-700, 12_700, 10 * hour)) == [(:fractions, 3)]
+  expect drift_in_amp_hours(lines(-220, 12_700, 10 * steps_per_hour)) == [(:tiny_drain, 2)]
+  expect drift_in_amp_hours(lines(-700, 12_700, 10 * steps_per_hour)) == [(:fractions, 3)]
 
-  drained = lines(-36_010, 12_300, 5 * hour)
+  drained = lines(-36_010, 12_300, 5 * steps_per_hour)
   expect drift_in_amp_hours(drained + lines(0, 14_700)) == [(:fractions, 0), (:old_reset, 180)]
   expect drift_in_amp_hours(lines(0, 14_700) + drained + lines(0, 11_600))
     == [(:fractions, 0), (:old_learning, -175)]
@@ -45,46 +47,49 @@ fn night_of(readings: Str, reserve: ReservePercent) -> NightWatch {
 fn Advice.time_to_charge(self) -> Text { @charge_from.map(time => ship_time.clock(time)) else "" }
 
 test "what was saved before the battery filled isn't counted on after it" {
-  topping_up = each(lines(1000, 14_400, hour), lines(1000, 13_900, hour))
-  readings = lines(-6000, 12_400, 6 * hour) + lines(40_000, 13_900, hour) + topping_up
-  watch = night_of(readings + lines(-17_000, 12_300, 4 * hour), 50)
+  topping_up = each(lines(1000, 14_400, steps_per_hour), lines(1000, 13_900, steps_per_hour))
+  readings =
+    lines(-6000, 12_400, 6 * steps_per_hour) + lines(40_000, 13_900, steps_per_hour) + topping_up
+  watch = night_of(readings + lines(-17_000, 12_300, 4 * steps_per_hour), 50)
   expect watch.old_advice.time_to_charge() == "05:33"
   expect watch.new_advice.time_to_charge() == "05:27"
 }
 
 test "a load that's off while the battery charges saves only the 95% that would be kept" {
-  watch = night_of(lines(-50_000, 12_400, hour) + lines(10_000, 13_500, hour), 50)
+  watch =
+    night_of(lines(-50_000, 12_400, steps_per_hour) + lines(10_000, 13_500, steps_per_hour), 50)
   expect watch.new_advice.saved == (3000 + 2850) * milliamp_hour
 }
 
 test "a drain still uses up what was saved once the old display has stopped at empty" {
-  watch = night_of(lines(-9000, 12_400, 11 * hour) + lines(-33_000, 12_000, hour), 20)
+  watch =
+    night_of(lines(-9000, 12_400, 11 * steps_per_hour) + lines(-33_000, 12_000, steps_per_hour), 20)
   expect watch.old_advice.time_to_charge() == "05:11"
 }
 
 test "nothing saved survives a sag that makes the old monitor read a fifth" {
-  drain = lines(-7000, 12_400, 11 * hour)
-  watch = night_of(drain + lines(-50_000, 11_600) + lines(-7000, 12_400, hour), 40)
+  drain = lines(-7000, 12_400, 11 * steps_per_hour)
+  watch = night_of(drain + lines(-50_000, 11_600) + lines(-7000, 12_400, steps_per_hour), 40)
   expect watch.old_advice.time_to_charge() == "05:00"
   expect watch.new_advice.time_to_charge() == ""
 }
 
 test "nothing saved survives a sag when the old monitor already reads exactly a fifth" {
   drain = lines(-9100, 12_400, 3200)  // The old monitor counts 25 mAh a reading.
-  watch = night_of(drain + lines(0, 11_600) + lines(-3000, 12_400, 4 * hour), 30)
+  watch = night_of(drain + lines(0, 11_600) + lines(-3000, 12_400, 4 * steps_per_hour), 30)
   expect watch.old_advice.time_to_charge() == "02:53"
 }
 
 test "a load saves nothing on the old display if the firmware wasn't counting it anyway" {
   // The old monitor counts 3 mAh a reading, both for 1436 mA and for 350 mA less.
   log = "battery 20 18:00\nload essential 600 Pilot\nload optional 350 Fridge\nsunset 06:00\n"
-    + lines(-1440, 12_400, 12 * hour)
+    + lines(-1440, 12_400, 12 * steps_per_hour)
   expect Replay.of(Passage.read(log), 50).watches[0].old_advice.time_to_charge() == "23:50"
 }
 
 test "a load that was really off saves nothing more by being listed" {
   // The pilot draws twice its average, so the readings look just as if the fridge were on.
-  watch = night_of("off Fridge\n" + lines(-6000, 12_400, 12 * hour), 50)
+  watch = night_of("off Fridge\n" + lines(-6000, 12_400, 12 * steps_per_hour), 50)
   expect watch.old_advice.time_to_charge() == "23:04"
   expect watch.new_advice.time_to_charge() == "22:40"
 }
@@ -98,7 +103,7 @@ test "a listed load earns credit for just the readings at which it was on" {
 test "a set takes away just that monitor's credit, and leaves its list" {
   (monitor, old_has_credit, new_has_credit) =
     each(("old", false, true), ("new", true, false), ("both", false, false))
-  watch = night_of(lines(-6000, 12_400, hour) + "set {monitor} 100 of 100\n", 50)
+  watch = night_of(lines(-6000, 12_400, steps_per_hour) + "set {monitor} 100 of 100\n", 50)
   expect (watch.old_advice.saved > 0, watch.new_advice.saved > 0)
     == (old_has_credit, new_has_credit)
   expect watch.old_advice.off.size == 1 and watch.new_advice.off.size == 1
@@ -112,13 +117,13 @@ test "only the last of a moment's sets is advised on" {
 
 test "a set between a sunrise and a sunset at the same moment counts for both nights" {
   lines_then = each("set new 0 of 400\nsunset 20:00", "sunset 20:00\nset new 0 of 400")
-  watches = replayed("sunset 19:00\n{lines(0, 12_700, hour)}{lines_then}").watches
+  watches = replayed("sunset 19:00\n{lines(0, 12_700, steps_per_hour)}{lines_then}").watches
   expect watches.map(watch => watch.new_advice.time_to_charge()) == ["19:00", "19:00"]
   expect watches.map(watch => watch.at_sunset.new_estimator.charge) == [400 * amp_hour, 0]
 }
 
 test "in a gap, the old monitor keeps its credit, and the new one earns it while the load is on" {
-  evening = lines(-6000, 12_400, hour)
+  evening = lines(-6000, 12_400, steps_per_hour)
   before = night_of(evening, 50)
   after = night_of("{evening}gap 60\noff Fridge\ngap 60\n", 50)
   expect before.old_advice.saved > 0 and after.old_advice.saved == before.old_advice.saved
@@ -128,7 +133,7 @@ test "in a gap, the old monitor keeps its credit, and the new one earns it while
 }
 
 test "a surge that a slow logger catches resets only the old monitor" {
-  drained = lines(-36_000, 12_300, 5 * hour)
+  drained = lines(-36_000, 12_300, 5 * steps_per_hour)
   surge = lines(6000, 14_700)
   caught = each(
     "every 30 min\n{surge}",

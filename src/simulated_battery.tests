@@ -1,4 +1,4 @@
-import ./helpers { hour }
+import ./helpers { steps_per_hour }
 import ./sensors { Sensors }
 
 test "the calibration recovers what was at the terminals" {
@@ -12,10 +12,10 @@ test "the calibration recovers what was at the terminals" {
 
 test "it sags under load, and takes less and less as it fills" {
   var battery = SimulatedBattery()
-  for _ in 0..hour { expect battery.run(-100.0).volts < 12.2 }
+  for _ in 0..steps_per_hour { expect battery.run(-100.0).volts < 12.2 }
   expect (battery.amp_hours - 210.0).abs() < 0.001
   expect battery.run(60.0).amps == 60.0
 
-  for _ in 0..6 * hour { _ = battery.run(60.0) }
+  for _ in 0..6 * steps_per_hour { _ = battery.run(60.0) }
   expect battery.run(60.0) == Terminals { amps: 1.0, volts: 14.4 }
 }
