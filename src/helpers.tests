@@ -1,8 +1,13 @@
 import ./passage { Passage }
+import ./replay { Replay }
+import ./report
 import ./sensors { RawReading, Reading, Sensors, VoltageCounts }
+import ./shedding { ReservePercent }
 
 pub const steps_per_minute = 6
 pub const steps_per_hour = 60 * steps_per_minute
+
+const at_24_degrees: u8 = 128
 
 // Readings at 24 C that calibrate to within 7 mA and 5 mV of these values.
 pub fn raw(milliamps: Int, millivolts: Int, count: Size = 1) -> List<RawReading> {
@@ -10,14 +15,19 @@ pub fn raw(milliamps: Int, millivolts: Int, count: Size = 1) -> List<RawReading>
   List.filled(count, RawReading {
     shunt: u16(32_785 + milliamps * 1000 / microamps_per_count),
     voltage: VoltageCounts((millivolts - 12) * 1000 / 4985),
-    temperature: 128,
+    temperature: at_24_degrees,
   })
 }
 
 // The same readings, as lines of a log.
 pub fn lines(milliamps: Int, millivolts: Int, count: Size = 1) -> Text {
   reading = raw(milliamps, millivolts)[0]
-  "{reading.shunt} {reading.voltage} {reading.temperature}\n".repeat(count)
+  lines_of_counts(reading.shunt, reading.voltage, count)
+}
+
+// Lines at 24 C with exactly these counts from the converters.
+pub fn lines_of_counts(shunt: u16, voltage: Int, count: Size = 1) -> Text {
+  "{shunt} {voltage} {at_24_degrees}\n".repeat(count)
 }
 
 pub fn calibrated_readings(passage: Passage) -> List<Reading> {
@@ -26,4 +36,9 @@ pub fn calibrated_readings(passage: Passage) -> List<Reading> {
   } else {
     []
   })
+}
+
+pub fn report_on(log: Str, reserve: ReservePercent) -> Text {
+  passage = Passage.read(log)
+  report.write(passage, Replay.of(passage, reserve), reserve)
 }

@@ -1,6 +1,6 @@
 // These tests run the real main on a simulated machine.
 import server/scenarios { CommandResult, run_command }
-import ./helpers { lines, steps_per_hour }
+import ./helpers { lines, lines_of_counts, steps_per_hour }
 
 fn with_tool(scene: fn()) { scenarios.run(main, autostart: false, scene) }
 
@@ -124,10 +124,6 @@ fn expect_advice(log: Str, advice: Str, reserve: Int = 50) {
   })
 }
 
-fn readings(shunt: u16, count: Size, voltage: Int = 2485) -> Text {
-  "{shunt} {voltage} 128\n".repeat(count)
-}
-
 test "a load that's off is kept off, and the crew is still told to charge" with scenarios {
   evening = """
     battery 10 18:00
@@ -138,7 +134,7 @@ test "a load that's off is kept off, and the crew is still told to charge" with 
 
     """
 
-  log = evening + readings(22_926, 42)
+  log = evening + lines_of_counts(22_926, 2485, 42)
   expect_advice(log, """
     day 1 18:00 to 18:07
       old  18:00 keep off Fridge
@@ -159,7 +155,10 @@ test "a listed load that's then logged off keeps its wording, and earns no more"
 
     """
 
-  log = evening + readings(25_391, 12) + "off Fridge\n" + readings(26_870, 48)
+  log = evening
+    + lines_of_counts(25_391, 2485, 12)
+    + "off Fridge\n"
+    + lines_of_counts(26_870, 2485, 48)
   expect_advice(log, """
     day 1 18:00 to 18:10
       old  18:00 switch off Fridge
@@ -189,7 +188,7 @@ test "switches on either side of a sunset come before its review" with scenarios
 
     """
 
-  log = evening + readings(29_499, 6)
+  log = evening + lines_of_counts(29_499, 2485, 6)
   expect_advice(
     log,
     """
@@ -215,7 +214,10 @@ test "a load to keep off stays listed, and earns credit, once it's logged on" wi
 
     """
 
-  log = evening + readings(28_677, 18) + "on Fridge\n" + readings(25_391, 42)
+  log = evening
+    + lines_of_counts(28_677, 2485, 18)
+    + "on Fridge\n"
+    + lines_of_counts(25_391, 2485, 42)
   expect_advice(log, """
     day 1 18:00 to 18:10
       old  18:00 keep off Fridge
@@ -235,11 +237,11 @@ test "a load stays off through sunrise" with scenarios {
     """
 
   log = evening
-    + readings(26_213, 6)
+    + lines_of_counts(26_213, 2485, 6)
     + "off Fridge\n"
-    + readings(29_499, 18)
+    + lines_of_counts(29_499, 2485, 18)
     + "sunset 18:13\n"
-    + readings(29_499, 54)
+    + lines_of_counts(29_499, 2485, 54)
   expect_advice(log, """
     day 1 18:04 to 18:13
       old  18:04 keep off Fridge
@@ -260,10 +262,10 @@ test "a minute's loads to keep off come first, even if they were listed later" w
     """
 
   log = evening
-    + readings(26_377, 2)
+    + lines_of_counts(26_377, 2485, 2)
     + "off Cabin lights\n"
-    + readings(13_068, 1)
-    + readings(27_034, 3)
+    + lines_of_counts(13_068, 2485, 1)
+    + lines_of_counts(27_034, 2485, 3)
   expect_advice(log, """
     day 1 18:00 to 18:10, but the log ends at 18:01
       old  18:00 keep off Cabin lights
@@ -312,7 +314,7 @@ test "sets on either side of a sunset show in its row, and come before its advic
     note 1 From the last report
     sunset 18:10
     set new 11.5 of 16.0
-    {readings(28_842, 60, voltage: 2465)}
+    {lines_of_counts(28_842, 2465, 60)}
     """
 
   expect_report(log, """
@@ -349,11 +351,11 @@ test "sets on either side of a sunset show in its row, and come before its advic
 test "being set to full isn't finding it full, for either monitor" with scenarios {
   log = """
     battery 20 12:00
-    {readings(32_785, 180, voltage: 2856)}
+    {lines_of_counts(32_785, 2856, 180)}
     set both 20 of 20
-    {readings(3209, 12, voltage: 2465)}
+    {lines_of_counts(3209, 2465, 12)}
     3209 2325 128
-    {readings(32_785, 720, voltage: 2420)}
+    {lines_of_counts(32_785, 2420, 720)}
     """
 
   expect_report(log, """
@@ -389,9 +391,9 @@ test "a set starts the credit again, and comes before the advice at sunrise" wit
     load optional 12000 Heater
     set both 13.5 of 20
     sunset 18:10
-    {readings(28_842, 30, voltage: 2465)}
+    {lines_of_counts(28_842, 2465, 30)}
     set new 11.2 of 20
-    {readings(28_842, 30, voltage: 2465)}
+    {lines_of_counts(28_842, 2465, 30)}
     set old 9.9 of 20
     """
 
@@ -445,14 +447,14 @@ test "a night ends within a gap, and the guess follows the switches" with scenar
     load optional 12000 Heater
     set both 17.5 of 20
     sunset 18:20
-    {readings(28_842, 6, voltage: 2465)}
+    {lines_of_counts(28_842, 2465, 6)}
     note 40 Blown fuse
     gap 9
     off Freezer
     gap 15
     sunset 18:35
     gap 10
-    {readings(29_827, 3, voltage: 2445)}
+    {lines_of_counts(29_827, 2445, 3)}
     """
 
   expect_report(log, """
@@ -498,13 +500,13 @@ test "a gap interrupts the half hour of looking full, and a set doesn't" with sc
     battery 20 12:00
     load essential 6000 Pilot
     set both 10 of 20
-    {readings(32_785, 120, voltage: 2836)}
+    {lines_of_counts(32_785, 2836, 120)}
     gap 6
-    {readings(32_785, 174, voltage: 2836)}
+    {lines_of_counts(32_785, 2836, 174)}
     sunset 12:56
-    {readings(32_785, 6, voltage: 2836)}
+    {lines_of_counts(32_785, 2836, 6)}
     sunset 12:57
-    {readings(32_785, 6, voltage: 2836)}
+    {lines_of_counts(32_785, 2836, 6)}
     set new 5 of 10
     32785 2836 128
     """
@@ -549,11 +551,11 @@ test "a gap stops the new estimator from learning, and not the old monitor" with
   log = """
     battery 20 12:00
     load essential 60 Alarm
-    {readings(32_785, 180, voltage: 2856)}
-    {readings(3209, 12, voltage: 2465)}
+    {lines_of_counts(32_785, 2856, 180)}
+    {lines_of_counts(3209, 2465, 12)}
     gap 1
     3209 2325 128
-    {readings(32_785, 720, voltage: 2420)}
+    {lines_of_counts(32_785, 2420, 720)}
     """
 
   expect_report(log, """
@@ -597,7 +599,7 @@ test "a tiny drain is counted for each hour that its reading stands for" with sc
   log = """
     battery 20 08:00
     every 60 min
-    {readings(32_736, 10, voltage: 2525)}
+    {lines_of_counts(32_736, 2525, 10)}
     """
 
   expect_report(log, """
@@ -630,13 +632,13 @@ test "the interval can change, and holds through a gap" with scenarios {
     battery 20 08:00
     every 30 s
     load essential 6000 Autopilot
-    {readings(26_870, 4)}
+    {lines_of_counts(26_870, 2485, 4)}
     every 120 s
     29827 2485 128
     gap 30
     29827 2485 128
     every 10 s
-    {readings(26_870, 6)}
+    {lines_of_counts(26_870, 2485, 6)}
     """
 
   expect_report(log, """
@@ -761,7 +763,7 @@ test "slow readings confirm a full battery" with scenarios {
     battery 20 12:00
     set both 18.5 of 20
     every 2 min
-    {readings(32_785, 30, voltage: 2836)}
+    {lines_of_counts(32_785, 2836, 30)}
     """
 
   expect_report(log, """
@@ -822,7 +824,7 @@ test "a dead sensor is refused, with its line and the advice to write a gap" wit
 
 test "a night with no sunset is named, and isn't counted" with scenarios {
   expect_report(
-    "battery 100 18:00\nevery 60 min\n{readings(31_800, 12)}",
+    "battery 100 18:00\nevery 60 min\n{lines_of_counts(31_800, 2485, 12)}",
     """
       CHARGE at each sunset and at the end, in Ah. Drift is old minus new.
                           old monitor       new estimator  drift  actual
@@ -856,13 +858,13 @@ test "a midnight in a gap is named, but not one at a sunrise or the log's ends" 
     load essential 3000 Pilot
     load optional 3000 Fridge
     every 60 min
-    {readings(32_785, 42, voltage: 2500)}
+    {lines_of_counts(32_785, 2500, 42)}
     sunset 06:00
-    {readings(32_785, 24, voltage: 2500)}
+    {lines_of_counts(32_785, 2500, 24)}
     sunset 00:00
-    {readings(32_785, 29, voltage: 2500)}
+    {lines_of_counts(32_785, 2500, 29)}
     gap 120
-    {readings(32_785, 23, voltage: 2500)}
+    {lines_of_counts(32_785, 2500, 23)}
     """
 
   expect_advice(log, """
@@ -957,7 +959,7 @@ test "a reset that's repeated at each step is one event, until a step has none" 
     battery 400 10:00
     set both 100 of 400
     note 1 Squall
-    {readings(26_870, 6, voltage: 2900)}
+    {lines_of_counts(26_870, 2900, 6)}
     26870 2500 128
     26870 2900 128
     """

@@ -1,6 +1,6 @@
 import ./charge { amp_hour, milliamp_hour }
 import ./drift { Cause }
-import ./helpers { lines, steps_per_hour }
+import ./helpers { lines, lines_of_counts, report_on, steps_per_hour }
 import ./report
 import ./sensors { Reading, VoltageCounts }
 import ./shedding { Advice }
@@ -9,9 +9,8 @@ fn replayed(log: Str) -> Replay { Replay.of(Passage.read("battery 400 18:00\n{lo
 
 test "both monitors get the calibrated current, across batches" {
   // This is 5914 counts below the zero, which is 35,993 mA.
-  displays = replayed(
-    "26871 2470 128\n".repeat(11 * steps_per_hour) + lines(0, 12_300, steps_per_hour)
-  ).displays
+  drain = lines_of_counts(26_871, 2470, 11 * steps_per_hour)
+  displays = replayed(drain + lines(0, 12_300, steps_per_hour)).displays
   expect displays.new_estimator.charge == 400 * amp_hour - 11 * 35_993 * milliamp_hour
   expect displays.old_monitor.charge == 400 * amp_hour - 11 * steps_per_hour * 99 * milliamp_hour
 }
@@ -242,7 +241,7 @@ test "any passage matches a plain count, and counting explains under 1 mAh a rea
     steps = if is_slow { pace.steps } else { 1 }
     count = length.readings.ceil_div(steps)
     if is_slow { log.add("every {10 * steps} s\n") }
-    log.add("{current.shunt} {voltage.counts} 128\n".repeat(count))
+    log.add(lines_of_counts(current.shunt, voltage.counts, count))
 
     raw = RawReading {
       shunt: current.shunt,
@@ -276,11 +275,6 @@ test "any passage matches a plain count, and counting explains under 1 mAh a rea
   expect not report.write(passage, replay, 50).contains("Pilot")
 }
 
-fn report_on(log: Str) -> Text {
-  passage = Passage.read(log)
-  report.write(passage, Replay.of(passage, 90), 90)
-}
-
 type Aside = off | on | note | upset(Upset)
 type UnderHalfAnHour = Int where 1 <= it < 180  // in steps
 type Repeats = Int where 1 <= it <= 30
@@ -294,7 +288,7 @@ test "under half an hour, a slow log gets the report that copies of its readings
     "battery 400 18:00\nload essential 9000 Pilot\nload optional 9000 Oven\nsunset 19:07\n"
   var slow = "{copied}every {10 * steps} s\n"
   for (current, voltage, count, aside) in stretches {
-    reading = "{current.shunt} {voltage.counts} 128\n"
+    reading = lines_of_counts(current.shunt, voltage.counts)
     line = match aside {
       some(:off) => "off Oven\n"
       some(:on) => "on Oven\n"
@@ -307,5 +301,5 @@ test "under half an hour, a slow log gets the report that copies of its readings
     slow.add(reading.repeat(count) + line)
   }
 
-  expect report_on(slow) == report_on(copied)
+  expect report_on(slow, 90) == report_on(copied, 90)
 }

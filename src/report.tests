@@ -1,3 +1,4 @@
+import ./helpers { lines_of_counts, report_on }
 import ./passage { BadLog }
 
 expect [49, 50, -49, -50, -12_340].map(mah => signed_amp_hours(mah * amp_hour / 1000))
@@ -70,8 +71,7 @@ test "a printed list reads back as just the loads that are on it" (
   }
 
   // A name that can't be printed clearly may be refused.
-  passage = Passage.read("{log}sunset 06:00\n") catch BadLog(_) { return }
-  report = write(passage, Replay.of(passage, 50), 50)
+  report = report_on("{log}sunset 06:00\n", 50) catch BadLog(_) { return }
   line =
     report.lines().first_where(line => line.starts_with("  new  ")) else panic("it has a night")
   list = line.cut_text(" off ").1 else panic("both loads are listed")
@@ -105,7 +105,7 @@ test "every midnight within a log is in a logged night or is named, never both, 
   for stretch in stretches {
     match stretch {
       some(:readings_until(mark)) => {
-        log.add("32785 2500 128\n".repeat(mark.minutes_from(now)))
+        log.add(lines_of_counts(32_785, 2500, mark.minutes_from(now)))
         now += mark.minutes_from(now)
       }
       some(:gap_until(mark)) => {
@@ -130,9 +130,7 @@ test "every midnight within a log is in a logged night or is named, never both, 
     if nights.any(((sunset, _)) => sunset == time) { expected.push(day_and_clock(60 * time)) }
   }
 
-  passage = Passage.read(log)
-  report = write(passage, Replay.of(passage, 100), 100)
-  advice = report.cut_text("ADVICE").1 else panic("every report has advice")
+  advice = report_on(log, 100).cut_text("ADVICE").1 else panic("every report has advice")
   headings = advice.lines().filter(line => line.starts_with("day "))
   expect headings.map(line => copy line.cut_text(" to ").0) == expected
 }
