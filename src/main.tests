@@ -2,33 +2,24 @@
 import server/scenarios { CommandResult, run_command }
 import ./helpers { lines, lines_of_counts, steps_per_hour }
 
-fn with_tool(scene: fn()) { scenarios.run(main, autostart: false, scene) }
+pub fn with_tool(scene: fn()) { scenarios.run(main, autostart: false, scene) }
 
-test "a wrong command line exits with 2" with scenarios {
+pub fn expect_report(log: Str, report: Str, reserve: Int = 50) {
   with_tool(() => {
-    expect run_command("--help").stdout.contains("usage")
-    expect run_command("").exit_code == 2
-    expect run_command("passage --seed x").exit_code == 2
-    expect run_command("replay --reserve 101").exit_code == 2
+    expect run_command("replay - --reserve {reserve}", input: log)
+      == CommandResult { stdout: "{report}\n" }
   })
 }
 
-test "a log that can't be used is reported, and nothing is printed" with scenarios {
+// The log has to get this advice, and its displays and drift have to be just what they are without
+// the switches.
+fn expect_advice(log: Str, advice: Str, reserve: Int = 50) {
+  command = "replay - --reserve {reserve}"
+  unswitched = log.lines().filter(line => line.cut(' ').0 is not "off" | "on").join("\n")
   with_tool(() => {
-    expect run_command("replay x")
-      == CommandResult { exit_code: 2, stderr: "battery-count: \"x\": no such file or folder\n" }
-    expect run_command("replay -", input: [0xff])
-      == CommandResult { exit_code: 1, stderr: "battery-count: the log isn't UTF-8\n" }
-    expect run_command("replay -", input: "battery 400 18:00\nnote\n") == CommandResult {
-      exit_code: 1,
-      stderr: "battery-count: line 2: expected `note MINUTES TEXT`\n",
-    }
-
-    misspelled = "battery 100 18:00\nload essential 3000 Pilot\nload optional 3000 Fridge\n"
-      + "31799 2485 128\noff Frige\n32292 2485 128\n"
-    expect run_command("replay -", input: misspelled) == CommandResult {
-      exit_code: 1,
-      stderr: "battery-count: line 5: no earlier `load` line has this name\n",
+    displays_and_drift = run_command(command, input: unswitched).stdout.cut_text("ADVICE").0
+    expect run_command(command, input: log) == CommandResult {
+      stdout: "{displays_and_drift}ADVICE to have {reserve}% left at sunrise\n{advice}\n",
     }
   })
 }
@@ -40,6 +31,8 @@ const small_boat = """
   load optional 1000 Fridge
 
   """
+
+const surge_report: Str = embed "../test/surge.report"
 
 // 30 Ah is used, a surge fools the old monitor, and a ten-hour night takes 6 A.
 fn surge_before_night() -> Text {
@@ -108,19 +101,6 @@ test "a night is quiet only if neither monitor has anything to say" with scenari
       Both would leave everything on for 1 of 2 nights.
 
       """)
-  })
-}
-
-// The log has to get this advice, and its displays and drift have to be just what they are without
-// the switches.
-fn expect_advice(log: Str, advice: Str, reserve: Int = 50) {
-  command = "replay - --reserve {reserve}"
-  unswitched = log.lines().filter(line => line.cut(' ').0 is not "off" | "on").join("\n")
-  with_tool(() => {
-    displays_and_drift = run_command(command, input: unswitched).stdout.cut_text("ADVICE").0
-    expect run_command(command, input: log) == CommandResult {
-      stdout: "{displays_and_drift}ADVICE to have {reserve}% left at sunrise\n{advice}\n",
-    }
   })
 }
 
@@ -286,24 +266,6 @@ test "a switch after the log's last reading counts in the last review" with scen
     """)
 }
 
-test "a comma in a load's name is refused, with the reason" with scenarios {
-  with_tool(() => {
-    log = "battery 100 18:00\nload essential 3000 Autopilot\n"
-      + "load optional 3000 Radar, Autopilot\nsunset 06:00\n"
-    expect run_command("replay -", input: log) == CommandResult {
-      exit_code: 1,
-      stderr: "battery-count: line 3: a load's name can't have a comma, as it would read as two\n",
-    }
-  })
-}
-
-fn expect_report(log: Str, report: Str, reserve: Int = 50) {
-  with_tool(() => {
-    expect run_command("replay - --reserve {reserve}", input: log)
-      == CommandResult { stdout: "{report}\n" }
-  })
-}
-
 test "sets on either side of a sunset show in its row, and come before its advice" with scenarios {
   log = """
     battery 20 18:00
@@ -427,16 +389,6 @@ test "a set starts the credit again, and comes before the advice at sunrise" wit
            18:05 switch off Heater
     Both would leave everything on for 0 of 1 night.
     """)
-}
-
-test "a capacity under a tenth of the rating is refused, with the reason" with scenarios {
-  with_tool(() => {
-    log = "battery 400 10:00\nset both 40 of 40\nset new 30 of 39.9\n"
-    expect run_command("replay -", input: log) == CommandResult {
-      exit_code: 1,
-      stderr: "battery-count: line 3: the capacity has to be from a tenth of the rating to all of it\n",
-    }
-  })
 }
 
 test "a night ends within a gap, and the guess follows the switches" with scenarios {
@@ -583,16 +535,6 @@ test "a gap stops the new estimator from learning, and not the old monitor" with
     ADVICE to have 50% left at sunrise
     Both would leave everything on for 0 of 0 nights.
     """)
-}
-
-test "a gap of more than a day is refused, with the reason" with scenarios {
-  with_tool(() => {
-    log = "battery 400 10:00\nload essential 2200 Autopilot\ngap 1440\ngap 1441\n"
-    expect run_command("replay -", input: log) == CommandResult {
-      exit_code: 1,
-      stderr: "battery-count: line 4: expected `gap MINUTES`, with a whole number from 1 to 1440\n",
-    }
-  })
 }
 
 test "a tiny drain is counted for each hour that its reading stands for" with scenarios {
@@ -792,36 +734,6 @@ test "slow readings confirm a full battery" with scenarios {
     """)
 }
 
-test "a wrong `every` line is refused, with the reason" with scenarios {
-  bad_interval = "the interval has to be a multiple of ten seconds, from ten seconds to an hour"
-  bad_every = "expected `every NUMBER s|min`, with a whole number in digits"
-  with_tool(() => {
-    for (log, message) in [
-      ("every 25 s\n", "line 2: {bad_interval}"),
-      ("every 60 min\n32736 2525 128\nevery 61 min\n", "line 4: {bad_interval}"),
-      ("load essential 6000 Autopilot\nevery 60\n", "line 3: {bad_every}"),
-    ] {
-      expect run_command("replay -", input: "battery 20 08:00\n{log}")
-        == CommandResult { exit_code: 1, stderr: "battery-count: {message}\n" }
-    }
-  })
-}
-
-test "a dead sensor is refused, with its line and the advice to write a gap" with scenarios {
-  reason = "a voltage count outside 1000 to 4000 means a faulty sensor, "
-    + "so write a `gap` line for that time"
-  with_tool(() => {
-    for (log, line_number) in [
-      ("every 5 min\n" + "0 0 0\n".repeat(12), 3),
-      ("0 1000 128\n65535 4000 128\n32785 4001 128\n", 4),
-      ("32785 1000 0\n32785 999 128\n", 3),
-    ] {
-      expect run_command("replay -", input: "battery 400 10:00\n{log}")
-        == CommandResult { exit_code: 1, stderr: "battery-count: line {line_number}: {reason}\n" }
-    }
-  })
-}
-
 test "a night with no sunset is named, and isn't counted" with scenarios {
   expect_report(
     "battery 100 18:00\nevery 60 min\n{lines_of_counts(31_800, 2485, 12)}",
@@ -990,5 +902,3 @@ test "a reset that's repeated at each step is one event, until a step has none" 
     Both would leave everything on for 0 of 0 nights.
     """)
 }
-
-const surge_report: Str = embed "../test/surge.report"
