@@ -4,10 +4,44 @@ import ./helpers { lines, lines_of_counts, steps_per_hour }
 
 pub fn with_tool(scene: fn()) { scenarios.run(main, autostart: false, scene) }
 
+// These have a row in every report, ahead of any for sets and gaps.
+const usual_causes: List<Text> = [
+  "old lost a tiny drain",
+  "old dropped fractions",
+  "old sat at full or empty",
+  "new sat at full",
+  "old reset on a high voltage",
+  "new confirmed a full battery",
+  "old changed its capacity",
+  "new measured the capacity",
+]
+
+// Adds a row of 0.0 to DRIFT by cause for each of the usual causes that it leaves out.
+fn with_zero_rows(report: Str) -> Text {
+  heading = "DRIFT by cause, in Ah\n"
+  (above, some(rest)) = report.cut_text(heading) else panic("a report has its causes")
+  (causes, some(advice)) = rest.cut_text("\nADVICE") else panic("a report has advice")
+  given = causes.lines()
+  width = (given.first() else "new confirmed a full battery  0.0").size
+
+  var rows = ""
+  for cause in usual_causes {
+    zero_row = cause + "0.0".pad_start(width - cause.size)
+    rows.add("{given.first_where(row => row.starts_with(cause)) else zero_row}\n")
+  }
+
+  for row in given {
+    if not usual_causes.any(cause => row.starts_with(cause)) { rows.add("{row}\n") }
+  }
+
+  "{above}{heading}{rows}\nADVICE{advice}"
+}
+
+// The log has to get exactly this report, once its rows of 0.0 are filled in.
 pub fn expect_report(log: Str, report: Str, reserve: Int = 50) {
   with_tool(() => {
     expect run_command("replay - --reserve {reserve}", input: log)
-      == CommandResult { stdout: "{report}\n" }
+      == CommandResult { stdout: "{with_zero_rows(report)}\n" }
   })
 }
 
@@ -292,14 +326,6 @@ test "sets on either side of a sunset show in its row, and come before its advic
     in all             +6.5
 
     DRIFT by cause, in Ah
-    old lost a tiny drain          0.0
-    old dropped fractions          0.0
-    old sat at full or empty       0.0
-    new sat at full                0.0
-    old reset on a high voltage    0.0
-    new confirmed a full battery   0.0
-    old changed its capacity       0.0
-    new measured the capacity      0.0
     the crew set a display        +6.5
 
     ADVICE to have 50% left at sunrise
@@ -330,14 +356,6 @@ test "being set to full isn't finding it full, for either monitor" with scenario
     in all       0.0
 
     DRIFT by cause, in Ah
-    old lost a tiny drain         0.0
-    old dropped fractions         0.0
-    old sat at full or empty      0.0
-    new sat at full               0.0
-    old reset on a high voltage   0.0
-    new confirmed a full battery  0.0
-    old changed its capacity      0.0
-    new measured the capacity     0.0
     the crew set a display        0.0
 
     ADVICE to have 50% left at sunrise
@@ -371,14 +389,6 @@ test "a set starts the credit again, and comes before the advice at sunrise" wit
     in all       +0.7
 
     DRIFT by cause, in Ah
-    old lost a tiny drain          0.0
-    old dropped fractions          0.0
-    old sat at full or empty       0.0
-    new sat at full                0.0
-    old reset on a high voltage    0.0
-    new confirmed a full battery   0.0
-    old changed its capacity       0.0
-    new measured the capacity      0.0
     the crew set a display        +0.7
 
     ADVICE to have 50% left at sunrise
@@ -423,14 +433,6 @@ test "a night ends within a gap, and the guess follows the switches" with scenar
     in all               +11.1
 
     DRIFT by cause, in Ah
-    old lost a tiny drain           0.0
-    old dropped fractions           0.0
-    old sat at full or empty        0.0
-    new sat at full                 0.0
-    old reset on a high voltage     0.0
-    new confirmed a full battery    0.0
-    old changed its capacity        0.0
-    new measured the capacity       0.0
     the crew set a display          0.0
     new allowed for a gap         +11.1
 
@@ -481,14 +483,7 @@ test "a gap interrupts the half hour of looking full, and a set doesn't" with sc
       in all               0.0
 
       DRIFT by cause, in Ah
-      old lost a tiny drain           0.0
-      old dropped fractions           0.0
-      old sat at full or empty        0.0
-      new sat at full                 0.0
-      old reset on a high voltage     0.0
       new confirmed a full battery  -15.6
-      old changed its capacity        0.0
-      new measured the capacity       0.0
       the crew set a display        +15.0
       new allowed for a gap          +0.6
 
@@ -522,14 +517,7 @@ test "a gap stops the new estimator from learning, and not the old monitor" with
     in all             -11.5
 
     DRIFT by cause, in Ah
-    old lost a tiny drain           0.0
-    old dropped fractions           0.0
-    old sat at full or empty        0.0
-    new sat at full                 0.0
-    old reset on a high voltage     0.0
-    new confirmed a full battery    0.0
     old changed its capacity      -11.5
-    new measured the capacity       0.0
     new allowed for a gap           0.0
 
     ADVICE to have 50% left at sunrise
@@ -556,13 +544,6 @@ test "a tiny drain is counted for each hour that its reading stands for" with sc
 
     DRIFT by cause, in Ah
     old lost a tiny drain         +3.0
-    old dropped fractions          0.0
-    old sat at full or empty       0.0
-    new sat at full                0.0
-    old reset on a high voltage    0.0
-    new confirmed a full battery   0.0
-    old changed its capacity       0.0
-    new measured the capacity      0.0
 
     ADVICE to have 50% left at sunrise
     Both would leave everything on for 0 of 0 nights.
@@ -595,14 +576,6 @@ test "the interval can change, and holds through a gap" with scenarios {
     in all               +3.0
 
     DRIFT by cause, in Ah
-    old lost a tiny drain          0.0
-    old dropped fractions          0.0
-    old sat at full or empty       0.0
-    new sat at full                0.0
-    old reset on a high voltage    0.0
-    new confirmed a full battery   0.0
-    old changed its capacity       0.0
-    new measured the capacity      0.0
     new allowed for a gap         +3.0
 
     ADVICE to have 50% left at sunrise
@@ -635,14 +608,7 @@ test "a night ends within one slow reading" with scenarios {
     in all       +0.1
 
     DRIFT by cause, in Ah
-    old lost a tiny drain          0.0
     old dropped fractions         +0.1
-    old sat at full or empty       0.0
-    new sat at full                0.0
-    old reset on a high voltage    0.0
-    new confirmed a full battery   0.0
-    old changed its capacity       0.0
-    new measured the capacity      0.0
     the crew set a display         0.0
 
     ADVICE to have 50% left at sunrise
@@ -680,14 +646,6 @@ test "advice is reviewed every ten seconds within a slow reading" with scenarios
     in all       0.0
 
     DRIFT by cause, in Ah
-    old lost a tiny drain         0.0
-    old dropped fractions         0.0
-    old sat at full or empty      0.0
-    new sat at full               0.0
-    old reset on a high voltage   0.0
-    new confirmed a full battery  0.0
-    old changed its capacity      0.0
-    new measured the capacity     0.0
     the crew set a display        0.0
 
     ADVICE to have 50% left at sunrise
@@ -719,14 +677,7 @@ test "slow readings confirm a full battery" with scenarios {
     in all       -1.5
 
     DRIFT by cause, in Ah
-    old lost a tiny drain          0.0
-    old dropped fractions          0.0
-    old sat at full or empty       0.0
-    new sat at full                0.0
-    old reset on a high voltage    0.0
     new confirmed a full battery  -1.5
-    old changed its capacity       0.0
-    new measured the capacity      0.0
     the crew set a display         0.0
 
     ADVICE to have 50% left at sunrise
@@ -748,14 +699,7 @@ test "a night with no sunset is named, and isn't counted" with scenarios {
       in all             +2.8
 
       DRIFT by cause, in Ah
-      old lost a tiny drain          0.0
       old dropped fractions         +2.8
-      old sat at full or empty       0.0
-      new sat at full                0.0
-      old reset on a high voltage    0.0
-      new confirmed a full battery   0.0
-      old changed its capacity       0.0
-      new measured the capacity      0.0
 
       ADVICE to have 50% left at sunrise
       day 2 00:00 has no advice, as no sunset was logged
@@ -814,14 +758,7 @@ test "a second gust doesn't hide the squall" with scenarios {
     in all             +303.6
 
     DRIFT by cause, in Ah
-    old lost a tiny drain            0.0
-    old dropped fractions            0.0
-    old sat at full or empty         0.0
-    new sat at full                  0.0
     old reset on a high voltage   +303.6
-    new confirmed a full battery     0.0
-    old changed its capacity         0.0
-    new measured the capacity        0.0
     the crew set a display           0.0
 
     ADVICE to have 50% left at sunrise
@@ -851,14 +788,6 @@ test "two sets that cancel, 20 minutes apart, are both shown" with scenarios {
     in all                0.0
 
     DRIFT by cause, in Ah
-    old lost a tiny drain         0.0
-    old dropped fractions         0.0
-    old sat at full or empty      0.0
-    new sat at full               0.0
-    old reset on a high voltage   0.0
-    new confirmed a full battery  0.0
-    old changed its capacity      0.0
-    new measured the capacity     0.0
     the crew set a display        0.0
 
     ADVICE to have 50% left at sunrise
@@ -888,14 +817,7 @@ test "a reset that's repeated at each step is one event, until a step has none" 
     in all              +300.8
 
     DRIFT by cause, in Ah
-    old lost a tiny drain            0.0
-    old dropped fractions            0.0
-    old sat at full or empty         0.0
-    new sat at full                  0.0
     old reset on a high voltage   +300.8
-    new confirmed a full battery     0.0
-    old changed its capacity         0.0
-    new measured the capacity        0.0
     the crew set a display           0.0
 
     ADVICE to have 50% left at sunrise
