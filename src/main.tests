@@ -47,7 +47,7 @@ pub fn expect_report(log: Str, report: Str, reserve: Int = 50) {
 
 // The log has to get this advice, and its displays and drift have to be just what they are without
 // the switches.
-fn expect_advice(log: Str, advice: Str, reserve: Int = 50) {
+pub fn expect_advice(log: Str, advice: Str, reserve: Int = 50) {
   command = "replay - --reserve {reserve}"
   unswitched = log.lines().filter(line => line.cut(' ').0 is not "off" | "on").join("\n")
   with_tool(() => {
@@ -58,7 +58,7 @@ fn expect_advice(log: Str, advice: Str, reserve: Int = 50) {
   })
 }
 
-const small_boat = """
+pub const small_boat = """
   battery 100 12:00
   load essential 3000 Autopilot
   load optional 2000 Freezer
@@ -85,219 +85,12 @@ test "a surge hides a shortage from the old monitor, and the report says so" wit
   })
 }
 
-test "a night that the log doesn't finish isn't called quiet" with scenarios {
-  with_tool(() => {
-    report = run_command("replay -", input: small_boat + "sunset 13:00\n").stdout
-    expect report.ends_with("""
-      day 1 12:00 to 13:00, but the log ends at 12:00
-        old  leave everything on
-        new  leave everything on
-      Both would leave everything on for 0 of 1 night.
-
-      """)
-  })
-}
-
 test "when nothing is enough, it says to charge and still spares the autopilot" with scenarios {
   with_tool(() => {
     report = run_command("replay - --reserve 100", input: surge_before_night()).stdout
     expect report.count("18:00 switch off Freezer, Fridge\n       18:00 charge the battery") == 2
     expect not report.contains("Autopilot")
   })
-}
-
-test "a shortfall in the night's last reading is reported at sunrise" with scenarios {
-  with_tool(() => {
-    // The next night may begin at the very same time.
-    next_night = each("", "sunset 13:30\n")
-    night = "sunset 13:00\n" + lines(-6000, 12_500, steps_per_hour - 1) + lines(-190_000, 12_000)
-    report = run_command("replay - --reserve 94", input: small_boat + night + next_night).stdout
-    expect report.contains("""
-      day 1 12:00 to 13:00
-        old  13:00 charge the battery, as it's below the reserve
-        new  13:00 charge the battery, as it's below the reserve
-
-      """)
-  })
-}
-
-test "a night is quiet only if neither monitor has anything to say" with scenarios {
-  with_tool(() => {
-    // With no optional loads, all that a monitor can say is to charge. Only the new one sees 300
-    // mA.
-    log = "battery 1 12:00\nsunset 13:00\n{lines(-300, 12_700, steps_per_hour)}sunset 14:00\n"
-      + lines(-300, 12_700, steps_per_hour)
-    expect run_command("replay -", input: log).stdout.ends_with("""
-      ADVICE to have 50% left at sunrise
-      day 1 13:00 to 14:00
-        old  leave everything on
-        new  13:40 charge the battery, as there's nothing more to switch off
-      Both would leave everything on for 1 of 2 nights.
-
-      """)
-  })
-}
-
-test "a load that's off is kept off, and the crew is still told to charge" with scenarios {
-  evening = """
-    battery 10 18:00
-    load essential 30000 Pilot
-    load optional 30000 Fridge
-    off Fridge
-    sunset 18:07
-
-    """
-
-  log = evening + lines_of_counts(22_926, 2485, 42)
-  expect_advice(log, """
-    day 1 18:00 to 18:07
-      old  18:00 keep off Fridge
-           18:03 charge the battery, as there's nothing more to switch off
-      new  18:00 keep off Fridge
-           18:03 charge the battery, as there's nothing more to switch off
-    Both would leave everything on for 0 of 1 night.
-    """)
-}
-
-test "a listed load that's then logged off keeps its wording, and earns no more" with scenarios {
-  evening = """
-    battery 10 18:00
-    load essential 15000 Pilot
-    load optional 20000 Fridge
-    load optional 10000 Cabin lights
-    sunset 18:10
-
-    """
-
-  log = evening
-    + lines_of_counts(25_391, 2485, 12)
-    + "off Fridge\n"
-    + lines_of_counts(26_870, 2485, 48)
-  expect_advice(log, """
-    day 1 18:00 to 18:10
-      old  18:00 switch off Fridge
-           18:06 switch off Cabin lights
-           18:09 charge the battery, as there's nothing more to switch off
-      new  18:00 switch off Fridge
-           18:06 switch off Cabin lights
-           18:09 charge the battery, as there's nothing more to switch off
-    Both would leave everything on for 0 of 1 night.
-    """)
-}
-
-test "switches on either side of a sunset come before its review" with scenarios {
-  evening = """
-    battery 10 18:00
-    load essential 20000 Pilot
-    load optional 10000 Satellite link
-    load optional 10000 Fans
-    load optional 4000 Cabin lights
-    load optional 12000 Fridge
-    off Fridge
-    off Pilot
-    sunset 18:10
-    off cabin   LIGHTS
-    off Fridge
-    on Fans
-
-    """
-
-  log = evening + lines_of_counts(29_499, 2485, 6)
-  expect_advice(
-    log,
-    """
-      day 1 18:00 to 18:10, but the log ends at 18:01
-        old  18:00 keep off Cabin lights, Fridge
-             18:00 switch off Satellite link
-        new  18:00 keep off Cabin lights, Fridge
-             18:00 switch off Satellite link
-      Both would leave everything on for 0 of 1 night.
-      """,
-    reserve: 40,
-  )
-}
-
-test "a load to keep off stays listed, and earns credit, once it's logged on" with scenarios {
-  evening = """
-    battery 10 18:00
-    load essential 15000 Pilot
-    load optional 10000 Cabin lights
-    load optional 20000 Fridge
-    off Fridge
-    sunset 18:10
-
-    """
-
-  log = evening
-    + lines_of_counts(28_677, 2485, 18)
-    + "on Fridge\n"
-    + lines_of_counts(25_391, 2485, 42)
-  expect_advice(log, """
-    day 1 18:00 to 18:10
-      old  18:00 keep off Fridge
-      new  18:00 keep off Fridge
-    Both would leave everything on for 0 of 1 night.
-    """)
-}
-
-test "a load stays off through sunrise" with scenarios {
-  evening = """
-    battery 10 18:00
-    load essential 10000 Pilot
-    load optional 10000 Fans
-    load optional 20000 Fridge
-    sunset 18:03
-
-    """
-
-  log = evening
-    + lines_of_counts(26_213, 2485, 6)
-    + "off Fridge\n"
-    + lines_of_counts(29_499, 2485, 18)
-    + "sunset 18:13\n"
-    + lines_of_counts(29_499, 2485, 54)
-  expect_advice(log, """
-    day 1 18:04 to 18:13
-      old  18:04 keep off Fridge
-      new  18:04 keep off Fridge
-    Both would leave everything on for 1 of 2 nights.
-    """)
-}
-
-test "a minute's loads to keep off come first, even if they were listed later" with scenarios {
-  evening = """
-    battery 10 18:00
-    load essential 15000 Pilot
-    load optional 10000 Fans
-    load optional 10000 Freezer
-    load optional 4000 Cabin lights
-    sunset 18:10
-
-    """
-
-  log = evening
-    + lines_of_counts(26_377, 2485, 2)
-    + "off Cabin lights\n"
-    + lines_of_counts(13_068, 2485, 1)
-    + lines_of_counts(27_034, 2485, 3)
-  expect_advice(log, """
-    day 1 18:00 to 18:10, but the log ends at 18:01
-      old  18:00 keep off Cabin lights
-           18:00 switch off Fans
-      new  18:00 keep off Cabin lights
-           18:00 switch off Fans
-    Both would leave everything on for 0 of 1 night.
-    """)
-}
-
-test "a switch after the log's last reading counts in the last review" with scenarios {
-  log = small_boat + "sunset 20:00\n" + lines(-190_000, 12_400, 4) + "off Fridge\n"
-  expect_advice(log, """
-    day 1 12:00 to 20:00, but the log ends at 12:00
-      old  12:00 keep off Fridge
-      new  12:00 keep off Fridge
-    Both would leave everything on for 0 of 1 night.
-    """)
 }
 
 test "sets on either side of a sunset show in its row, and come before its advice" with scenarios {
@@ -682,54 +475,6 @@ test "slow readings confirm a full battery" with scenarios {
 
     ADVICE to have 50% left at sunrise
     Both would leave everything on for 0 of 0 nights.
-    """)
-}
-
-test "a night with no sunset is named, and isn't counted" with scenarios {
-  expect_report(
-    "battery 100 18:00\nevery 60 min\n{lines_of_counts(31_800, 2485, 12)}",
-    """
-      CHARGE at each sunset and at the end, in Ah. Drift is old minus new.
-                          old monitor       new estimator  drift  actual
-      day 2 06:00  30.9 of 100.0  30%  28.1 of 100.0  28%   +2.8       -
-
-      DRIFT by event
-                    for    Ah  cause                  crew's note
-      day 1 18:00  12 h  +2.8  old dropped fractions
-      in all             +2.8
-
-      DRIFT by cause, in Ah
-      old dropped fractions         +2.8
-
-      ADVICE to have 50% left at sunrise
-      day 2 00:00 has no advice, as no sunset was logged
-      Both would leave everything on for 0 of 0 nights.
-      """,
-  )
-}
-
-test "a midnight in a gap is named, but not one at a sunrise or the log's ends" with scenarios {
-  log = """
-    battery 100 00:00
-    load essential 3000 Pilot
-    load optional 3000 Fridge
-    every 60 min
-    {lines_of_counts(32_785, 2500, 42)}
-    sunset 06:00
-    {lines_of_counts(32_785, 2500, 24)}
-    sunset 00:00
-    {lines_of_counts(32_785, 2500, 29)}
-    gap 120
-    {lines_of_counts(32_785, 2500, 23)}
-    """
-
-  expect_advice(log, """
-    day 2 00:00 has no advice, as no sunset was logged
-    day 2 18:00 to 06:00
-      old  18:00 switch off Fridge
-      new  18:00 switch off Fridge
-    day 5 00:00 has no advice, as no sunset was logged
-    Both would leave everything on for 1 of 2 nights.
     """)
 }
 
