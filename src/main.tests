@@ -1,6 +1,6 @@
 // These tests run the real main on a simulated machine. The files named main_*.tests use the same
 // helpers, and have a subject each.
-import server/scenarios { CommandResult, run_command }
+import server/scenarios { CommandResult, run_command, write_file }
 import ./helpers { lines, lines_of_counts, steps_per_hour }
 
 pub fn with_tool(scene: fn()) { scenarios.run(main, autostart: false, scene) }
@@ -91,5 +91,49 @@ test "when nothing is enough, it says to charge and still spares the autopilot" 
     report = run_command("replay - --reserve 100", input: surge_before_night()).stdout
     expect report.count("18:00 switch off Freezer, Fridge\n       18:00 charge the battery") == 2
     expect not report.contains("Autopilot")
+  })
+}
+
+test "a log is read from a file, with comments, CR LF and no final line ending" with scenarios {
+  log = """
+    # Second night out
+
+    battery 100 17:00
+    load essential 3000 Autopilot
+    load optional 2000 Fridge
+
+      # Read by hand, each hour
+    every 60 min
+    31963 2505 128
+    sunset 06:00 88250
+    {lines_of_counts(31_963, 2465, 12).trim_end()}
+    """
+
+  report = """
+    CHARGE at each sunset and at the end, in Ah. Drift is old minus new.
+                        old monitor       new estimator  drift  actual
+    day 1 18:00  95.3 of 100.0  95%  95.0 of 100.0  94%   +0.3    88.3
+    day 2 06:00  39.2 of 100.0  39%  35.0 of 100.0  34%   +4.2       -
+
+    DRIFT by event
+                  for    Ah  cause                  crew's note
+    day 1 17:00  13 h  +4.2  old dropped fractions
+    in all             +4.2
+
+    DRIFT by cause, in Ah
+    old dropped fractions         +4.2
+
+    ADVICE to have 40% left at sunrise
+    day 1 18:00 to 06:00
+      old  18:00 switch off Fridge
+      new  18:00 switch off Fridge
+    Both would leave everything on for 0 of 1 night.
+
+    """
+
+  with_tool(() => {
+    write_file("logs/night.log", log.replace("\n", "\r\n"))
+    expect run_command("replay logs/night.log --reserve 40")
+      == CommandResult { stdout: with_zero_rows(report) }
   })
 }

@@ -22,9 +22,17 @@ test "a wrong command line exits with 2" with scenarios {
   })
 }
 
-test "a log that's missing is named" with scenarios {
+test "a reserve of over 100% is refused, though the log is good" with scenarios {
   with_tool(() => {
-    expect run_command("replay x") == refusal(2, `"x": no such file or folder`)
+    result = run_command("replay - --reserve 101", input: "battery 400 10:00\n")
+    expect result.exit_code == 2 and result.stdout == "" and result.stderr.contains("--reserve")
+  })
+}
+
+test "a log that's missing is named" with scenarios {
+  name = each("x", "missing.log")
+  with_tool(() => {
+    expect run_command("replay {name}") == refusal(2, "\"{name}\": no such file or folder")
   })
 }
 
@@ -40,6 +48,12 @@ test "a switch of a misspelled load is refused, with the reason" with scenarios 
   log = "battery 100 18:00\nload essential 3000 Pilot\nload optional 3000 Fridge\n"
     + "31799 2485 128\noff Frige\n32292 2485 128\n"
   expect_mistake(log, "line 5: no earlier `load` line has this name")
+}
+
+test "a repeated name is refused, at a line that counts comments and blanks" with scenarios {
+  log = "# Ship's log\nbattery 400 18:00\n\n"
+    + "load essential 180 Masthead light\nload optional 180 MASTHEAD   light\n"
+  expect_mistake(log, "line 5: another load has this name")
 }
 
 test "a comma in a load's name is refused, with the reason" with scenarios {
