@@ -1,8 +1,9 @@
 // Replays a passage through the old monitor and the new estimator, side by side.
 import ./charge { DisplaySetting, Estimate, RatedAmpHours, milliamp_hour }
+import ./display_rules { are_displays_after, were_displays_at }
 import ./drift { Ledger }
 import ./estimator { Estimator }
-import ./estimator_rules { belief_after, is_estimate_after }
+import ./estimator_rules { belief_after }
 import ./following_crew {
   credit_starts_exact, credit_stays_exact, credit_survives_review, is_credit_exact,
   used_if_followed,
@@ -23,55 +24,6 @@ import ./switchboard { Switchboard }
 
 // Readings go to C in batches, since each call is a trip to another process.
 const steps_per_batch = 4096
-
-// Whether the old monitor's display is what the firmware last reported.
-spec fn is_last_tick(estimate: Estimate, ticks: [Tick], rated: RatedAmpHours) -> Bool {
-  if ticks.last() is some(tick) {
-    estimate.charge == tick.charge * milliamp_hour
-      and estimate.capacity == tick.capacity * milliamp_hour
-  } else {
-    estimate.charge == rated * 1000 * milliamp_hour and estimate.capacity == estimate.charge
-  }
-}
-
-// The same, unless it has been set since. There's a tick for each step of a reading, and may be
-// later ones.
-spec fn is_old_display_after(
-  estimate: Estimate,
-  history: [Input],
-  ticks: [Tick],
-  rated: RatedAmpHours,
-) -> Bool {
-  count = readings_in(history).size
-  match history.last_where(
-    input => input is :reading(_, _) or (input is :set(it) and it.is_for_old)
-  ) {
-    some(:set(setting)) => estimate == setting.estimate()
-    else => count <= ticks.size and is_last_tick(estimate, ticks[..count], rated)
-  }
-}
-
-spec fn are_displays_after(
-  displays: Displays,
-  history: [Input],
-  ticks: [Tick],
-  rated: RatedAmpHours,
-) -> Bool {
-  is_estimate_after(displays.new_estimator, history, rated)
-    and is_old_display_after(displays.old_monitor, history, ticks, rated)
-}
-
-// The same, at this many seconds into the passage.
-spec fn were_displays_at(
-  displays: Displays,
-  seconds: Int,
-  history: [Input],
-  ticks: [Tick],
-  rated: RatedAmpHours,
-) -> Bool {
-  0 <= seconds / 10 <= steps_in(history)
-    and are_displays_after(displays, until(history, seconds / 10), ticks, rated)
-}
 
 pub type Replay {
   pub readonly rated: RatedAmpHours,
