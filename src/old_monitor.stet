@@ -24,6 +24,11 @@ pub port Firmware {
     guarded claim result.size == readings.size
 }
 
+// The firmware takes its figures in whole milliamp-hours.
+pub fn OldMonitor.set_display(edit self, display: Estimate) {
+  @set(i32(display.charge / milliamp_hour), i32(display.capacity / milliamp_hour))
+}
+
 // What the firmware would count for one step of this current.
 pub fn count(milliamps: Int) -> Charge {
   claim result == whole_milliamp_hours(flow(milliamps))

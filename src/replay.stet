@@ -1,5 +1,5 @@
 // Replays a passage through the old monitor and the new estimator, side by side.
-import ./charge { DisplaySetting, Estimate, RatedAmpHours, milliamp_hour }
+import ./charge { DisplaySetting, Estimate, RatedAmpHours }
 import ./display_rules { are_displays_after, were_displays_at }
 import ./drift { Ledger }
 import ./estimator { Estimator }
@@ -408,10 +408,7 @@ pub fn Replay.of(passage: Passage, reserve: ReservePercent) -> Replay {
       :readings(raw, interval) => replay.play_readings(raw, interval, edit monitor)
       :gap(minutes) => replay.play_gap(minutes)
       :set(setting) => {
-        if setting.is_for_old {
-          monitor.set(i32(setting.charge / milliamp_hour), i32(setting.capacity / milliamp_hour))
-        }
-
+        if setting.is_for_old { monitor.set_display(setting.estimate()) }
         replay.set(setting)
       }
     }
