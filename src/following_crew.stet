@@ -5,9 +5,30 @@ import ./charge { Estimate, RatedAmpHours, Step }
 import ./estimator_rules {
   confirms_full, flow, is_estimate_after, is_step_for, milliamps_in, used_after,
 }
-import ./history { Input, steps_in }
+import ./history { Input, steps_in, until }
 import ./shedding { Advice, SwitchOff }
 import ./switchboard { Switchboard }
+
+// What the log's own crew has done so far, with a battery of this rating. The history was recorded
+// from `start`, with the loads as the switchboard has them.
+pub spec data Logbook {
+  switchboard: Switchboard,
+  start: Int,
+  history: List<Input>,
+  rated: RatedAmpHours,
+}
+
+spec fn Logbook.now(self) -> Int { @start + 10 * steps_in(@history) }
+
+// The logbook as it stood when the advice was given at this time.
+pub spec fn Logbook.at(self, time: Int) -> Logbook {
+  Logbook { ..self, history: until(@history, (time - @start) / 10) }
+}
+
+// The logbook without its latest input, if it has one.
+spec fn Logbook.earlier(self) -> Logbook {
+  Logbook { ..self, history: @history[..max(@history.size - 1, 0)] }
+}
 
 // What this crew has off, and the log's crew had on.
 pub spec fn milliamps_off_at(off: [SwitchOff], switchboard: Switchboard, time: Int) -> Int {
@@ -17,63 +38,37 @@ pub spec fn milliamps_off_at(off: [SwitchOff], switchboard: Switchboard, time: I
   })
 }
 
-// The history was recorded from `start`, with the loads as the switchboard has them. This crew
-// sets its display to the same figures as the log's did.
-pub spec fn used_if_followed(
-  off: [SwitchOff],
-  switchboard: Switchboard,
-  start: Int,
-  history: [Input],
-  rated: RatedAmpHours,
-) -> Int {
+// This crew sets its display to the same figures as the log's did.
+pub spec fn used_if_followed(off: [SwitchOff], log: Logbook) -> Int {
+  decreases log.history.size
   claim result >= 0
 
-  latest = history.last() else return 0
-  earlier = history[..history.size - 1]
-  before = used_if_followed(off, switchboard, start, earlier, rated)
-  spared = milliamps_off_at(off, switchboard, start + 10 * steps_in(earlier))
+  latest = log.history.last() else return 0
+  before = used_if_followed(off, log.earlier())
+  spared = milliamps_off_at(off, log.switchboard, log.earlier().now())
   match latest {
-    :reading(_, _) if confirms_full(history, rated) => 0
+    :reading(_, _) if confirms_full(log.history, log.rated) => 0
     :reading(_, _) | :gap(_) => max(before - flow(milliamps_in(latest) + spared), 0)
     :set(setting) => if setting.is_for_new { setting.capacity - setting.charge } else { before }
   }
 }
 
-spec fn saved_by(
-  off: [SwitchOff],
-  switchboard: Switchboard,
-  start: Int,
-  history: [Input],
-  rated: RatedAmpHours,
-) -> Int {
-  used_after(history, rated) - used_if_followed(off, switchboard, start, history, rated)
+spec fn saved_by(off: [SwitchOff], log: Logbook) -> Int {
+  used_after(log.history, log.rated) - used_if_followed(off, log)
 }
 
 // Whether the credit is exactly what a crew that follows the list has saved.
-pub spec fn is_credit_exact(
-  advice: Advice,
-  switchboard: Switchboard,
-  start: Int,
-  history: [Input],
-  rated: RatedAmpHours,
-) -> Bool {
-  advice.saved == saved_by(advice.off, switchboard, start, history, rated)
-    and every item in advice.off { item.at <= start + 10 * steps_in(history) }
+pub spec fn is_credit_exact(advice: Advice, log: Logbook) -> Bool {
+  advice.saved == saved_by(advice.off, log) and every item in advice.off { item.at <= log.now() }
 }
 
-pub proof fn credit_starts_exact(
-  advice: Advice,
-  switchboard: Switchboard,
-  start: Int,
-  history: [Input],
-  rated: RatedAmpHours,
-) {
-  require advice.saved == 0, every item in advice.off { item.at == start + 10 * steps_in(history) }
+pub proof fn credit_starts_exact(advice: Advice, log: Logbook) {
+  require advice.saved == 0, every item in advice.off { item.at == log.now() }
 
-  claim is_credit_exact(advice, switchboard, start, history, rated)
+  claim is_credit_exact(advice, log)
 
-  empty_list_changes_nothing(switchboard, start, history, rated)
-  later_advice_changes_nothing([], advice.off, switchboard, start, history, rated)
+  empty_list_changes_nothing(log)
+  later_advice_changes_nothing([], advice.off, log)
 }
 
 pub proof fn credit_stays_exact(
@@ -81,72 +76,44 @@ pub proof fn credit_stays_exact(
   next: Advice,
   before: Estimate,
   step: Step,
-  switchboard: Switchboard,
-  start: Int,
-  earlier: [Input],
+  log: Logbook,
   input: Input,
-  rated: RatedAmpHours,
 ) {
-  require is_credit_exact(advice, switchboard, start, earlier, rated)
-  require is_estimate_after(before, earlier, rated), is_step_for(step, earlier, input, rated)
+  require is_credit_exact(advice, log), is_estimate_after(before, log.history, log.rated)
+  require is_step_for(step, log.history, input, log.rated)
   require next.saved == advice.saved_after(
     before,
     step,
-    advice.flow_if_followed(milliamps_in(input), switchboard, start + 10 * steps_in(earlier)),
+    advice.flow_if_followed(milliamps_in(input), log.switchboard, log.now()),
   )
   require next.off == advice.off
 
-  claim is_credit_exact(next, switchboard, start, earlier + [input], rated)
+  claim is_credit_exact(next, Logbook { ..log, history: log.history + [input] })
 }
 
-pub proof fn credit_survives_review(
-  advice: Advice,
-  next: Advice,
-  switchboard: Switchboard,
-  start: Int,
-  history: [Input],
-  rated: RatedAmpHours,
-) {
-  require is_credit_exact(advice, switchboard, start, history, rated)
-  require next.saved == advice.saved, next.extends(advice, start + 10 * steps_in(history))
+pub proof fn credit_survives_review(advice: Advice, next: Advice, log: Logbook) {
+  require is_credit_exact(advice, log), next.saved == advice.saved, next.extends(advice, log.now())
 
-  claim is_credit_exact(next, switchboard, start, history, rated)
+  claim is_credit_exact(next, log)
 
-  later_advice_changes_nothing(advice.off, next.off, switchboard, start, history, rated)
+  later_advice_changes_nothing(advice.off, next.off, log)
 }
 
-proof fn empty_list_changes_nothing(
-  switchboard: Switchboard,
-  start: Int,
-  history: [Input],
-  rated: RatedAmpHours,
-) {
-  claim used_if_followed([], switchboard, start, history, rated) == used_after(history, rated)
+proof fn empty_list_changes_nothing(log: Logbook) {
+  decreases log.history.size
+  claim used_if_followed([], log) == used_after(log.history, log.rated)
+
+  if log.history.size > 0 { empty_list_changes_nothing(log.earlier()) }
 }
 
-proof fn later_advice_changes_nothing(
-  off: [SwitchOff],
-  longer: [SwitchOff],
-  switchboard: Switchboard,
-  start: Int,
-  history: [Input],
-  rated: RatedAmpHours,
-) {
-  require off.is_prefix_of(longer)
-  require every i in off.size..longer.size { longer[i].at >= start + 10 * steps_in(history) }
+proof fn later_advice_changes_nothing(off: [SwitchOff], longer: [SwitchOff], log: Logbook) {
+  require off.is_prefix_of(longer), every i in off.size..longer.size { longer[i].at >= log.now() }
+  decreases log.history.size
 
-  claim used_if_followed(longer, switchboard, start, history, rated)
-    == used_if_followed(off, switchboard, start, history, rated)
+  claim used_if_followed(longer, log) == used_if_followed(off, log)
 
-  if history.size > 0 {
-    later_advice_changes_nothing(
-      off,
-      longer,
-      switchboard,
-      start,
-      history[..history.size - 1],
-      rated,
-    )
+  if log.history.size > 0 {
+    later_advice_changes_nothing(off, longer, log.earlier())
     prove longer == off + longer[off.size..]
   }
 }

@@ -5,7 +5,7 @@ import ./drift { Ledger }
 import ./estimator { Estimator }
 import ./estimator_rules { belief_after }
 import ./following_crew {
-  credit_starts_exact, credit_stays_exact, credit_survives_review, is_credit_exact,
+  Logbook, credit_starts_exact, credit_stays_exact, credit_survives_review, is_credit_exact,
   used_if_followed,
 }
 import ./history {
@@ -66,14 +66,15 @@ pub type Replay {
   claim every watch in @watches {
     watch.now == @now or watch.is_safe(@loads, @switchboard, @reserve)
   }
-  claim every watch in @watches {
-    history = until(@history, (watch.now - @start) / 10)
-    is_credit_exact(watch.new_advice, @switchboard, @start, history, @rated)
-  }
+  claim every watch in @watches { is_credit_exact(watch.new_advice, @logbook().at(watch.now)) }
 
   // The events add up to exactly the difference between the two displays.
   claim @ledger.events.list.sum(event => event.drift)
     == @displays.old_monitor.charge - @displays.new_estimator.charge
+
+spec fn Replay.logbook(self) -> Logbook {
+  Logbook { switchboard: @switchboard, start: @start, history: @history, rated: @rated }
+}
 
 // Whether this moment's advice has been given: no sunset is missed, and every watch is safe.
 spec fn Replay.has_advised(self) -> Bool {
@@ -124,11 +125,8 @@ fn Replay.record(edit self, reading: Reading, age: Size, tick: Tick) {
       watch.new_advice,
       before,
       new_step,
-      @switchboard,
-      @start,
-      @history,
+      @logbook(),
       :reading(reading, age),
-      @rated,
     )
   }
 
@@ -165,11 +163,8 @@ fn Replay.record_gap(edit self) {
       watch.new_advice,
       before,
       new_step,
-      @switchboard,
-      @start,
-      @history,
+      @logbook(),
       :gap(milliamps),
-      @rated,
     )
   }
 
@@ -218,12 +213,12 @@ fn Replay.advise(edit self) {
   if edit @watches.last() is some(watch) and @now <= watch.night.sunrise {
     spec advice = watch.new_advice
     watch.review(@loads, @switchboard, @reserve)
-    proof credit_survives_review(advice, watch.new_advice, @switchboard, @start, @history, @rated)
+    proof credit_survives_review(advice, watch.new_advice, @logbook())
   }
 
   if @nights.get(@watches.size) is some(night) and night.sunset == @now {
     watch = NightWatch(night, @displays, @loads, @switchboard, @reserve)
-    proof credit_starts_exact(watch.new_advice, @switchboard, @start, @history, @rated)
+    proof credit_starts_exact(watch.new_advice, @logbook())
     @watches.push(watch)
   }
 }
@@ -365,11 +360,9 @@ pub fn Replay.of(passage: Passage, reserve: ReservePercent) -> Replay {
   claim every watch in result.watches {
     count = (watch.night.sunrise - passage.start) / 10
     if count <= passage.steps and watch.new_advice.charge_from is none {
-      history = until(result.history, count)
-      capacity = belief_after(history, passage.rated).capacity
-      used = used_if_followed(
-        watch.new_advice.off, passage.switchboard, passage.start, history, passage.rated,
-      )
+      log = result.logbook().at(watch.night.sunrise)
+      capacity = belief_after(log.history, passage.rated).capacity
+      used = used_if_followed(watch.new_advice.off, log)
       (capacity - used) * 100 >= capacity * reserve
     }
   }
