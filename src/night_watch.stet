@@ -2,7 +2,7 @@
 import ./charge { DisplaySetting, Estimate, Step, gain }
 import ./old_monitor { whole_milliamp_hours }
 import ./passage { Load, Night }
-import ./sensors { Reading, seconds_per_step }
+import ./sensors { seconds_per_step }
 import ./shedding { Advice, ReservePercent, keeps_reserve }
 import ./ship_time { Time }
 import ./switchboard { Switchboard }
@@ -108,51 +108,44 @@ pub spec fn NightWatch.advises_as(self, earlier: NightWatch) -> Bool {
     and @new_advice.charge_from == earlier.new_advice.charge_from
 }
 
-// Takes ten seconds of a reading, and what the two monitors did with it.
-pub fn NightWatch.record(
+// Takes ten seconds of this current, and what the two monitors did with it. The old one has no step
+// in a gap. It's inline for speed, as Replay.record is.
+pub inline fn NightWatch.record(
   edit self,
-  reading: Reading,
-  old_step: Step,
+  milliamps: Int,
+  old_step: Step?,
   new_step: Step,
   switchboard: Switchboard,
 ) {
   claim @advises_as(old self)
   claim @night == old @night and @at_sunset == old @at_sunset and @now == old @now + 10
-  claim @displays.old_monitor == old_step.estimate and @displays.new_estimator == new_step.estimate
 
   // Each monitor is credited for its own list, by its own step and its own way of counting.
-  spec old_flow = (old @old_advice).flow_if_followed(reading.milliamps, switchboard, old @now)
-  spec new_flow = (old @new_advice).flow_if_followed(reading.milliamps, switchboard, old @now)
-  claim @old_advice.saved == (old @old_advice).saved_after(
-    old @displays.old_monitor,
-    old_step,
-    whole_milliamp_hours(old_flow),
-  )
+  spec old_flow = (old @old_advice).flow_if_followed(milliamps, switchboard, old @now)
+  spec new_flow = (old @new_advice).flow_if_followed(milliamps, switchboard, old @now)
+  claim @displays.new_estimator == new_step.estimate
   claim @new_advice.saved
     == (old @new_advice).saved_after(old @displays.new_estimator, new_step, new_flow)
+  claim if old_step is some(step) {
+    counted = whole_milliamp_hours(old_flow)
+    @displays.old_monitor == step.estimate
+      and @old_advice.saved
+        == (old @old_advice).saved_after(old @displays.old_monitor, step, counted)
+  }
 
-  old_count = old_monitor.count(reading.milliamps + @old_advice.milliamps_saved(switchboard, @now))
-  new_count = gain(reading.milliamps + @new_advice.milliamps_saved(switchboard, @now))
-  @old_advice.credit(@displays.old_monitor, old_step, old_count)
-  @new_advice.credit(@displays.new_estimator, new_step, new_count)
-  @displays = Displays { old_monitor: old_step.estimate, new_estimator: new_step.estimate }
-  @now += seconds_per_step
-}
+  // In a gap, the old monitor stays as it was, with its credit.
+  claim if old_step is none {
+    @displays.old_monitor == old @displays.old_monitor
+      and @old_advice.saved == old @old_advice.saved
+  }
 
-// Takes ten seconds of a gap, and what the new estimator did with this draw.
-pub fn NightWatch.record_gap(edit self, milliamps: Size, new_step: Step, switchboard: Switchboard) {
-  claim @advises_as(old self) and @displays.new_estimator == new_step.estimate
-  claim @night == old @night and @at_sunset == old @at_sunset and @now == old @now + 10
+  if old_step is some(step) {
+    old_count = old_monitor.count(milliamps + @old_advice.milliamps_saved(switchboard, @now))
+    @old_advice.credit(@displays.old_monitor, step, old_count)
+    @displays.old_monitor = step.estimate
+  }
 
-  // The old monitor stays as it was, with its credit.
-  claim @displays.old_monitor == old @displays.old_monitor
-  claim @old_advice.saved == old @old_advice.saved
-
-  spec new_flow = (old @new_advice).flow_if_followed(-milliamps, switchboard, old @now)
-  claim @new_advice.saved
-    == (old @new_advice).saved_after(old @displays.new_estimator, new_step, new_flow)
-
-  new_count = gain(@new_advice.milliamps_saved(switchboard, @now) - milliamps)
+  new_count = gain(milliamps + @new_advice.milliamps_saved(switchboard, @now))
   @new_advice.credit(@displays.new_estimator, new_step, new_count)
   @displays.new_estimator = new_step.estimate
   @now += seconds_per_step

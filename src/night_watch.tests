@@ -4,7 +4,7 @@ import ./helpers { calibrated_readings, lines, steps_per_minute }
 import ./old_monitor { OldMonitor }
 import ./passage { Passage }
 import ./replay { Replay }
-import ./sensors { Milliamps }
+import ./sensors { Milliamps, Reading }
 
 table Weather | milliamps: Int | millivolts: Int {
   as_planned  | -21_600        | 12_400

@@ -1,5 +1,5 @@
 // Replays a passage through the old monitor and the new estimator, side by side.
-import ./charge { DisplaySetting, Estimate, RatedAmpHours }
+import ./charge { DisplaySetting, Estimate, RatedAmpHours, Step }
 import ./display_rules { are_displays_after, were_displays_at }
 import ./drift { Ledger }
 import ./estimator { Estimator }
@@ -105,73 +105,66 @@ fn Replay.new(passage: Passage, reserve: ReservePercent) -> Replay {
   }
 }
 
-// Takes ten seconds of a reading that has stood for `age` steps, and what the old monitor did.
-fn Replay.record(edit self, reading: Reading, age: Size, tick: Tick) {
-  proved require @has_advised()
-  proved require age == 0 or (@history.last() is some(:reading(latest, _)) and latest == reading)
-  claim @awaits_advice()
-  claim @history == old @history + [:reading(reading, age)] and @ticks == old @ticks + [tick]
-  claim @watches.size == old @watches.size
-  claim every i, watch in @watches { watch.advises_as((old @watches)[i]) }
-
-  old_step = tick.step()
-  new_step = @estimator.update(reading, age)
-  if edit @watches.last() is some(watch) and @now < watch.night.sunrise {
-    spec advice = watch.new_advice
-    spec before = watch.displays.new_estimator
-    watch.record(reading, old_step, new_step, @switchboard)
-    proof credit_stays_exact(
-      advice,
-      watch.new_advice,
-      before,
-      new_step,
-      @logbook(),
-      :reading(reading, age),
-    )
-  }
-
-  @ledger.record(@now, old_step, new_step)
-  @displays = Displays { old_monitor: old_step.estimate, new_estimator: new_step.estimate }
-  @now += seconds_per_step
-  @history = proof_only(@history + [:reading(reading, age)])
-  @ticks = proof_only(@ticks + [tick])
-}
+// What there is to go by for one step. A reading has stood for `age` steps, and comes with the
+// firmware's answer. The old monitor knows nothing of a gap.
+type StepSource = reading(Reading, age: Size, Tick) | gap
 
 spec fn milliamps_on_at(loads: [Load], switchboard: Switchboard, time: Int) -> Int {
   loads.sum(load => if switchboard.has_off(load.name, time) { 0 } else { load.milliamps })
 }
 
-// Takes ten seconds of a gap, which the old monitor knows nothing of.
-fn Replay.record_gap(edit self) {
+// Moves the clock on by ten seconds. It's inline so that each caller's loop has just its own case.
+inline fn Replay.record(edit self, source: StepSource) {
   proved require @has_advised()
-  claim @awaits_advice()
-  claim @watches.size == old @watches.size
+  proved require if source is :reading(reading, age, _) and age > 0 {
+    @history.last() is some(:reading(latest, _)) and latest == reading
+  }
+
+  claim @awaits_advice() and @watches.size == old @watches.size
   claim every i, watch in @watches { watch.advises_as((old @watches)[i]) }
+  claim if source is :reading(reading, age, tick) {
+    @history == old @history + [:reading(reading, age)] and @ticks == old @ticks + [tick]
+  }
 
-  // Every load that's logged on is taken to draw its average, and nothing else flows.
-  claim @history == old @history + [:gap(milliamps_on_at(@loads, @switchboard, old @now))]
+  // In a gap, every load that's logged on is taken to draw its average, and nothing else flows.
+  claim if source is :gap {
+    @history == old @history + [:gap(milliamps_on_at(@loads, @switchboard, old @now))]
+  }
 
-  milliamps =
-    @loads.sum(load => if @switchboard.is_off(load.name, @now) { 0 } else { load.milliamps })
-  new_step = @estimator.allow_for_gap(milliamps)
+  (milliamps, old_step, new_step): (Int, Step?, Step) = match source {
+    :reading(reading, age, tick) =>
+      (reading.milliamps, tick.step(), @estimator.update(reading, age))
+    :gap => {
+      draw =
+        @loads.sum(load => if @switchboard.is_off(load.name, @now) { 0 } else { load.milliamps })
+      (-draw, none, @estimator.allow_for_gap(draw))
+    }
+  }
+
+  spec input = if source is :reading(reading, age, _) {
+    Input.reading(reading, age)
+  } else {
+    Input.gap(-milliamps)
+  }
+
   if edit @watches.last() is some(watch) and @now < watch.night.sunrise {
     spec advice = watch.new_advice
     spec before = watch.displays.new_estimator
-    watch.record_gap(milliamps, new_step, @switchboard)
-    proof credit_stays_exact(
-      advice,
-      watch.new_advice,
-      before,
-      new_step,
-      @logbook(),
-      :gap(milliamps),
-    )
+    watch.record(milliamps, old_step, new_step, @switchboard)
+    proof credit_stays_exact(advice, watch.new_advice, before, new_step, @logbook(), input)
+  }
+
+  if old_step is some(step) {
+    @ledger.record(@now, step, new_step)
+    @displays.old_monitor = step.estimate
+  } else {
+    @ledger.record_move(:new_gap, @now, @displays.old_monitor.charge, new_step.estimate.charge)
   }
 
   @displays.new_estimator = new_step.estimate
-  @ledger.record_move(:new_gap, @now, @displays.old_monitor.charge, new_step.estimate.charge)
   @now += seconds_per_step
-  @history = proof_only(@history + [:gap(milliamps)])
+  @history = proof_only(@history + [input])
+  if source is :reading(_, _, tick) { @ticks = proof_only(@ticks + [tick]) }
 }
 
 // Takes a `set` line, once the firmware has had it. The clock doesn't move.
@@ -257,7 +250,7 @@ fn Replay.play_reading(edit self, reading: Reading, ticks: [Tick]) {
     invariant age == 0 or (@history.last() is some(:reading(latest, _)) and latest == reading)
 
     @advise()
-    @record(reading, age, tick)
+    @record(:reading(reading, age, tick))
   }
 }
 
@@ -332,7 +325,7 @@ fn Replay.play_gap(edit self, minutes: GapMinutes) {
     invariant kinds_in(@history) == kinds_in(old @history) + repeated(Kind.gap, done)
 
     @advise()
-    @record_gap()
+    @record(:gap)
   }
 }
 
