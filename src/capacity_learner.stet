@@ -12,7 +12,7 @@ const span_millivolts = rested_full_millivolts - rested_empty_millivolts
 const least_drop_millivolts = span_millivolts * 30 / 100
 
 const steady_millivolts = 20
-const readings_to_rest = 2 * 3600 / seconds_per_step
+const steps_to_rest = 2 * 3600 / seconds_per_step
 
 // Allows a drain of 0.5% of the rated capacity. Even a small charging current lifts the voltage, so
 // in that direction it allows only enough for the sensor's noise.
@@ -22,7 +22,7 @@ pub fn is_idle(reading: Reading, rated: RatedAmpHours) -> Bool {
   -5 * rated <= reading.milliamps <= rated / 2
 }
 
-// Whether the last two hours of readings were all idle, and within 40 mV of each other. A sag
+// Whether every step of the last two hours was idle, and all were within 40 mV of each other. A sag
 // that's still wearing off doesn't pass for a rest.
 pub spec fn has_rested(history: [Reading], rated: RatedAmpHours) -> Bool {
   history.size >= 720 and every i in history.size - 720..history.size {
@@ -32,7 +32,7 @@ pub spec fn has_rested(history: [Reading], rated: RatedAmpHours) -> Bool {
   }
 }
 
-// How many readings the latest rest has lasted. One that strays from its first begins another.
+// How many steps the latest rest has lasted. A voltage that strays from its first begins another.
 pub spec fn rest_length(history: [Reading], rated: RatedAmpHours) -> Int {
   claim 0 <= result <= history.size
   claim every i in history.size - result..history.size {
@@ -51,20 +51,20 @@ pub spec fn rest_length(history: [Reading], rated: RatedAmpHours) -> Int {
   }
 }
 
-// A run of idle readings, all of them close to the first one's voltage.
-type Rest { millivolts: Millivolts, readings: Size }
+// A run of idle steps, all of them close to the first one's voltage.
+type Rest { millivolts: Millivolts, steps: Size }
 
 pub type CapacityLearner {
   pub readonly rated: RatedAmpHours,
   pub readonly capacity: Charge,
   pub readonly has_been_full: Bool = false,  // since it last learned, was set or met a gap
   rest: Rest? = none,
-  pub readonly history: ProofOnly<List<Reading>> = proof_only([]),
+  pub readonly history: ProofOnly<List<Reading>> = proof_only([]),  // the reading at each step
 }
   claim @rated * amp_hour / 10 <= @capacity <= @rated * amp_hour
   claim if @rest is some(run) {
-    run.readings > 0
-      and run.readings == min(rest_length(@history, @rated), readings_to_rest)
+    run.steps > 0
+      and run.steps == min(rest_length(@history, @rated), steps_to_rest)
       and run.millivolts == @history[@history.size - rest_length(@history, @rated)].millivolts
   } else {
     rest_length(@history, @rated) == 0
@@ -98,10 +98,10 @@ pub fn CapacityLearner.note_gap(edit self) {
 fn rest_after(rest: Rest?, reading: Reading, rated: RatedAmpHours) -> Rest? {
   if not is_idle(reading, rated) { return none }
   if rest is some(run) and (reading.millivolts - run.millivolts).abs() <= steady_millivolts {
-    return Rest { ..run, readings: min(run.readings + 1, readings_to_rest) }
+    return Rest { ..run, steps: min(run.steps + 1, steps_to_rest) }
   }
 
-  Rest { millivolts: reading.millivolts, readings: 1 }
+  Rest { millivolts: reading.millivolts, steps: 1 }
 }
 
 // Returns none if the voltage is too high to measure by, or too low for a working battery.
@@ -121,7 +121,7 @@ pub fn CapacityLearner.update(edit self, reading: Reading, used: Charge) {
 
   @history = proof_only(@history + [reading])
   @rest = rest_after(@rest, reading, @rated)
-  if not @has_been_full or @rest?.readings != readings_to_rest { return }
+  if not @has_been_full or @rest?.steps != steps_to_rest { return }
   measured = measure(used, reading.millivolts, @rated) else return
 
   // Too high a capacity is the dangerous mistake, so good news is only half believed.

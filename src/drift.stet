@@ -27,7 +27,7 @@ pub type Events {
 }
   claim every _, index in @latest { index < @list.size }
 
-// Books some drift to the reading that begins at `now`.
+// Books some drift to the step that begins at `now`.
 fn Events.book(edit self, cause: Cause, now: Time, drift: Charge) {
   claim @list.sum(event => event.drift) == (old @list).sum(event => event.drift) + drift
 
@@ -64,7 +64,7 @@ fn counting_cause(old_step: Step, old_move: Charge, new_step: Step, new_move: Ch
   if old_step.counted == 0 and new_step.counted < 0 { :tiny_drain } else { :fractions }
 }
 
-// Books what the two did with the reading that begins at `now`.
+// Books what the two did with a reading in the step that begins at `now`.
 pub fn Ledger.record(edit self, now: Time, old_step: Step, new_step: Step) {
   claim @old_charge == old_step.estimate.charge and @new_charge == new_step.estimate.charge
 

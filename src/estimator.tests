@@ -2,8 +2,8 @@ import ./charge { milliamp_hour }
 import ./helpers { steps_per_hour, steps_per_minute }
 import ./sensors { Milliamps, Millivolts }
 
-fn Estimator.hold(edit self, milliamps: Milliamps, millivolts: Millivolts, readings: Int = 1) {
-  for _ in 0..readings { _ = @update(Reading { milliamps, millivolts }, age: 0) }
+fn Estimator.hold(edit self, milliamps: Milliamps, millivolts: Millivolts, steps: Int = 1) {
+  for _ in 0..steps { _ = @update(Reading { milliamps, millivolts }, age: 0) }
 }
 
 test "one milliamp for a month is counted exactly" {
@@ -35,7 +35,7 @@ fn half_empty() -> Estimator {
   estimator
 }
 
-test "half an hour at a high voltage and a trickle is full, and not a reading less" {
+test "half an hour at a high voltage and a trickle is full, and not a step less" {
   var estimator = half_empty()
   estimator.hold(each(0, 8000), 14_100, 30 * steps_per_minute - 1)
   expect estimator.used > 195 * amp_hour

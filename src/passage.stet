@@ -79,7 +79,7 @@ pub spec fn steps_of(entries: [Entry]) -> Int {
   })
 }
 
-// Whether the nights begin and end between readings, and don't overlap.
+// Whether the nights begin and end between steps, and don't overlap.
 pub spec fn are_in_order(nights: [Night], start: Int) -> Bool {
   every i, night in nights {
     start <= night.sunset < night.sunrise

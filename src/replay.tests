@@ -74,13 +74,13 @@ test "nothing saved survives a sag that makes the old monitor read a fifth" {
 }
 
 test "nothing saved survives a sag when the old monitor already reads exactly a fifth" {
-  drain = lines(-9100, 12_400, 3200)  // The old monitor counts 25 mAh a reading.
+  drain = lines(-9100, 12_400, 3200)  // The old monitor counts 25 mAh a step.
   watch = night_of(drain + lines(0, 11_600) + lines(-3000, 12_400, 4 * steps_per_hour), 30)
   expect watch.old_advice.time_to_charge() == "02:53"
 }
 
 test "a load saves nothing on the old display if the firmware wasn't counting it anyway" {
-  // The old monitor counts 3 mAh a reading, both for 1436 mA and for 350 mA less.
+  // The old monitor counts 3 mAh a step, both for 1436 mA and for 350 mA less.
   log = "battery 20 18:00\nload essential 600 Pilot\nload optional 350 Fridge\nsunset 06:00\n"
     + lines(-1440, 12_400, 12 * steps_per_hour)
   expect Replay.of(Passage.read(log), 50).watches[0].old_advice.time_to_charge() == "23:50"
@@ -93,7 +93,7 @@ test "a load that was really off saves nothing more by being listed" {
   expect watch.new_advice.time_to_charge() == "22:40"
 }
 
-test "a listed load earns credit for just the readings at which it was on" {
+test "a listed load earns credit for just the steps at which it was on" {
   reading = lines(-50_000, 12_400)
   watch = night_of("{reading}off Fridge\n{reading.repeat(4)}on Fridge\n{reading.repeat(2)}", 50)
   expect watch.new_advice.saved == 3 * 3000 * 10 * 1000
@@ -171,7 +171,7 @@ table Voltage | counts: Int {
   high        | 2890
 }
 
-table Length | readings: Size {
+table Length | steps: Size {
   blip       | 1
   almost     | 179
   long       | 720
@@ -229,7 +229,7 @@ fn model_used_and_guessed(periods: [Period], upsets: Map<Int, Upset>) -> (Int, I
   (used, guessed)
 }
 
-test "any passage matches a plain count, and counting explains under 1 mAh a reading" (
+test "any passage matches a plain count, and counting explains under 1 mAh a step" (
   stretches: [(Current, Voltage, Length, Pace, Upset?); 6],
 ) {
   set_time_limit(120s)
@@ -239,7 +239,7 @@ test "any passage matches a plain count, and counting explains under 1 mAh a rea
   is_slow = each(false, true)
   for (current, voltage, length, pace, maybe_upset) in stretches {
     steps = if is_slow { pace.steps } else { 1 }
-    count = length.readings.ceil_div(steps)
+    count = length.steps.ceil_div(steps)
     if is_slow { log.add("every {10 * steps} s\n") }
     log.add(lines_of_counts(current.shunt, voltage.counts, count))
 

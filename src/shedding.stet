@@ -245,7 +245,7 @@ pub fn Advice.milliamps_saved(self, switchboard: Switchboard, now: Time) -> Int 
   @off.sum(item => if switchboard.is_off(item.load.name, now) { 0 } else { item.load.milliamps })
 }
 
-// What would have flowed in a reading of this current at `now`, with the listed loads off.
+// What would have flowed in a step of this current at `now`, with the listed loads off.
 pub spec fn Advice.flow_if_followed(
   self,
   milliamps: Int,

@@ -26,7 +26,7 @@ fn SimulatedBattery.rested_volts(self) -> F64 {
   rested_volts[row] + (tenths - F64(row)) * (rested_volts[row + 1] - rested_volts[row])
 }
 
-// Runs for one reading, with this much more current on offer than the loads take.
+// Runs for one step, with this much more current on offer than the loads take.
 pub fn SimulatedBattery.run(edit self, surplus_amps: F64) -> Terminals {
   hours = F64(seconds_per_step) / 3600.0
   rested = @rested_volts()

@@ -21,7 +21,7 @@ pub spec fn Switchboard.has_off(self, name: Str, time: Int) -> Bool {
   switches.last_where(switch => switch.at <= time) is some(latest) and latest.is_off
 }
 
-// Whether the load is off for the review at this time, and for the reading that follows it.
+// Whether the load is off for the review at this time, and for the step that follows it.
 pub fn Switchboard.is_off(self, name: Str, time: Time) -> Bool {
   claim result == @has_off(name, time)
 
