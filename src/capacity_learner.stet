@@ -57,7 +57,9 @@ type Rest { millivolts: Millivolts, steps: Size }
 pub type CapacityLearner {
   pub readonly rated: RatedAmpHours,
   pub readonly capacity: Charge,
-  pub readonly has_been_full: Bool = false,  // since it last learned, was set or met a gap
+
+  // Whether the battery has been confirmed full since the last measurement, set or gap.
+  pub readonly may_measure: Bool = false,
   rest: Rest? = none,
   pub readonly history: ProofOnly<List<Reading>> = proof_only([]),  // the reading at each step
 }
@@ -78,19 +80,19 @@ pub fn CapacityLearner.new(rated: RatedAmpHours) -> CapacityLearner {
 }
 
 // From here on, the count starts from a known charge, so it can be used for one measurement.
-pub fn CapacityLearner.note_full(edit self) { @has_been_full = true }
+pub fn CapacityLearner.note_full(edit self) { @may_measure = true }
 
 // The count now starts from the crew's word, which isn't known to be right.
 pub fn CapacityLearner.set(edit self, capacity: Charge) {
   require is_possible_capacity(capacity, @rated)
 
   @capacity = capacity
-  @has_been_full = false
+  @may_measure = false
 }
 
 // The count now has a guess in it, and the battery may not have rested.
 pub fn CapacityLearner.note_gap(edit self) {
-  @has_been_full = false
+  @may_measure = false
   @rest = none
   @history = proof_only([])
 }
@@ -121,10 +123,10 @@ pub fn CapacityLearner.update(edit self, reading: Reading, used: Charge) {
 
   @history = proof_only(@history + [reading])
   @rest = rest_after(@rest, reading, @rated)
-  if not @has_been_full or @rest?.steps != steps_to_rest { return }
+  if not @may_measure or @rest?.steps != steps_to_rest { return }
   measured = measure(used, reading.millivolts, @rated) else return
 
   // Too high a capacity is the dangerous mistake, so good news is only half believed.
   @capacity = min(measured, (@capacity + measured) / 2)
-  @has_been_full = false
+  @may_measure = false
 }

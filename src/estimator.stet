@@ -24,7 +24,7 @@ pub type Estimator {
   claim @used == used_after(@history, @detector.rated)
   claim @guessed == guessed_after(@history, @detector.rated)
   claim @learner.capacity == belief_after(@history, @detector.rated).capacity
-  claim @learner.has_been_full == belief_after(@history, @detector.rated).may_measure
+  claim @learner.may_measure == belief_after(@history, @detector.rated).may_measure
 
 pub spec fn Estimator.has_seen(self, history: [Input], rated: RatedAmpHours) -> Bool {
   @history == history and @detector.rated == rated
@@ -46,12 +46,13 @@ pub fn Estimator.estimate(self) -> Estimate {
 
 // Takes ten seconds of a reading that has already stood for `age` steps.
 pub fn Estimator.update(edit self, reading: Reading, age: Size) -> Step {
+  claim @history == old @history + [:reading(reading, age)]
+  claim @detector.rated == old @detector.rated
+
   // No drain is lost, however tiny it is and whatever the voltage does.
   claim if reading.milliamps < 0 { @used == old @used - reading.milliamps * 10 * 1000 }
 
   // Until the battery has looked full for half an hour, the count moves by the current alone.
-  claim @history == old @history + [:reading(reading, age)]
-  claim @detector.rated == old @detector.rated
   claim if has_stayed_full(@detector.history, age, @detector.rated) {
     @used == 0
   } else {

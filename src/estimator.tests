@@ -140,7 +140,7 @@ test "it learns nothing before it has seen the battery full" {
   expect estimator.capacity_in_amp_hours() == 400
 }
 
-test "it learns nothing from a load, a charge, a shallow discharge or a dead sensor" {
+test "it learns nothing from a load, a charge, a shallow discharge or a voltage below empty" {
   (milliamps, millivolts) = each((-2001, 11_600), (201, 12_075), (0, 12_346), (0, 11_399))
   var estimator = Estimator(400)
   estimator.fill_and_draw(100)
