@@ -6,7 +6,7 @@ import ./estimator_rules {
   confirms_full, flow, is_estimate_after, is_step_for, milliamps_in, used_after,
 }
 import ./history { Input, steps_in, until }
-import ./shedding { Advice, SwitchOff }
+import ./shedding { Advice, ListedLoad }
 import ./switchboard { Switchboard }
 
 // What the log's own crew has done so far, with a battery of this rating. The history was recorded
@@ -31,21 +31,21 @@ spec fn Logbook.earlier(self) -> Logbook {
 }
 
 // What this crew has off, and the log's crew had on.
-pub spec fn milliamps_off_at(off: [SwitchOff], switchboard: Switchboard, time: Int) -> Int {
-  off.sum(item => {
+pub spec fn milliamps_off_at(listed: [ListedLoad], switchboard: Switchboard, time: Int) -> Int {
+  listed.sum(item => {
     is_saving = item.at <= time and not switchboard.has_off(item.load.name, time)
     if is_saving { item.load.milliamps } else { 0 }
   })
 }
 
 // This crew sets its display to the same figures as the log's did.
-pub spec fn used_if_followed(off: [SwitchOff], log: Logbook) -> Int {
+pub spec fn used_if_followed(listed: [ListedLoad], log: Logbook) -> Int {
   decreases log.history.size
   claim result >= 0
 
   latest = log.history.last() else return 0
-  before = used_if_followed(off, log.earlier())
-  spared = milliamps_off_at(off, log.switchboard, log.earlier().now())
+  before = used_if_followed(listed, log.earlier())
+  spared = milliamps_off_at(listed, log.switchboard, log.earlier().now())
   match latest {
     :reading(_, _) if confirms_full(log.history, log.rated) => 0
     :reading(_, _) | :gap(_) => max(before - flow(milliamps_in(latest) + spared), 0)
@@ -53,22 +53,23 @@ pub spec fn used_if_followed(off: [SwitchOff], log: Logbook) -> Int {
   }
 }
 
-spec fn saved_by(off: [SwitchOff], log: Logbook) -> Int {
-  used_after(log.history, log.rated) - used_if_followed(off, log)
+spec fn saved_by(listed: [ListedLoad], log: Logbook) -> Int {
+  used_after(log.history, log.rated) - used_if_followed(listed, log)
 }
 
 // Whether the credit is exactly what a crew that follows the list has saved.
 pub spec fn is_credit_exact(advice: Advice, log: Logbook) -> Bool {
-  advice.saved == saved_by(advice.off, log) and every item in advice.off { item.at <= log.now() }
+  advice.saved == saved_by(advice.listed, log)
+    and every item in advice.listed { item.at <= log.now() }
 }
 
 pub proof fn credit_starts_exact(advice: Advice, log: Logbook) {
-  require advice.saved == 0, every item in advice.off { item.at == log.now() }
+  require advice.saved == 0, every item in advice.listed { item.at == log.now() }
 
   claim is_credit_exact(advice, log)
 
   empty_list_changes_nothing(log)
-  later_advice_changes_nothing([], advice.off, log)
+  later_advice_changes_nothing([], advice.listed, log)
 }
 
 pub proof fn credit_stays_exact(
@@ -86,7 +87,7 @@ pub proof fn credit_stays_exact(
     step,
     advice.flow_if_followed(milliamps_in(input), log.switchboard, log.now()),
   )
-  require next.off == advice.off
+  require next.listed == advice.listed
 
   claim is_credit_exact(next, Logbook { ..log, history: log.history + [input] })
 }
@@ -96,7 +97,7 @@ pub proof fn credit_survives_review(advice: Advice, next: Advice, log: Logbook) 
 
   claim is_credit_exact(next, log)
 
-  later_advice_changes_nothing(advice.off, next.off, log)
+  later_advice_changes_nothing(advice.listed, next.listed, log)
 }
 
 proof fn empty_list_changes_nothing(log: Logbook) {
@@ -106,14 +107,15 @@ proof fn empty_list_changes_nothing(log: Logbook) {
   if log.history.size > 0 { empty_list_changes_nothing(log.earlier()) }
 }
 
-proof fn later_advice_changes_nothing(off: [SwitchOff], longer: [SwitchOff], log: Logbook) {
-  require off.is_prefix_of(longer), every i in off.size..longer.size { longer[i].at >= log.now() }
+proof fn later_advice_changes_nothing(listed: [ListedLoad], longer: [ListedLoad], log: Logbook) {
+  require listed.is_prefix_of(longer),
+    every i in listed.size..longer.size { longer[i].at >= log.now() }
   decreases log.history.size
 
-  claim used_if_followed(longer, log) == used_if_followed(off, log)
+  claim used_if_followed(longer, log) == used_if_followed(listed, log)
 
   if log.history.size > 0 {
-    later_advice_changes_nothing(off, longer, log.earlier())
-    prove longer == off + longer[off.size..]
+    later_advice_changes_nothing(listed, longer, log.earlier())
+    prove longer == listed + longer[listed.size..]
   }
 }

@@ -93,7 +93,7 @@ pub fn NightWatch.new(
     and result.is_sparing(Advice(), Advice(), loads, reserve)
   claim result.old_advice.saved == 0
   claim result.new_advice.saved == 0
-    and every item in result.new_advice.off { item.at == night.sunset }
+    and every item in result.new_advice.listed { item.at == night.sunset }
 
   var watch = NightWatch { night, at_sunset: displays, now: night.sunset, displays }
   watch.review(loads, switchboard, reserve)
@@ -102,9 +102,9 @@ pub fn NightWatch.new(
 
 // Whether both monitors still give this earlier watch's advice.
 pub spec fn NightWatch.advises_as(self, earlier: NightWatch) -> Bool {
-  @old_advice.off == earlier.old_advice.off
+  @old_advice.listed == earlier.old_advice.listed
     and @old_advice.charge_from == earlier.old_advice.charge_from
-    and @new_advice.off == earlier.new_advice.off
+    and @new_advice.listed == earlier.new_advice.listed
     and @new_advice.charge_from == earlier.new_advice.charge_from
 }
 

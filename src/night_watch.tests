@@ -182,8 +182,12 @@ test "the new estimator advises just what a careful crew would do" (
   passage = passage_of(stretches)
   advice = Replay.of(passage, reserve).watches[0].new_advice
   (switched, charge_from) = careful_crew(periods_of(stretches, passage), reserve)
-  expect switched
-    == advice.off.map(item => Listing { name: item.load.name, at: item.at, was_off: item.was_off })
+  expect switched == advice.listed.map(item => Listing {
+    name: item.load.name,
+    at: item.at,
+    was_off: item.was_off,
+  })
+
   expect advice.charge_from.map(time => Int(time)) == charge_from
 }
 
@@ -194,7 +198,7 @@ fn old_display_if_followed(passage: Passage, stretches: Stretches, advice: Advic
   var unfed = List<Reading>()
   for at, period in periods_of(stretches, passage) {
     if period.reading is some(reading) {
-      saving = advice.off.filter(item => {
+      saving = advice.listed.filter(item => {
         gear = Gear.from_name(item.load.name) else panic("the boat has no other loads")
         item.at <= at * 10 and not period.are_off[Int(gear)]
       })

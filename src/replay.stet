@@ -93,7 +93,7 @@ pub fn Replay.of(passage: Passage, reserve: ReservePercent) -> Replay {
     if count <= passage.steps and watch.new_advice.charge_from is none {
       log = result.logbook().at(watch.night.sunrise)
       capacity = belief_after(log.history, passage.rated).capacity
-      used = used_if_followed(watch.new_advice.off, log)
+      used = used_if_followed(watch.new_advice.listed, log)
       (capacity - used) * 100 >= capacity * reserve
     }
   }

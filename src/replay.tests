@@ -105,13 +105,13 @@ test "a set takes away just that monitor's credit, and leaves its list" {
   watch = night_of(lines(-6000, 12_400, steps_per_hour) + "set {monitor} 100 of 100\n", 50)
   expect (watch.old_advice.saved > 0, watch.new_advice.saved > 0)
     == (old_has_credit, new_has_credit)
-  expect watch.old_advice.off.size == 1 and watch.new_advice.off.size == 1
+  expect watch.old_advice.listed.size == 1 and watch.new_advice.listed.size == 1
 }
 
 test "only the last of a moment's sets is advised on" {
   shortage = lines(-190_000, 12_400)
   watch = night_of("{shortage}set both 0 of 100\nset both 100 of 100\n", 28)
-  expect watch.old_advice.off.is_empty() and watch.new_advice.off.is_empty()
+  expect watch.old_advice.listed.is_empty() and watch.new_advice.listed.is_empty()
 }
 
 test "a set between a sunrise and a sunset at the same moment counts for both nights" {

@@ -122,13 +122,13 @@ fn causes_section(events: [Event], passage: Passage) -> Text {
   "DRIFT by cause, in Ah\n" + unicode.format_table(rows, [:left, :right])
 }
 
-fn is_quiet(advice: Advice) -> Bool { advice.off.is_empty() and advice.charge_from is none }
+fn is_quiet(advice: Advice) -> Bool { advice.listed.is_empty() and advice.charge_from is none }
 
 // Each minute in which the monitor adds to its list has a line for the loads to keep off, if any,
 // and then one for those to switch off.
 fn advice_lines(monitor: Str, advice: Advice, sunrise: Time) -> Text {
   var lines = List<Text>()
-  for group in advice.off.chunks_by(item => item.at / minute) {
+  for group in advice.listed.chunks_by(item => item.at / minute) {
     for (was_off, verb) in [(true, "keep"), (false, "switch")] {
       names = group.filter(item => item.was_off == was_off).map(item => item.load.name)
       if not names.is_empty() {

@@ -9,12 +9,13 @@ import ./switchboard { Switchboard }
 // The share of its capacity that the battery should still hold at sunrise.
 pub type ReservePercent = Int where 0 <= it <= 100
 
-// If the load was already off when it was listed, the crew only has to keep it off.
-pub data SwitchOff { load: Load, at: Time, was_off: Bool }
+// A load on a monitor's list, which the crew may or may not have off. If it was really off when it
+// was listed, they only have to keep it off.
+pub data ListedLoad { load: Load, at: Time, was_off: Bool }
 
 // One monitor's advice for one night. A load stays listed until sunrise, whatever the log says.
 pub type Advice {
-  pub readonly off: List<SwitchOff> = [],
+  pub readonly listed: List<ListedLoad> = [],
   pub readonly charge_from: Time? = none,  // when it found that switching off isn't enough
 
   // What the listed loads drew while the log had them on. It's added to the monitor's estimate.
@@ -22,21 +23,21 @@ pub type Advice {
   listed_names: Set<Text> = Set(),
 }
   // Equipment marked essential is never on the list.
-  claim every item in @off { not item.load.is_essential }
+  claim every item in @listed { not item.load.is_essential }
 
   // No load is on it twice, so no saving is counted twice.
-  claim every i, item in @off { not is_listed(item.load.name, @off[..i]) }
+  claim every i, item in @listed { not is_listed(item.load.name, @listed[..i]) }
   claim @saved >= 0
-  claim every name: Text { @listed_names.has(name) == is_listed(name, @off) }
+  claim every name: Text { @listed_names.has(name) == is_listed(name, @listed) }
 
 pub fn Advice.new() -> Advice {
-  claim result.off.is_empty() and result.charge_from is none and result.saved == 0
+  claim result.listed.is_empty() and result.charge_from is none and result.saved == 0
 
   Advice {}
 }
 
-spec fn is_listed(name: Str, off: [SwitchOff]) -> Bool {
-  any item in off { item.load.name == name }
+spec fn is_listed(name: Str, listed: [ListedLoad]) -> Bool {
+  any item in listed { item.load.name == name }
 }
 
 spec fn draw_without(loads: [Load], shed: [Load]) -> Int {
@@ -50,49 +51,50 @@ fn spare_charge(estimate: Estimate, reserve: ReservePercent) -> Charge {
   estimate.charge - (estimate.capacity * reserve).ceil_div(100)
 }
 
-pub spec fn Advice.shed(self) -> [Load] { @off.map(item => item.load) }
+pub spec fn Advice.shed(self) -> [Load] { @listed.map(item => item.load) }
 
-spec fn may_be_added(load: Load, off: [SwitchOff]) -> Bool {
-  not load.is_essential and not is_listed(load.name, off)
+spec fn may_be_added(load: Load, listed: [ListedLoad]) -> Bool {
+  not load.is_essential and not is_listed(load.name, listed)
 }
 
 // A list takes the optional loads that are off, in the crew's order, and then those that are on.
 spec fn next_in_line(
-  off: [SwitchOff],
+  listed: [ListedLoad],
   loads: [Load],
   switchboard: Switchboard,
   time: Int,
 ) -> Load? {
-  loads.first_where(load => may_be_added(load, off) and switchboard.has_off(load.name, time))
-    else loads.first_where(load => may_be_added(load, off))
+  loads.first_where(load => may_be_added(load, listed) and switchboard.has_off(load.name, time))
+    else loads.first_where(load => may_be_added(load, listed))
 }
 
 // Whether each load was next in line when it was listed, and is marked as the log had it then.
 pub spec fn Advice.follows_order(self, loads: [Load], switchboard: Switchboard) -> Bool {
-  every i, item in @off {
-    next_in_line(@off[..i], loads, switchboard, item.at) == item.load
+  every i, item in @listed {
+    next_in_line(@listed[..i], loads, switchboard, item.at) == item.load
       and item.was_off == switchboard.has_off(item.load.name, item.at)
   }
 }
 
 // Whether the crew is never asked to switch a load off while an unlisted optional one is off.
 pub spec fn Advice.spares_what_is_running(self, loads: [Load], switchboard: Switchboard) -> Bool {
-  every i, item in @off {
+  every i, item in @listed {
     item.was_off or every load in loads {
       load.is_essential
         or not switchboard.has_off(load.name, item.at)
-        or is_listed(load.name, @off[..i])
+        or is_listed(load.name, @listed[..i])
     }
   }
 }
 
 pub spec fn Advice.lists_every_optional(self, loads: [Load]) -> Bool {
-  every load in loads { not may_be_added(load, @off) }
+  every load in loads { not may_be_added(load, @listed) }
 }
 
-// Whether this is the earlier list, with anything that's new switched off at `now`.
+// Whether this is the earlier list, with anything that's new listed at `now`.
 pub spec fn Advice.extends(self, earlier: Advice, now: Int) -> Bool {
-  earlier.off.is_prefix_of(@off) and every i in earlier.off.size..@off.size { @off[i].at == now }
+  earlier.listed.is_prefix_of(@listed)
+    and every i in earlier.listed.size..@listed.size { @listed[i].at == now }
 }
 
 // Whether a monitor that reads `saved` more than this estimate would still show the reserve, after
@@ -119,8 +121,8 @@ pub spec fn Advice.adds_only_what_is_needed(
   seconds: Int,
   reserve: Int,
 ) -> Bool {
-  if @off.size > earlier.off.size
-      and keeps_reserve(estimate, @saved, loads, @shed()[..@off.size - 1], seconds, reserve) {
+  if @listed.size > earlier.listed.size
+      and keeps_reserve(estimate, @saved, loads, @shed()[..@listed.size - 1], seconds, reserve) {
     return false
   }
 
@@ -134,7 +136,7 @@ pub spec fn Advice.adds_only_what_is_needed(
 fn Advice.forecast_milliamps(self, loads: [Load]) -> Int {
   claim result == draw_without(loads, @shed())
 
-  loads.sum(load => load.milliamps) - @off.sum(item => item.load.milliamps)
+  loads.sum(load => load.milliamps) - @listed.sum(item => item.load.milliamps)
 }
 
 // Whether it has all the optional loads that are off at this time, or all those that are on.
@@ -146,7 +148,7 @@ spec fn Advice.lists_those(
   time: Int,
 ) -> Bool {
   every load in loads {
-    not (may_be_added(load, @off) and switchboard.has_off(load.name, time) == are_off)
+    not (may_be_added(load, @listed) and switchboard.has_off(load.name, time) == are_off)
   }
 }
 
@@ -168,7 +170,8 @@ fn Advice.list_until_affordable(
   claim @saved == old @saved and @charge_from == old @charge_from
 
   // It stops as soon as it can, and only gives up once they've all gone.
-  claim @off == old @off or draw_without(loads, @shed()[..@off.size - 1]) > affordable_milliamps
+  claim @listed == old @listed
+    or draw_without(loads, @shed()[..@listed.size - 1]) > affordable_milliamps
   claim draw_without(loads, @shed()) <= affordable_milliamps
     or @lists_those(was_off, loads, switchboard, now)
 
@@ -176,8 +179,8 @@ fn Advice.list_until_affordable(
   for at, load in loads {
     invariant @follows_order(loads, switchboard) and @extends(old self, now)
     invariant milliamps == draw_without(loads, @shed())
-    invariant @off == old @off
-      or draw_without(loads, @shed()[..@off.size - 1]) > affordable_milliamps
+    invariant @listed == old @listed
+      or draw_without(loads, @shed()[..@listed.size - 1]) > affordable_milliamps
     invariant @lists_those(was_off, loads[..at], switchboard, now)
     invariant was_off
       or milliamps <= affordable_milliamps
@@ -187,7 +190,7 @@ fn Advice.list_until_affordable(
     if load.is_essential or @listed_names.has(load.name) { continue }
     if switchboard.is_off(load.name, now) != was_off { continue }
 
-    @off.push(SwitchOff { load, at: now, was_off })
+    @listed.push(ListedLoad { load, at: now, was_off })
     @listed_names.add(load.name)
     milliamps -= load.milliamps
   }
@@ -207,7 +210,7 @@ pub fn Advice.review(
 
   // The list only grows, by the load that's next in line.
   claim @follows_order(loads, switchboard) and @extends(old self, now) and @saved == old @saved
-  claim if now >= sunrise { @off == old @off }
+  claim if now >= sunrise { @listed == old @listed }
 
   // The crew is told to charge the first time that the list isn't enough, and at no other.
   spec seconds = max(sunrise - now, 0)
@@ -242,7 +245,7 @@ pub fn Advice.review(
 // How much less than the log's reading at `now` the boat draws, with the listed loads off. One that
 // was really off is already missing from that reading.
 pub fn Advice.milliamps_saved(self, switchboard: Switchboard, now: Time) -> Int {
-  @off.sum(item => if switchboard.is_off(item.load.name, now) { 0 } else { item.load.milliamps })
+  @listed.sum(item => if switchboard.is_off(item.load.name, now) { 0 } else { item.load.milliamps })
 }
 
 // What would have flowed in a step of this current at `now`, with the listed loads off.
@@ -253,7 +256,7 @@ pub spec fn Advice.flow_if_followed(
   now: Int,
 ) -> Int {
   flow(
-    milliamps + @off.sum(item => {
+    milliamps + @listed.sum(item => {
       if switchboard.has_off(item.load.name, now) { 0 } else { item.load.milliamps }
     })
   )
@@ -275,7 +278,7 @@ pub spec fn Advice.saved_after(
 // Works out how much higher the monitor would read after this step, given what it would have
 // counted with the listed loads off.
 pub fn Advice.credit(edit self, before: Estimate, step: Step, counted_if_followed: Charge) {
-  claim @off == old @off and @charge_from == old @charge_from
+  claim @listed == old @listed and @charge_from == old @charge_from
   claim @saved == (old self).saved_after(before, step, counted_if_followed)
 
   // The crew is never thought to have more than the battery holds, or than it would have counted.
@@ -299,7 +302,7 @@ pub fn Advice.credit(edit self, before: Estimate, step: Step, counted_if_followe
 
 // A crew that had followed the list would have set its display to the same figure.
 pub fn Advice.restart_credit(edit self) {
-  claim @saved == 0 and @off == old @off and @charge_from == old @charge_from
+  claim @saved == 0 and @listed == old @listed and @charge_from == old @charge_from
 
   @saved = 0
 }

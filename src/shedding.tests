@@ -15,7 +15,7 @@ fn for_ten_hours(spare: Charge, off: [Str] = [], loads: [Load] = boat) -> (Text,
   for name in off { switchboard.record(name, is_off: true, now: 0) }
   estimate = Estimate { charge: spare, capacity: 100 * amp_hour }
   advice.review(loads, switchboard, estimate, 0, 0, 10 * hour)
-  (advice.off.map(item => item.load.name).join(" "), advice.charge_from is none)
+  (advice.listed.map(item => item.load.name).join(" "), advice.charge_from is none)
 }
 
 test "loads go in order, just as each stops fitting" {
@@ -64,7 +64,7 @@ fn advice_for(loads: [Load], at_sunset: Charge, milliamps: Int) -> Advice {
 }
 
 fn Advice.timetable(self) -> Text {
-  @off.map(item => "{item.load.name} {ship_time.clock(item.at)}").join(", ")
+  @listed.map(item => "{item.load.name} {ship_time.clock(item.at)}").join(", ")
 }
 
 test "what a load saves is credited, so the list doesn't grow in a night that goes to plan" {
@@ -93,7 +93,7 @@ test "a crew that follows the advice keeps its reserve, or is told to charge" (
   advice = advice_for(loads, at_sunset, loads.sum(load => load.milliamps))
 
   var at_sunrise = at_sunset - loads.sum(load => load.milliamps) * 10 * milliamp_hour
-  for item in advice.off {
+  for item in advice.listed {
     at_sunrise += item.load.milliamps * (10 * hour - item.at) * 1000
   }
 
