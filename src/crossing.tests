@@ -1,10 +1,10 @@
 import ./charge { amp_hour }
-import ./passage { Passage }
+import ./log_reader { read_passage }
 import ./replay { Replay }
 
 test "a crossing's log can be read, and the battery never runs flat" {
   set_time_limit(120s)
-  crossing = Passage.read(make_log(each(1, 2)))
+  crossing = read_passage(make_log(each(1, 2)))
   expect crossing.end() == landfall and crossing.notes.size == story.size
   expect crossing.loads.size == 10 and crossing.nights.size == 18
   for night in crossing.nights {
@@ -17,7 +17,7 @@ test "the log has all but a light and the gas alarm off for just the calm" {
   log = make_log(1)
   expect log.count("\noff ") == 8 and log.count("\non ") == 8
 
-  crossing = Passage.read(log)
+  crossing = read_passage(log)
   (from, to) = (2 * day + 20 * hour, 3 * day + 6 * hour)
   for load in crossing.loads {
     goes_off = load.name is not "Masthead light" | "Gas alarm"
@@ -28,7 +28,7 @@ test "the log has all but a light and the gas alarm off for just the calm" {
 
 test "the calm teaches the new estimator, and the squall and the kettle fool the old monitor" {
   set_time_limit(120s)
-  for watch in Replay.of(Passage.read(make_log(each(1, 2))), 40).watches {
+  for watch in Replay.of(read_passage(make_log(each(1, 2))), 40).watches {
     day_number = watch.night.sunset / day + 1
     actual = watch.night.actual else panic("a made-up passage knows the actual charge")
     new_error = watch.at_sunset.new_estimator.charge - actual

@@ -1,3 +1,4 @@
+import ./log_reader { read_passage }
 import ./passage { Passage }
 import ./replay { Replay }
 import ./report
@@ -39,6 +40,6 @@ pub fn calibrated_readings(passage: Passage) -> List<Reading> {
 }
 
 pub fn report_on(log: Str, reserve: ReservePercent) -> Text {
-  passage = Passage.read(log)
+  passage = read_passage(log)
   report.write(passage, Replay.of(passage, reserve), reserve)
 }

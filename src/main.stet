@@ -4,7 +4,7 @@ import cli
 import io
 import system
 import ./crossing
-import ./passage { BadLog, Passage }
+import ./log_reader { BadLog, read_passage }
 import ./replay { Replay }
 import ./report
 import ./shedding { ReservePercent }
@@ -48,7 +48,7 @@ fn read_log(log: cli.FileOrDash?) -> Text {
 }
 
 fn run_replay(options: ReplayOptions) -> u8 {
-  passage = Passage.read(read_log(options.log)) catch failure {
+  passage = read_passage(read_log(options.log)) catch failure {
     return match failure {
       io.Error(e) => io.report(2, "battery-count: {e}")
       NotUtf8(_) => io.report(1, "battery-count: the log isn't UTF-8")

@@ -1,6 +1,7 @@
 // These tests replay a night, and then sail it again with a crew that does as it's told.
 import ./charge { amp_hour }
 import ./helpers { calibrated_readings, lines, steps_per_minute }
+import ./log_reader { read_passage }
 import ./old_monitor { OldMonitor }
 import ./passage { Passage }
 import ./replay { Replay }
@@ -99,7 +100,7 @@ fn passage_of(stretches: Stretches, boat: Boat = Boat {}) -> Passage {
     if set is some(line) { log.add(line.text()) }
   }
 
-  Passage.read(log)
+  read_passage(log)
 }
 
 // Ten seconds of the night. It has no reading in a gap, and a set comes at its end.

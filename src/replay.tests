@@ -1,11 +1,12 @@
 import ./charge { amp_hour, milliamp_hour }
 import ./drift { Cause }
 import ./helpers { lines, lines_of_counts, report_on, steps_per_hour }
+import ./log_reader { read_passage }
 import ./report
 import ./sensors { Reading, VoltageCounts }
 import ./shedding { Advice }
 
-fn replayed(log: Str) -> Replay { Replay.of(Passage.read("battery 400 18:00\n{log}"), 40) }
+fn replayed(log: Str) -> Replay { Replay.of(read_passage("battery 400 18:00\n{log}"), 40) }
 
 test "both monitors get the calibrated current, across batches" {
   // This is 5914 counts below the zero, which is 35,993 mA.
@@ -40,7 +41,7 @@ test "each of the old firmware's faults is named" {
 fn night_of(readings: Str, reserve: ReservePercent) -> NightWatch {
   log = "battery 100 18:00\nload essential 3000 Pilot\nload optional 3000 Fridge\n"
     + "{lines(0, 14_400)}sunset 06:00\n{readings}"
-  Replay.of(Passage.read(log), reserve).watches[0]
+  Replay.of(read_passage(log), reserve).watches[0]
 }
 
 fn Advice.time_to_charge(self) -> Text { @charge_from.map(time => ship_time.clock(time)) else "" }
@@ -83,7 +84,7 @@ test "a load saves nothing on the old display if the firmware wasn't counting it
   // The old monitor counts 3 mAh a step, both for 1436 mA and for 350 mA less.
   log = "battery 20 18:00\nload essential 600 Pilot\nload optional 350 Fridge\nsunset 06:00\n"
     + lines(-1440, 12_400, 12 * steps_per_hour)
-  expect Replay.of(Passage.read(log), 50).watches[0].old_advice.time_to_charge() == "23:50"
+  expect Replay.of(read_passage(log), 50).watches[0].old_advice.time_to_charge() == "23:50"
 }
 
 test "a load that was really off saves nothing more by being listed" {
@@ -260,7 +261,7 @@ test "any passage matches a plain count, and counting explains under 1 mAh a ste
     }
   }
 
-  passage = Passage.read(log)
+  passage = read_passage(log)
   replay = Replay.of(passage, 50)
   estimate = replay.displays.new_estimator
   expect (estimate.capacity - estimate.charge, estimate.guessed)

@@ -1,5 +1,5 @@
 import ./helpers { lines_of_counts, report_on }
-import ./passage { BadLog }
+import ./log_reader { BadLog }
 
 expect [49, 50, -49, -50, -12_340].map(mah => signed_amp_hours(mah * amp_hour / 1000))
   == ["0.0", "+0.1", "0.0", "-0.1", "-12.3"]

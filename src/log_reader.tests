@@ -1,4 +1,5 @@
 import ./ship_time { day, hour }
+import ./switchboard { Switchboard }
 
 const sample = """
   # A short log.
@@ -22,7 +23,7 @@ test "each kind of line is read, at the time that the readings have reached" {
   now = 18 * hour + 10
   var switchboard = Switchboard()
   switchboard.record("Cabin fans", is_off: true, now: now)
-  expect Passage.read(sample.replace("\n", each("\n", "\r\n"))) == Passage {
+  expect read_passage(sample.replace("\n", each("\n", "\r\n"))) == Passage {
     rated: 400,
     start: 18 * hour,
     loads: [
@@ -48,7 +49,6 @@ test "each kind of line is read, at the time that the readings have reached" {
       :gap(2),
     ],
     steps: 21,
-    interval: 6,
     notes: [Note { from: now, to: now + 120, text: "Kettle on" }],
     nights: [Night { sunset: now, sunrise: day + 6 * hour, actual: 250_000 * milliamp_hour }],
     switchboard,
@@ -57,7 +57,7 @@ test "each kind of line is read, at the time that the readings have reached" {
 
 test "a log has to begin with its battery" {
   log = each("", "1 2000 3", "battery 400", "battery 0 18:00", "battery 65536 18:00", "every 30 s")
-  expect Passage.read(log) fails BadLog { line_number: 1, problem: :bad_battery }
+  expect read_passage(log) fails BadLog { line_number: 1, problem: :bad_battery }
 }
 
 const mistakes: List<(Text, Problem)> = [
@@ -138,7 +138,7 @@ test "a mistake is reported with its line" {
   for (lines, problem) in mistakes {
     log = "battery 400 18:00\n{lines}"
     found: BadLog? = {
-      _ = Passage.read(log)
+      _ = read_passage(log)
       none
     } catch e {
       e
@@ -151,12 +151,12 @@ test "a mistake is reported with its line" {
 test "the numbers in a battery, load, note or sunset line, or a reading, may have a sign" {
   signed = "battery +400 18:00\nload optional +100 Radar\nnote +5 Calm\nnote -0 Gust\n"
     + "sunset 06:00 {each("+250000", "-0")}\n+1 +2000 +3\n-0 2000 -0"
-  expect Passage.read(signed) == Passage.read(signed.replace("+", "").replace("-", ""))
+  expect read_passage(signed) == read_passage(signed.replace("+", "").replace("-", ""))
 }
 
 test "the numbers that take no sign may have leading zeros" {
-  expect Passage.read("battery 400 18:00\nset new 01.5 of 0400\ngap 05\nevery 030 s\n1 2000 3")
-    == Passage.read("battery 400 18:00\nset new 1.5 of 400\ngap 5\nevery 30 s\n1 2000 3")
+  expect read_passage("battery 400 18:00\nset new 01.5 of 0400\ngap 05\nevery 030 s\n1 2000 3")
+    == read_passage("battery 400 18:00\nset new 1.5 of 400\ngap 5\nevery 30 s\n1 2000 3")
 }
 
 test "a reading is taken just if its voltage count is from 1000 to 4000" {
@@ -166,10 +166,10 @@ test "a reading is taken just if its voltage count is from 1000 to 4000" {
     match voltage {
       1000..=4000 => {
         reading = RawReading { shunt, voltage, temperature }
-        expect Passage.read(log).entries == [:readings([reading], 1)]
+        expect read_passage(log).entries == [:readings([reading], 1)]
       }
-      0..=999 | 4001..=4095 => expect Passage.read(log) fails BadLog { problem: :faulty_sensor, .. }
-      else => expect Passage.read(log) fails BadLog { problem: :bad_reading, .. }
+      0..=999 | 4001..=4095 => expect read_passage(log) fails BadLog { problem: :faulty_sensor, .. }
+      else => expect read_passage(log) fails BadLog { problem: :bad_reading, .. }
     }
   }
 }
@@ -177,18 +177,18 @@ test "a reading is taken just if its voltage count is from 1000 to 4000" {
 test "a reading moves the clock by just its interval, in either unit" {
   log = "battery 400 00:00\nevery"
   for seconds in 10..=3600 by 10 {
-    expect Passage.read("{log} {seconds} s\n1 2000 3\n1 2000 3").end() == 2 * seconds
+    expect read_passage("{log} {seconds} s\n1 2000 3\n1 2000 3").end() == 2 * seconds
   }
 
   for minutes in 1..=60 {
-    expect Passage.read("{log} 0{minutes} min\n1 2000 3").end() == 60 * minutes
+    expect read_passage("{log} 0{minutes} min\n1 2000 3").end() == 60 * minutes
   }
 }
 
 test "an interval holds through gaps and sets, and its own line takes no time" {
   log = "battery 400 00:00\nevery 5 min\nload optional 100 Radar\n"
     + "gap 1\n1 2000 3\nset old 1 of 400\n1 2000 3\nevery 60 min"
-  expect Passage.read(log).end() == 11 * 60
+  expect read_passage(log).end() == 11 * 60
 }
 
 test "an essential load can't come back as optional in any spelling that reads the same" {
@@ -196,7 +196,7 @@ test "an essential load can't come back as optional in any spelling that reads t
   gap = each(" ", "   ", "\u{a0}", " \u{2003}", " \u{200b} ")
   end = each("", "\u{a0}", "\u{200b}", " \u{2060}")
   boat = "battery 400 18:00\nload essential 100 Café light\n"
-  expect Passage.read("{boat}load optional 100 {first}{gap}light{end}") fails BadLog {
+  expect read_passage("{boat}load optional 100 {first}{gap}light{end}") fails BadLog {
     line_number: 3,
     problem: :repeated_load,
   }
@@ -205,11 +205,11 @@ test "an essential load can't come back as optional in any spelling that reads t
 test "names that read differently are different loads" {
   names = ["Pump 12", "Pump 1 2", "Pump", "Pümp", "Lights (cabin)", "Lights (deck)"]
   log = "battery 400 18:00\n" + names.map(name => "load optional 100 {name}\n").join("")
-  expect Passage.read(log).loads.size == names.size
+  expect read_passage(log).loads.size == names.size
 }
 
 test "a load can't be switched before its own line" {
-  expect Passage.read("battery 400 18:00\noff Radar\nload optional 100 Radar") fails BadLog {
+  expect read_passage("battery 400 18:00\noff Radar\nload optional 100 Radar") fails BadLog {
     line_number: 2,
     problem: :unknown_load,
   }
@@ -217,7 +217,7 @@ test "a load can't be switched before its own line" {
 
 test "a switch finds its load in any spelling that reads the same" {
   name = each("Café light", "CAFÉ   LIGHT", " cafe\u{301}\u{a0}light", "Café \u{200b} light")
-  passage = Passage.read("battery 400 18:00\nload essential 100 Café light\noff {name}")
+  passage = read_passage("battery 400 18:00\nload essential 100 Café light\noff {name}")
   expect passage.switchboard.is_off("Café light", 18 * hour)
 }
 
@@ -241,7 +241,7 @@ test "each load is as the last line before the next reading left it" (lines: Lis
   }
 
   moments.push(are_off)
-  switchboard = Passage.read(log).switchboard
+  switchboard = read_passage(log).switchboard
   for at, expected in moments {
     for gear in Gear.all {
       expect switchboard.is_off(gear.name, 10 * at) == expected[Int(gear)]
@@ -254,7 +254,7 @@ test "a damaged log is read or refused, and never panics" (position: u16, byte: 
   index = Int(position) % log.size
   if byte is some(new_byte) { log[index] = new_byte } else { log.truncate(index) }
   text = log.utf8_lossy()
-  _ = Passage.read(text) catch e { expect 1 <= e.line_number <= max(text.lines().size, 1) }
+  _ = read_passage(text) catch e { expect 1 <= e.line_number <= max(text.lines().size, 1) }
 }
 
 test "any figures that a battery could show are read exactly" (
@@ -265,7 +265,7 @@ test "any figures that a battery could show are read exactly" (
   capacity = rated + Int(a) % (9 * rated + 1)  // in tenths
   charge = Int(b) % (capacity + 1)
   line = "set both {charge / 10}.{charge % 10} of {capacity / 10}.{capacity % 10}"
-  expect Passage.read("battery {rated} 18:00\n{line}").entries == [
+  expect read_passage("battery {rated} 18:00\n{line}").entries == [
     :set(DisplaySetting {
       is_for_old: true,
       is_for_new: true,
