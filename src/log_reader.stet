@@ -7,6 +7,10 @@ import ./passage { Draw, GapMinutes, Interval, Load, Night, Note, Passage, steps
 import ./sensors { RawReading, max_voltage_counts, seconds_per_step }
 import ./ship_time { Time }
 
+// A voltage count outside these means a faulty sensor.
+const min_believable_counts = 1000  // about 5 V
+const max_believable_counts = 4000  // about 20 V
+
 pub table Problem | message: Str {
   bad_battery     | "expected `battery AH HH:MM` first, with 1 to 65535 Ah"
   bad_load        | "expected `load essential|optional MA NAME`, with 1 to 200000 mA"
@@ -43,6 +47,7 @@ spec fn load_on(line: Str) -> Load? { read_load(first_word(line).1) }
 pub fn read_passage(log: Str) -> Passage {
   claim if succeeds {
     result.has_orderly_nights()
+      and result.has_right_step_count()
       and result.has_believable_voltages()
       and have_clear_names(result.loads)
   }
@@ -80,7 +85,7 @@ type LogReader {
 }
   claim every load in @passage.loads { @load_names.has(name_key(load.name)) }
   claim have_clear_names(@passage.loads)
-  claim @passage.has_orderly_nights()
+  claim @passage.has_orderly_nights() and @passage.has_right_step_count()
   claim @passage.has_believable_voltages()
 
 fn LogReader.add_line(edit self, line: Str) {
@@ -149,10 +154,16 @@ fn first_word(text: Str) -> (Str, Str) {
   (word, (rest else "").trim_start())
 }
 
+// A number in a reading, or in a `battery`, `load`, `note` or `sunset` line, may begin with + or -.
+fn read_signed(text: Str) -> Int? { text.to_int() }
+
+// One in a `set`, `gap` or `every` line is just digits.
+fn read_unsigned(text: Str) -> Int? { text.parse_digits(10) }
+
 fn read_battery(line: Str) -> Passage? {
   ["battery", amp_hours, start] = line.words().list() else return none
   Passage {
-    rated: try RatedAmpHours.of(try amp_hours.to_int()),
+    rated: try RatedAmpHours.of(try read_signed(amp_hours)),
     start: try ship_time.read_clock(start),
   }
 }
@@ -164,7 +175,11 @@ fn read_load(text: Str) -> Load? {
   (kind, rest) = first_word(text)
   (milliamps, name) = first_word(rest)
   if kind is not "essential" | "optional" or name.is_empty() { return none }
-  Load { name, milliamps: try Draw.of(try milliamps.to_int()), is_essential: kind == "essential" }
+  Load {
+    name,
+    milliamps: try Draw.of(try read_signed(milliamps)),
+    is_essential: kind == "essential",
+  }
 }
 
 // Names have the same key if they differ only in case, spacing or characters that don't show.
@@ -175,7 +190,7 @@ fn name_key(name: Str) -> Text {
 
 fn read_note(text: Str, now: Time) -> Note? {
   (digits, words) = first_word(text)
-  minutes = try u32.of(try digits.to_int())
+  minutes = try u32.of(try read_signed(digits))
   if words.is_empty() { return none }
   Note { from: now, to: now + Int(minutes) * ship_time.minute, text: words }
 }
@@ -184,7 +199,7 @@ fn read_sunset(text: Str, now: Time) -> Night? {
   (clock, digits) = first_word(text)
   var actual: Charge? = none
   if not digits.is_empty() {
-    actual = Int(try u32.of(try digits.to_int())) * milliamp_hour
+    actual = Int(try u32.of(try read_signed(digits))) * milliamp_hour
   }
 
   Night { sunset: now, sunrise: ship_time.next_at(try ship_time.read_clock(clock), now), actual }
@@ -195,8 +210,8 @@ fn read_amp_hours(text: Str) -> Charge? {
   (whole, decimals) = text.cut('.')
   tenths = decimals else "0"
   if tenths.size != 1 { return none }
-  whole_part = try (try whole.parse_digits(10)).checked_mul(amp_hour)
-  whole_part.checked_add((try tenths.parse_digits(10)) * (amp_hour / 10))
+  whole_part = try (try read_unsigned(whole)).checked_mul(amp_hour)
+  whole_part.checked_add((try read_unsigned(tenths)) * (amp_hour / 10))
 }
 
 fn read_set(text: Str, rated: RatedAmpHours) -> DisplaySetting {
@@ -209,11 +224,11 @@ fn read_set(text: Str, rated: RatedAmpHours) -> DisplaySetting {
   DisplaySetting { is_for_old: monitor != "new", is_for_new: monitor != "old", charge, capacity }
 }
 
-fn read_gap(text: Str) -> GapMinutes? { GapMinutes.of(try text.parse_digits(10)) }
+fn read_gap(text: Str) -> GapMinutes? { GapMinutes.of(try read_unsigned(text)) }
 
 fn read_every(text: Str) -> Interval {
   [digits, unit] = text.words().list() else fail Problem.bad_every
-  number = digits.parse_digits(10) else fail Problem.bad_every
+  number = read_unsigned(digits) else fail Problem.bad_every
   seconds = match unit {
     "s" => number
     "min" => number.checked_mul(ship_time.minute) else fail Problem.bad_interval
@@ -226,10 +241,10 @@ fn read_every(text: Str) -> Interval {
 
 fn read_counts(line: Str) -> RawReading {
   [some(shunt_counts), some(voltage), some(temperature_counts)] =
-    line.words().map(word => word.to_int()) else fail Problem.bad_reading
+    line.words().map(word => read_signed(word)) else fail Problem.bad_reading
   shunt = u16.of(shunt_counts) else fail Problem.bad_reading
   temperature = u8.of(temperature_counts) else fail Problem.bad_reading
   if voltage > max_voltage_counts { fail Problem.bad_reading }
-  if not (1000 <= voltage <= 4000) { fail Problem.faulty_sensor }  // about 5 V to 20 V
+  if not (min_believable_counts <= voltage <= max_believable_counts) { fail Problem.faulty_sensor }
   RawReading { shunt, voltage, temperature }
 }

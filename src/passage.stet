@@ -85,12 +85,15 @@ pub spec fn are_in_order(nights: [Night], start: Int) -> Bool {
   }
 }
 
+// The same, with every sunset within the log. A start on a whole minute keeps any sunrise between
+// steps.
 pub spec fn Passage.has_orderly_nights(self) -> Bool {
   @start % 60 == 0
     and are_in_order(@nights, @start)
     and every night in @nights { night.sunset <= @start + 10 * @steps }
-    and @steps == steps_of(@entries)
 }
+
+pub spec fn Passage.has_right_step_count(self) -> Bool { @steps == steps_of(@entries) }
 
 pub spec fn Passage.has_believable_voltages(self) -> Bool {
   every entry in @entries {

@@ -72,7 +72,7 @@ pub type Replay {
     == @displays.old_monitor.charge - @displays.new_estimator.charge
 
 pub fn Replay.of(passage: Passage, reserve: ReservePercent) -> Replay {
-  proved require passage.has_orderly_nights()
+  proved require passage.has_orderly_nights() and passage.has_right_step_count()
 
   // Every report needs a replay, so none is made from a faulty sensor's voltage.
   proved require passage.has_believable_voltages()
@@ -143,7 +143,7 @@ pub fn Replay.of(passage: Passage, reserve: ReservePercent) -> Replay {
 }
 
 fn Replay.new(passage: Passage, reserve: ReservePercent) -> Replay {
-  proved require passage.has_orderly_nights()
+  proved require passage.has_orderly_nights() and passage.has_right_step_count()
 
   full = Estimate.at_start(passage.rated)
   Replay {
