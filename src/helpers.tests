@@ -41,5 +41,5 @@ pub fn calibrated_readings(passage: Passage) -> List<Reading> {
 
 pub fn report_on(log: Str, reserve: ReservePercent) -> Text {
   passage = read_passage(log)
-  report.write(passage, Replay.of(passage, reserve), reserve)
+  report.write(passage, Replay.of(passage, reserve))
 }

@@ -59,7 +59,7 @@ fn run_replay(options: ReplayOptions) -> u8 {
     }
   }
 
-  print(report.write(passage, Replay.of(passage, options.reserve), options.reserve))
+  print(report.write(passage, Replay.of(passage, options.reserve)))
 }
 
 fn main() -> u8 {

@@ -273,7 +273,7 @@ test "any passage matches a plain count, and counting explains under 1 mAh a ste
     }
   }
 
-  expect not report.write(passage, replay, 50).contains("Pilot")
+  expect not report.write(passage, replay).contains("Pilot")
 }
 
 type Aside = off | on | note | upset(Upset)

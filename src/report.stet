@@ -5,7 +5,7 @@ import ./drift { Cause, Event }
 import ./night_watch { Displays }
 import ./passage { Note, Passage }
 import ./replay { Replay }
-import ./shedding { Advice, ReservePercent }
+import ./shedding { Advice }
 import ./ship_time { Time, clock, day_and_clock, hour, minute }
 
 const smallest_listed_drift = 2 * amp_hour
@@ -151,7 +151,7 @@ fn advice_lines(monitor: Str, advice: Advice, sunrise: Time) -> Text {
   "  {monitor}  {lines.join("\n       ")}\n"
 }
 
-fn advice_section(passage: Passage, replay: Replay, reserve: ReservePercent) -> Text {
+fn advice_section(passage: Passage, replay: Replay) -> Text {
   end = passage.end()
   var blocks = List<(Time, Text)>(), quiet_nights = 0
   for watch in replay.watches {
@@ -174,17 +174,17 @@ fn advice_section(passage: Passage, replay: Replay, reserve: ReservePercent) -> 
 
   blocks.sort_by(((time, _)) => time)
   nights = replay.watches.size.with_noun("night", "nights")
-  "ADVICE to have {reserve}% left at sunrise\n"
+  "ADVICE to have {replay.reserve}% left at sunrise\n"
     + blocks.map(((_, text)) => text).join("")
     + "Both would leave everything on for {quiet_nights} of {nights}.\n"
 }
 
-pub fn write(passage: Passage, replay: Replay, reserve: ReservePercent) -> Text {
+pub fn write(passage: Passage, replay: Replay) -> Text {
   events = replay.ledger.events.list
   [
     displays_section(passage, replay),
     events_section(events, passage.notes),
     causes_section(events, passage),
-    advice_section(passage, replay, reserve),
+    advice_section(passage, replay),
   ].join("\n")
 }
