@@ -2,7 +2,7 @@
 import unicode
 import ./charge { Charge, Estimate, amp_hour }
 import ./drift { Cause, Event }
-import ./night_watch { Displays }
+import ./night_watch { Displays, NightWatch }
 import ./passage { Note, Passage }
 import ./replay { Replay }
 import ./shedding { Advice }
@@ -29,28 +29,30 @@ fn display(estimate: Estimate) -> Text {
   "{amp_hours(estimate.charge)} of {amp_hours(estimate.capacity)} {"{percent}".pad_start(3)}%"
 }
 
-fn display_row(when: Str, displays: Displays, actual: Charge?) -> List<Text> {
-  [
-    when,
+fn display_row(time: Time, displays: Displays, actual: Charge?, shows_guess: Bool) -> List<Text> {
+  var row: List<Text> = [
+    day_and_clock(time),
     display(displays.old_monitor),
     display(displays.new_estimator),
     signed_amp_hours(displays.old_monitor.charge - displays.new_estimator.charge),
     actual.map(charge => amp_hours(charge)) else "-",
-    amp_hours(displays.new_estimator.guessed),
   ]
+
+  if shows_guess { row.push(amp_hours(displays.new_estimator.guessed)) }
+  row
 }
 
 fn displays_section(passage: Passage, replay: Replay) -> Text {
-  var rows: List<List<Text>> = [["", "old monitor", "new estimator", "drift", "actual", "guessed"]]
+  shows_guess = passage.has_gap()  // Nothing is guessed without one.
+  var headings: List<Text> = ["", "old monitor", "new estimator", "drift", "actual"]
+  if shows_guess { headings.push("guessed") }
+
+  var rows: List<List<Text>> = [headings]
   for watch in replay.watches {
-    rows.push(display_row(day_and_clock(watch.night.sunset), watch.at_sunset, watch.night.actual))
+    rows.push(display_row(watch.night.sunset, watch.at_sunset, watch.night.actual, shows_guess))
   }
 
-  rows.push(display_row(day_and_clock(passage.end()), replay.displays, none))
-  if not passage.has_gap() {
-    for edit row in rows { _ = row.pop() }  // Nothing can have been guessed.
-  }
-
+  rows.push(display_row(passage.end(), replay.displays, none, shows_guess))
   "CHARGE at each sunset and at the end, in Ah. Drift is old minus new.\n"
     + unicode.format_table(rows, [:left, :right, :right, :right, :right, :right])
 }
@@ -151,31 +153,44 @@ fn advice_lines(monitor: Str, advice: Advice, sunrise: Time) -> Text {
   "  {monitor}  {lines.join("\n       ")}\n"
 }
 
+// A night that the log doesn't finish may yet need advice.
+fn is_quiet_night(watch: NightWatch, log_end: Time) -> Bool {
+  watch.night.sunrise <= log_end and is_quiet(watch.old_advice) and is_quiet(watch.new_advice)
+}
+
+// What ADVICE says of one night.
+data NightBlock { from: Time, text: Text }
+
+fn logged_night(watch: NightWatch, log_end: Time) -> NightBlock {
+  night = watch.night
+  var text = "{day_and_clock(night.sunset)} to {clock(night.sunrise)}"
+  text.add(if log_end < night.sunrise { ", but the log ends at {clock(log_end)}\n" } else { "\n" })
+  text.add(advice_lines("old", watch.old_advice, night.sunrise))
+  text.add(advice_lines("new", watch.new_advice, night.sunrise))
+  NightBlock { from: night.sunset, text }
+}
+
+fn forgotten_night(midnight: Time) -> NightBlock {
+  text = "{day_and_clock(midnight)} has no advice, as no sunset was logged\n"
+  NightBlock { from: midnight, text }
+}
+
+// Every night but the quiet ones, in time order.
+fn night_blocks(passage: Passage, watches: [NightWatch]) -> List<NightBlock> {
+  var blocks = passage.midnights_without_a_night().map(midnight => forgotten_night(midnight))
+  for watch in watches {
+    if not is_quiet_night(watch, passage.end()) { blocks.push(logged_night(watch, passage.end())) }
+  }
+
+  blocks.sort_by(block => block.from)
+  blocks
+}
+
 fn advice_section(passage: Passage, replay: Replay) -> Text {
-  end = passage.end()
-  var blocks = List<(Time, Text)>(), quiet_nights = 0
-  for watch in replay.watches {
-    is_cut_short = end < watch.night.sunrise
-    if is_quiet(watch.old_advice) and is_quiet(watch.new_advice) and not is_cut_short {
-      quiet_nights += 1
-      continue
-    }
-
-    var text = "{day_and_clock(watch.night.sunset)} to {clock(watch.night.sunrise)}"
-    text.add(if is_cut_short { ", but the log ends at {clock(end)}\n" } else { "\n" })
-    text.add(advice_lines("old", watch.old_advice, watch.night.sunrise))
-    text.add(advice_lines("new", watch.new_advice, watch.night.sunrise))
-    blocks.push((watch.night.sunset, text))
-  }
-
-  for midnight in passage.midnights_without_a_night() {
-    blocks.push((midnight, "{day_and_clock(midnight)} has no advice, as no sunset was logged\n"))
-  }
-
-  blocks.sort_by(((time, _)) => time)
+  quiet_nights = replay.watches.count(watch => is_quiet_night(watch, passage.end()))
   nights = replay.watches.size.with_noun("night", "nights")
   "ADVICE to have {replay.reserve}% left at sunrise\n"
-    + blocks.map(((_, text)) => text).join("")
+    + night_blocks(passage, replay.watches).map(block => block.text).join("")
     + "Both would leave everything on for {quiet_nights} of {nights}.\n"
 }
 
