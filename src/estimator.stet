@@ -44,8 +44,8 @@ pub fn Estimator.estimate(self) -> Estimate {
   Estimate { charge: @learner.capacity - @used, capacity: @learner.capacity, guessed: @guessed }
 }
 
-// Takes ten seconds of a reading that has already stood for `age` steps.
-pub fn Estimator.update(edit self, reading: Reading, age: Size) -> Step {
+// Takes ten seconds of a reading that has already stood for `age` steps. It's inline for speed.
+pub inline fn Estimator.update(edit self, reading: Reading, age: Size) -> Step {
   claim @history == old @history + [:reading(reading, age)]
   claim @detector.rated == old @detector.rated
 

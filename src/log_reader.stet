@@ -139,7 +139,8 @@ fn LogReader.add_gap(edit self, text: Str) {
   @passage.steps += steps_in_gap(minutes)
 }
 
-fn LogReader.add_reading(edit self, line: Str) {
+// Nearly every line is a reading, so this and read_signed are inline for speed.
+inline fn LogReader.add_reading(edit self, line: Str) {
   reading = read_counts(line)
   @passage.steps += @interval
   if edit @passage.entries.last() is some(:readings(run, interval)) and interval == @interval {
@@ -155,7 +156,7 @@ fn first_word(text: Str) -> (Str, Str) {
 }
 
 // A number in a reading, or in a `battery`, `load`, `note` or `sunset` line, may begin with + or -.
-fn read_signed(text: Str) -> Int? { text.to_int() }
+inline fn read_signed(text: Str) -> Int? { text.to_int() }
 
 // One in a `set`, `gap` or `every` line is just digits.
 fn read_unsigned(text: Str) -> Int? { text.parse_digits(10) }

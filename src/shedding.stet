@@ -153,7 +153,8 @@ spec fn Advice.lists_those(
 }
 
 // Lists the optional loads that are off, or those that are on, until the forecast is affordable.
-fn Advice.list_until_affordable(
+// It's inline for speed.
+inline fn Advice.list_until_affordable(
   edit self,
   affordable_milliamps: Int,
   was_off: Bool,
