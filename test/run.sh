@@ -16,7 +16,7 @@ test "$(grep -v '^#' first.log | cksum)" != "$(grep -v '^#' second.log | cksum)"
 # The whole report stays as it is.
 cmp report "$(dirname "$0")/crossing.report"
 
-# The report has the lines that README.md quotes.
+# It has the squall and the kettle that README.md tells of, and both kinds of advice.
 grep -q '^day 8 16:40     10 s   +57.6  old reset on a high voltage  A squall' report
 grep -q '^day 13 05:30    10 s  -215.2  old changed its capacity     Electric kettle' report
 grep -q '^  new  18:10 switch off Satellite link, Cabin fans, Freezer$' report
