@@ -26,65 +26,43 @@ None.
 13. Every midnight within the log is in a logged night or is named, never both.
 
 ## Other rules
-- Both monitors begin by assuming a full battery of the rated capacity, unless they're set.
-- The new estimate goes below zero if more is drawn than it believes the battery holds. The old one
-  stops at zero.
+These are the ones that neither SPEC.md nor README.md gives.
+
+### The log
+- The numbers in `set`, `gap` and `every` lines take no sign, and nor does a time of day. The others
+  may have one. Leading zeros are allowed.
+- `off` and `on` ignore invisible marks in a name. Only the plain comma, `,`, is refused in one.
+- A reading with any mistake besides a faulty sensor's voltage, such as a count that's too large for
+  its converter, is refused for that first. A voltage count below zero is blamed on the sensor.
+
+### The displays
+- The old display stops at zero, though the new one goes below it.
 - The new estimator measures the capacity at most once after each confirmed full charge, and only
-  when the rested voltage shows that 30% to 100% is gone. Steady means within 20 mV.
-- It takes a lower measurement at once, and goes halfway to a higher one. The capacity stays between
-  a tenth of the rating and all of it.
-- A drain of up to 0.5% of the rating is rest, and not a load, so a low measurement there is
-  believed.
-- Drift is the difference between the two displays. A made-up passage shows the actual charge too.
+  when the rested voltage shows that 30% to 100% is gone. Steady means within 20 mV of the rest's
+  first reading. It takes a lower measurement at once, and goes halfway to a higher one. The capacity
+  stays between a tenth of the rating and all of it.
+- Neither a `set` nor an `every` line interrupts a rest or the half hour of looking full, so the very
+  next reading can overrule a `set`. Being set to full isn't finding it full.
+
+### The advice
+- A load stays listed until sunrise, with its time and wording, whatever the log says later, and even
+  if a later load would have been enough alone.
+- If it's the last step, or a `set` at sunrise, that leaves a monitor short, nothing more is listed,
+  and the crew is told at sunrise to charge.
+- The credit is what each monitor would itself have counted, at the log's voltages: 95% while
+  charging, and whole mAh for the old one. In a gap, the new one earns it and the old one just keeps
+  it. It never takes a monitor past full, and isn't in the displays or the drift.
+- The credit starts again from nothing when a monitor is set, resets to full or, as the old one does,
+  takes a sag to mean a fifth. A drain that the old display can't show, at empty, uses it up.
+- A minute has at most one `keep off` line and then one `switch off` line, each in the order listed.
+
+### The drift and the report
 - Drift from one cause is one event, until that cause has been quiet for half an hour. But for each
   monitor's reset to full, each one's change of capacity and the crew's setting, an event ends at the
   first ten-second step with nothing to book to that cause.
+- A `set` line's net change to the drift is booked to `the crew set a display`, as a ten-second
+  event, and a gap's to `new allowed for a gap`. The report has each of those rows, and the `guessed`
+  column, only if the log has that kind of line, even one that changed nothing.
 - Events under 2 Ah are added up on one line. An event shows the latest note that covers all of it.
 - Printed figures are rounded to 0.1 Ah, so they may not quite add up. Percentages, times and
   durations are rounded down.
-- The reserve is a share of the capacity that each monitor believes in.
-- Advice is reviewed every ten seconds from sunset to sunrise, in a gap too, and counts on no
-  charging. If it's the last step, or a `set` at sunrise, that leaves a monitor short, nothing more
-  is listed, and the crew is told at sunrise to charge.
-- One rule chooses the loads for both monitors.
-- The forecast budgets for every load that isn't listed, even one that's off, essential or not.
-- A list that's too short takes first the optional loads that are off at that moment, in the crew's
-  order, and then those that are on, in the crew's order. It stops once that's enough. An earlier
-  load isn't taken back because a later one would have been enough alone.
-- A load that was off when it was listed prints as `keep off`. A minute has at most one `keep off`
-  line and then one `switch off` line, each in the order listed.
-- An empty list prints as `leave everything on`, even if the log has a load off.
-- A load stays listed until sunrise, with its time and wording, whatever the log says later.
-- Advice credits a monitor with what its list has saved so far that night. A listed load earns
-  credit only while the log has it on. The credit isn't carried to the next night, and isn't in the
-  displays or the drift.
-- The credit is what each monitor would itself have counted: 95% while charging, and whole mAh for
-  the old one. It never takes a monitor past full.
-- The credit takes it that a crew that followed the advice would have seen the log's voltages.
-- The credit starts again from nothing when a monitor takes its charge from the voltage: at a reset
-  to full, or when the old one takes a sag to mean a fifth. A drain that the old display can't show,
-  at empty, uses it up.
-- Two loads can't share a name, even in another case, with other spacing or with invisible marks.
-  `off` and `on` match names in the same way. Only the plain comma, `,`, is refused in a name.
-- A monitor that's set learns no capacity until it next finds the battery full. Being set to full
-  isn't finding it full.
-- A `set` doesn't interrupt the half hour of looking full, so the very next reading can overrule it.
-- A `set` starts that monitor's credit again from nothing. Its listed loads stay listed.
-- A `set` comes before that moment's advice, even at sunrise, and shows in that moment's sunset row,
-  whichever line comes first.
-- Each `set` line's net change to the drift is booked to `the crew set a display`, as a ten-second
-  event. The clock doesn't move.
-- In a gap, the old monitor stays as it was, with its credit. The new estimator counts each load
-  that's logged on at its average, booked to `new allowed for a gap`, and its list earns credit.
-- After a gap, the half hour of looking full begins again, and the new estimator measures no
-  capacity until it next confirms a full battery.
-- `guessed` is what gaps have taken off the new estimate since it was last set or confirmed full.
-  Charging doesn't bring it down, even to 100%.
-- The report has the `guessed` column, and each of those two causes, only if the log has that kind
-  of line, even one that changed nothing.
-- The numbers in `set`, `gap` and `every` lines take no sign. Leading zeros are allowed.
-- An `every` line changes only the readings after it. It doesn't interrupt the half hour of looking
-  full, or a rest.
-- The two hours of rest go by the clock, so two readings at `every 60 min` can make them.
-- A voltage count below zero is blamed on the sensor too. A reading with any other mistake, such as
-  a count that's too large for its converter, is refused for that first.
