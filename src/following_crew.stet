@@ -114,8 +114,5 @@ proof fn later_advice_changes_nothing(listed: [ListedLoad], longer: [ListedLoad]
 
   claim used_if_followed(longer, log) == used_if_followed(listed, log)
 
-  if log.history.size > 0 {
-    later_advice_changes_nothing(listed, longer, log.earlier())
-    prove longer == listed + longer[listed.size..]
-  }
+  if log.history.size > 0 { later_advice_changes_nothing(listed, longer, log.earlier()) }
 }
